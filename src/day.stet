@@ -1,0 +1,57 @@
+// A day's service as the crew entered it: the ferry, its timetable and the chargers.
+import ./battery { Battery }
+import ./power_curve { Passage, PowerCurve }
+import ./units { Joules, Price, Seconds, Watts }
+
+// `plugging` is the part of each stop that goes to connecting and disconnecting.
+pub data Charger { power: Watts, price: Price, plugging: Seconds = 0 }
+
+// A call at a quay. It ends at the timetable's next departure, or with the day.
+pub data Call { quay: Text, charger: Charger?, loading: Seconds, ends: Seconds }
+
+// `due` is the timetable's arrival.
+pub data Leg { passage: Passage, due: Seconds }
+
+// Leg i sails from call i to call i + 1.
+pub data Day {
+  ferry: Text?,
+  battery: Battery,
+  curve: PowerCurve,
+  reserve: Joules,
+  start: Seconds,
+  start_level: Joules,
+  end_level: Joules,  // the least that the day may end with
+  calls: List<Call>,
+  legs: List<Leg>,
+} where legs.size >= 1 and calls.size == legs.size + 1 and start_level <= battery.capacity
+
+// The latest arrival that both keeps the timetable and leaves time to load for the next leg. It's
+// negative if that loading would have to begin before midnight.
+pub fn Day.deadline(self, leg: Size) -> Int {
+  require leg < @legs.size
+
+  next = @calls[leg + 1]
+  min(@legs[leg].due, next.ends - next.loading)
+}
+
+// The most seconds that the leg may take. It's zero or less if the timetable leaves it no time.
+pub fn Day.longest_sailing(self, leg: Size) -> Int {
+  require leg < @legs.size
+
+  @deadline(leg) - @calls[leg].ends
+}
+
+// The seconds of a stay in which power can flow. Charging goes on while the ferry loads.
+pub fn Charger.window(self, stay: Seconds) -> Seconds { max(stay - @plugging, 0) }
+
+// The highest level that the battery can have after a stay at this call.
+pub fn Call.fullest(self, battery: Battery, from: Joules, stay: Seconds) -> Joules {
+  require from <= battery.capacity
+  claim from <= result <= battery.capacity
+
+  charger = @charger else return from
+  battery.charged(from, charger.power, charger.window(stay))
+}
+
+// Nothing can be bought at a quay with no charger, so its price makes no difference.
+pub fn Call.price(self) -> Price { @charger?.price else 0 }

@@ -1,0 +1,128 @@
+// A plan for the day, and the rules that it has to keep. The search only proposes speeds and
+// battery levels. This module works out all that follows from them, and refuses unsafe ones.
+import ./day { Day }
+import ./units { Joules, Seconds }
+
+// The seconds that each leg takes, and the battery's level at the end of each call.
+pub data Proposal { sailings: List<Seconds>, levels: List<Joules> }
+
+// The time of day, and what the battery holds then.
+pub data State { time: Seconds, level: Joules }
+
+// `charging` overlaps the loading and the waiting.
+pub data Stop { start: State, loading: Seconds, waiting: Seconds, charging: Seconds, end: State }
+pub data Crossing { start: State, sailing: Seconds, end: State }
+
+// There's a stop for each call, and a crossing for each leg.
+pub data Plan { stops: List<Stop>, crossings: List<Crossing> }
+
+pub spec fn is_sound_stop(day: Day, index: Int, stop: Stop) -> Bool {
+  call = day.calls.get(index) else return false
+  stop.end.time == call.ends
+    and stop.loading == call.loading
+    and stop.start.time + stop.loading + stop.waiting == stop.end.time
+    and day.reserve <= stop.start.level <= stop.end.level <= day.battery.capacity
+    and (index < day.legs.size or stop.end.level >= day.end_level)
+    and if call.charger is some(charger) {
+      (stop.charging == 0 or stop.charging + charger.plugging <= stop.loading + stop.waiting)
+        and stop.end.level <= day.battery.charged(stop.start.level, charger.power, stop.charging)
+    } else {
+      stop.charging == 0 and stop.end.level == stop.start.level
+    }
+}
+
+pub spec fn is_sound_crossing(day: Day, index: Int, crossing: Crossing) -> Bool {
+  leg = day.legs.get(index) else return false
+  used = day.curve.energy(leg.passage, crossing.sailing) else return false
+  crossing.start.time + crossing.sailing == crossing.end.time
+    and crossing.end.time <= leg.due
+    and crossing.start.level - used == crossing.end.level
+    and crossing.end.level >= day.reserve
+}
+
+// Says that the plan keeps every rule from the day's start to the end of the stop that follows its
+// last crossing, which needn't be the day's last.
+pub spec fn is_sound_so_far(day: Day, plan: Plan) -> Bool {
+  plan.stops.size == plan.crossings.size + 1
+    and plan.stops[0].start.time == day.start
+    and plan.stops[0].start.level == day.start_level
+    and every i, stop in plan.stops { is_sound_stop(day, i, stop) }
+    and every i, crossing in plan.crossings {
+      is_sound_crossing(day, i, crossing)
+        and crossing.start == plan.stops[i].end
+        and crossing.end == plan.stops[i + 1].start
+    }
+}
+
+pub spec fn is_sound(day: Day, plan: Plan) -> Bool {
+  plan.crossings.size == day.legs.size and is_sound_so_far(day, plan)
+}
+
+fn make_stop(day: Day, index: Size, start: State, target: Joules) -> Stop? {
+  require index < day.calls.size
+  claim if result is some(stop) { stop.start == start and is_sound_stop(day, index, stop) }
+
+  call = day.calls[index]
+  stay = call.ends - start.time
+  if stay < call.loading { return none }
+  if not (day.reserve <= start.level <= target <= day.battery.capacity) { return none }
+  if index == day.legs.size and target < day.end_level { return none }
+
+  var charging: Seconds = 0
+  if target > start.level {
+    charger = try call.charger
+    charging =
+      try day.battery.time_to_charge(start.level, charger.power, target, charger.window(stay))
+  }
+
+  end = State { time: call.ends, level: target }
+  Stop { start, loading: call.loading, waiting: stay - call.loading, charging, end }
+}
+
+fn make_crossing(day: Day, index: Size, start: State, sailing: Seconds) -> Crossing? {
+  require index < day.legs.size
+  claim if result is some(crossing) {
+    crossing.start == start and is_sound_crossing(day, index, crossing)
+  }
+
+  leg = day.legs[index]
+  used = try day.curve.energy(leg.passage, sailing)
+  if start.time + sailing > leg.due or start.level - used < day.reserve { return none }
+  Crossing { start, sailing, end: State { time: start.time + sailing, level: start.level - used } }
+}
+
+// Follows a proposal through the day. Returns none if it breaks a rule.
+pub fn follow(day: Day, proposal: Proposal) -> Plan? {
+  require proposal.sailings.size == day.legs.size, proposal.levels.size == day.calls.size
+  claim if result is some(plan) { is_sound(day, plan) }
+
+  // Nobody is left on the quay by an early departure, or adrift by a flat battery.
+  claim if result is some(plan) {
+    every i, crossing in plan.crossings {
+      crossing.start.time >= day.calls[i].ends
+        and crossing.start.level > crossing.end.level >= day.reserve
+    }
+  }
+
+  // No second of the day is lost or counted twice.
+  claim if result is some(plan) {
+    plan.crossings.sum(crossing => crossing.sailing)
+        + plan.stops.sum(stop => stop.loading + stop.waiting)
+      == day.calls[day.legs.size].ends - day.start
+  }
+
+  morning = State { time: day.start, level: day.start_level }
+  var plan = Plan { stops: [try make_stop(day, 0, morning, proposal.levels[0])], crossings: [] }
+  for i in 0..day.legs.size {
+    invariant plan.crossings.size == i and is_sound_so_far(day, plan)
+    invariant plan.crossings.sum(crossing => crossing.sailing)
+        + plan.stops.sum(stop => stop.loading + stop.waiting)
+      == plan.stops[i].end.time - day.start
+
+    crossing = try make_crossing(day, i, plan.stops[i].end, proposal.sailings[i])
+    plan.stops.push(try make_stop(day, i + 1, crossing.end, proposal.levels[i + 1]))
+    plan.crossings.push(crossing)
+  }
+
+  plan
+}
