@@ -41,6 +41,30 @@ pub fn Day.longest_sailing(self, leg: Size) -> Int {
   @deadline(leg) - @calls[leg].ends
 }
 
+// The time at the next quay, if the leg takes `sailing`.
+pub fn Day.stay_after(self, leg: Size, sailing: Seconds) -> Seconds {
+  require leg < @legs.size, sailing <= @longest_sailing(leg)
+
+  @calls[leg + 1].ends - @calls[leg].ends - sailing
+}
+
+// One way to sail a leg: the time that it takes, the joules that it uses, and the stay that it
+// leaves at the next quay.
+pub data Pace { sailing: Seconds, energy: Int, stay: Seconds }
+
+// The paces worth considering, from the thriftiest to the fastest. A pace is left out if a faster
+// one uses no more energy, as happens at low speed against a current.
+pub fn Day.paces(self, leg: Size) -> List<Pace> {
+  var found = List<Pace>()
+  for sailing in 1..=@longest_sailing(leg) {
+    energy = @curve.energy(@legs[leg].passage, sailing) else continue
+    if found.last() is some(faster) and faster.energy <= energy { continue }
+    found.push(Pace { sailing, energy, stay: @stay_after(leg, sailing) })
+  }
+
+  found.reversed()
+}
+
 // The seconds of a stay in which power can flow. Charging goes on while the ferry loads.
 pub fn Charger.window(self, stay: Seconds) -> Seconds { max(stay - @plugging, 0) }
 

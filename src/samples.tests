@@ -1,4 +1,5 @@
 // Days that the tests of several modules share.
+import random
 import ./battery { Battery, Taper }
 import ./day { Call, Charger, Day, Leg }
 import ./power_curve { Passage, Point, PowerCurve }
@@ -33,5 +34,58 @@ pub fn round_trip() -> Day {
       Call { quay: "Vik", charger: home, loading: 0, ends: at(7, 20) },
     ],
     legs: [Leg { passage, due: at(6, 30) }, Leg { passage, due: at(7, 10) }],
+  }
+}
+
+// A day of a few hundred joules and a few seconds a leg, so that every plan can be tried. Its curve
+// needn't rise, its tapers needn't fall, and its timetable may be impossible.
+pub fn tiny_day(seed: u64) -> Day {
+  var rng = random.new(seed)
+  capacity = rng.between(60, 240)
+  knee = rng.between(10, capacity - 10)
+  tapers: List<Taper> = [
+    Taper { level: knee, limit: rng.between(2, 9) },
+    Taper { level: rng.between(knee + 1, capacity - 1), limit: rng.between(1, 4) },
+  ]
+
+  points: List<Point> = [
+    Point { speed: rng.between(0, 5) * 1000, power: rng.between(1, 5) },
+    Point { speed: rng.between(6, 9) * 1000, power: rng.between(3, 9) },
+    Point { speed: rng.between(10, 16) * 1000, power: rng.between(8, 24) },
+  ]
+
+  var calls = List<Call>(), legs = List<Leg>(), time = rng.between(2, 12)
+  for i in 0..=rng.between(1, 5) {
+    if i > 0 {
+      passage = Passage { distance: rng.between(5, 20), current: rng.between(-3000, 3000) }
+      time += rng.between(5, 14)
+      legs.push(Leg { passage, due: time })
+      time += rng.below(6)
+    }
+
+    charger = Charger {
+      power: rng.between(1, 20),
+      price: rng.below(5) * 5000,
+      plugging: rng.below(3),
+    }
+
+    calls.push(Call {
+      quay: "Quay",
+      charger: if rng.chance(0.8) { charger } else { none },
+      loading: rng.below(4),
+      ends: time,
+    })
+  }
+
+  Day {
+    ferry: none,
+    battery: Battery { capacity, tapers },
+    curve: PowerCurve { points },
+    reserve: rng.below(25),
+    start: 0,
+    start_level: rng.between(15, capacity),
+    end_level: rng.below(capacity * 3 / 4),
+    calls,
+    legs,
   }
 }

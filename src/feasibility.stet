@@ -1,0 +1,103 @@
+// Whether a day can be sailed at all, whatever it costs. Departure times are fixed, so all that one
+// leg hands to the next is the battery's level, and a fuller battery is never worse. It's therefore
+// enough to follow the ferry that leaves each quay as full as it can.
+import ./day { Day }
+import ./units { Joules, Seconds }
+
+pub type Reason =
+  | starts_below_reserve
+  | no_time_to_load  // before the day's first departure
+  | no_headway
+  | too_slow(shortest: Int)
+  | no_whole_second  // the curve is so narrow that its speeds fall between two sailing times
+  | short_of_charge(fullest: Joules, least_used: Int)
+  | short_at_end(fullest: Joules)
+
+// The first leg that no plan gets through, counted from 0.
+pub data Obstacle { leg: Size, reason: Reason }
+
+// The highest level at the end of the next call, for a ferry that sets out on the leg with `level`
+// and sails it in `sailing`. Returns none if it can't, or would arrive late or below the reserve.
+fn fullest_by(day: Day, leg: Size, level: Joules, sailing: Seconds) -> Joules? {
+  require leg < day.legs.size, level <= day.battery.capacity
+
+  used = try day.curve.energy(day.legs[leg].passage, sailing)
+  if sailing > day.longest_sailing(leg) or level - used < day.reserve { return none }
+  day.calls[leg + 1].fullest(day.battery, level - used, day.stay_after(leg, sailing))
+}
+
+// The same, for the best of all sailing times.
+fn fullest_after(day: Day, leg: Size, level: Joules) -> Joules? {
+  require leg < day.legs.size, level <= day.battery.capacity
+
+  var best: Joules? = none
+  for sailing in 0..day.longest_sailing(leg) + 1 {
+    reached = fullest_by(day, leg, level, sailing) else continue
+    best = max(reached, best else reached)
+  }
+
+  best
+}
+
+// Explains why a leg can't be sailed by a ferry that sets out with `level`.
+fn diagnose(day: Day, leg: Size, level: Joules) -> Reason {
+  passage = day.legs[leg].passage
+  shortest = day.curve.shortest_sailing(passage) else return :no_headway
+  if shortest > day.longest_sailing(leg) { return :too_slow(shortest) }
+  thriftiest = day.paces(leg).first() else return :no_whole_second
+  :short_of_charge(level, thriftiest.energy)
+}
+
+// Returns the highest level that each call can end with, or fails with the first obstacle.
+pub fn fullest_levels(day: Day) -> List<Joules> {
+  first = day.calls[0]
+  if day.start_level < day.reserve { fail Obstacle { leg: 0, reason: :starts_below_reserve } }
+  if day.start + first.loading > first.ends { fail Obstacle { leg: 0, reason: :no_time_to_load } }
+
+  var level = first.fullest(day.battery, day.start_level, first.ends - day.start)
+  var levels: List<Joules> = [level]
+  for leg in 0..day.legs.size {
+    level = fullest_after(day, leg, level)
+      else fail Obstacle { leg, reason: diagnose(day, leg, level) }
+    levels.push(level)
+  }
+
+  if level < day.end_level {
+    fail Obstacle { leg: day.legs.size - 1, reason: :short_at_end(level) }
+  }
+
+  levels
+}
+
+// The levels that a call can end with in a workable plan. With less than `low` the rest of the day
+// can't be sailed, and more than `high` can't be reached.
+pub data Band { low: Joules, high: Joules } where low <= high
+
+// Returns a band for each call, or fails with the first obstacle.
+pub fn bands(day: Day) -> List<Band> {
+  highs = fullest_levels(day)
+  var low = max(day.end_level, day.reserve)
+  var found: List<Band> = [Band { low, high: highs[day.legs.size] }]
+  for leg in reverse 0..day.legs.size {
+    low = least_to_reach(day, leg, low, highs[leg])
+    found.push(Band { low, high: highs[leg] })
+  }
+
+  found.reversed()
+}
+
+// The least level to set out on the leg with, if the next call is to end with `goal` or more.
+// `plenty` is known to be enough.
+fn least_to_reach(day: Day, leg: Size, goal: Joules, plenty: Joules) -> Joules {
+  var low: Joules = 0, high = plenty
+  while low < high {
+    middle = (low + high) / 2
+    if fullest_after(day, leg, middle) is some(reached) and reached >= goal {
+      high = middle
+    } else {
+      low = middle + 1
+    }
+  }
+
+  high
+}

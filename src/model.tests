@@ -1,0 +1,67 @@
+// A slow planner for tiny days, which tries every sailing time and every joule of charge. It calls
+// none of the program's functions, so that it can't share their mistakes.
+import ./day { Call, Day, Leg }
+
+// A cost is joules times price.
+pub type Verdict = cheapest(Int) | fails_on(Int)
+
+fn energy(day: Day, leg: Leg, seconds: Int) -> Int? {
+  speed = F64(leg.passage.distance * 3600) / F64(seconds) - F64(leg.passage.current)
+  for i in 1..day.curve.points.size {
+    (a, b) = (day.curve.points[i - 1], day.curve.points[i])
+    if F64(a.speed) <= speed <= F64(b.speed) {
+      slope = F64(b.power - a.power) / F64(b.speed - a.speed)
+      power = F64(a.power) + slope * (speed - F64(a.speed))
+      return (power * F64(seconds) - 1e-7).ceil().to_int()
+    }
+  }
+
+  none
+}
+
+fn one_second_later(day: Day, charger: Int, level: Int) -> Int {
+  var next = min(level + charger, day.battery.capacity)
+  for taper in day.battery.tapers {
+    next = min(next, if level >= taper.level { level + taper.limit } else { taper.level })
+  }
+
+  next
+}
+
+// Records the cost of each level that the ferry can leave with, unless a cheaper way is known.
+fn stay(day: Day, call: Call, arrival: Int, level: Int, spent: Int, edit costs: Map<Int, Int>) {
+  if level < day.reserve or arrival + call.loading > call.ends { return }
+  var most = level, price = 0
+  if call.charger is some(charger) {
+    price = charger.price
+    for _ in arrival + charger.plugging..call.ends {
+      most = one_second_later(day, charger.power, most)
+    }
+  }
+
+  for target in level..=most {
+    cost = spent + (target - level) * price
+    costs[target] = min(cost, costs.get(target) else cost)
+  }
+}
+
+pub fn solve(day: Day) -> Verdict {
+  var costs = Map<Int, Int>()
+  stay(day, day.calls[0], day.start, day.start_level, 0, edit costs)
+  for i, leg in day.legs {
+    var next = Map<Int, Int>()
+    departure = day.calls[i].ends
+    for arrival in departure + 1..=leg.due {
+      used = energy(day, leg, arrival - departure) else continue
+      for level, spent in costs {
+        stay(day, day.calls[i + 1], arrival, level - used, spent, edit next)
+      }
+    }
+
+    if next.is_empty() { return :fails_on(i) }
+    costs = next
+  }
+
+  costs.retain((level, _) => level >= day.end_level)
+  :cheapest(costs.values().min() else return :fails_on(day.legs.size - 1))
+}
