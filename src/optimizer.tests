@@ -1,0 +1,100 @@
+import random
+import ./day { Charger, Leg }
+import ./feasibility { Obstacle }
+import ./model
+import ./power_curve { Passage }
+import ./samples { at, kwh, round_trip, tiny_day }
+
+fn cost(day: Day, found: Plan) -> Int {
+  var total = 0
+  for i, stop in found.stops {
+    total += (stop.end.level - stop.start.level) * day.calls[i].price()
+  }
+
+  total
+}
+
+fn choices(day: Day) -> Proposal {
+  found = cheapest_plan(day)
+  Proposal {
+    sailings: found.crossings.map(crossing => crossing.sailing),
+    levels: found.stops.map(stop => stop.end.level),
+  }
+}
+
+test "the ferry sails slowly, and buys all that it needs at the cheap quay" {
+  expect choices(round_trip())
+    == Proposal { sailings: [1800, 1800], levels: [kwh(200), kwh(150), kwh(100)] }
+}
+
+test "it hurries just enough to have time to charge" {
+  // Each minute saved on the way home uses 5 5/6 kWh, and brings in 10.
+  var day = Day { ..round_trip(), reserve: kwh(50), end_level: kwh(245) }
+  day.calls[1].charger = none
+  expect choices(day) == Proposal { sailings: [1800, 1440], levels: [kwh(220), kwh(170), kwh(245)] }
+}
+
+test "it hurries to a cheap charger only if that pays for the extra energy" {
+  // Hurrying home buys 10 kWh to gain 4 1/6, so it pays when the other quay costs over 2.40.
+  var day = Day { ..round_trip(), reserve: kwh(50), end_level: kwh(245) }
+  day.calls[1].charger = Charger { power: 600_000, price: 2_3000 }
+  expect choices(day).sailings == [1800, 1800]
+  day.calls[1].charger = Charger { power: 600_000, price: 2_5000 }
+  expect choices(day).sailings == [1800, 1440]
+}
+
+test "it doesn't hurry to a charger that the taper holds back" {
+  // Above the taper, a minute saved brings in less than it uses.
+  var day = Day { ..round_trip(), start_level: kwh(500), end_level: kwh(430) }
+  day.battery.tapers[0].level = kwh(200)
+  day.calls[1].charger = Charger { power: 600_000, price: 100_0000 }
+  expect choices(day) == Proposal { sailings: [1800, 1800], levels: [kwh(500), kwh(460), kwh(430)] }
+}
+
+test "at one price it charges early, and free power isn't wasted" {
+  var day = round_trip()
+  for edit call in day.calls { call.charger = Charger { power: 600_000, price: 1_0000 } }
+  expect choices(day).levels == [kwh(200), kwh(150), kwh(100)]
+  for edit call in day.calls { call.charger = Charger { power: 600_000, price: 0 } }
+  expect choices(day) == Proposal { sailings: [1800, 1800], levels: [kwh(220), kwh(270), kwh(320)] }
+}
+
+test "the cost is the least that trying every plan finds" {
+  var workable = 0
+  for seed in 0..3000 {
+    day = tiny_day(u64(seed))
+    match model.solve(day) {
+      :fails_on(leg) => expect cheapest_plan(day) fails Obstacle { leg, .. }
+      :cheapest(least) => {
+        expect cost(day, cheapest_plan(day)) == least
+        workable += 1
+      }
+    }
+  }
+
+  expect workable > 1000
+}
+
+test "even the coarsest grid finds a plan if there is one" (seed: u64) {
+  day = tiny_day(seed)
+  if model.solve(day) is :cheapest(least) { expect cost(day, cheapest_plan(day, 1)) >= least }
+}
+
+// Twelve legs at full size, with varied currents, chargers and prices.
+fn varied_day(seed: u64) -> Day {
+  var rng = random.new(seed), calls = List<Call>(), legs = List<Leg>()
+  for i in 0..=12 {
+    charger = Charger { power: rng.between(500, 1200) * 1000, price: rng.between(3000, 3_0000) }
+    calls.push(Call { quay: "Quay", charger, loading: 240, ends: at(6, 30 * i) })
+    passage = Passage { distance: rng.between(2000, 3000), current: rng.between(-1500, 1500) }
+    if i > 0 { legs.push(Leg { passage, due: at(6, 30 * i - 3) }) }
+  }
+
+  Day { ..round_trip(), start_level: kwh(400), end_level: kwh(200), calls, legs }
+}
+
+test "at full size, a grid that's ten times finer saves less than 0.05%" {
+  day = varied_day(u64(each(0..8)))
+  fine = cost(day, cheapest_plan(day, 10 * default_grid_steps))
+  expect (cost(day, cheapest_plan(day)) - fine) * 2000 < fine
+}
