@@ -58,12 +58,16 @@ fn best_move(day: Day, stage: Stage, outlook: Outlook, level: Joules) -> Move {
   for pace in stage.paces {
     arrival = level - pace.energy
     if arrival < day.reserve or untried > stage.band.high { break }
+
+    // Each pace costs more than the one before, so once one is hopeless the rest are too.
+    getting_there = stage.cost_of_arrival(pace, arrival)
+    if best is some(rival) and rival.cost_to_end <= getting_there + outlook.least { break }
+
     fullest = stage.call.fullest(day.battery, arrival, pace.stay)
     if fullest < untried { continue }
 
     target = outlook.cheapest(max(arrival, untried), fullest)
     untried = fullest + 1
-    getting_there = stage.cost_of_arrival(pace, arrival)
     cost_to_end = getting_there + target.cost
     if best is some(rival) and rival.cost_to_end <= cost_to_end { continue }
     cost = getting_there + stage.cost_of_target(target.level)

@@ -94,6 +94,7 @@ fn varied_day(seed: u64) -> Day {
 }
 
 test "at full size, a grid that's ten times finer saves less than 0.05%" {
+  set_time_limit(120s)
   day = varied_day(u64(each(0..8)))
   fine = cost(day, cheapest_plan(day, 10 * default_grid_steps))
   expect (cost(day, cheapest_plan(day)) - fine) * 2000 < fine

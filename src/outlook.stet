@@ -6,7 +6,12 @@ pub data Sample { level: Joules, cost: i128 }
 
 // The cost is sampled at a grid of levels, and lies on a straight line between them. `dips` has the
 // samples where it stops falling. They're few, and only they can beat both ends of a range.
-pub type Outlook { samples: List<Sample>, slopes: List<i128>, dips: List<Sample> }
+pub type Outlook {
+  samples: List<Sample>,
+  slopes: List<i128>,
+  dips: List<Sample>,
+  pub readonly least: i128,
+}
 
 // Samples the cost at both ends of the band, and at those levels of `grid` that are inside it.
 pub fn Outlook.new(band: Band, grid: [Int], cost_at: fn(Joules) -> i128) -> Outlook {
@@ -21,7 +26,8 @@ pub fn Outlook.new(band: Band, grid: [Int], cost_at: fn(Joules) -> i128) -> Outl
     if i > 0 and slopes[i - 1] < 0 <= slopes[i] { dips.push(samples[i]) }
   }
 
-  Outlook { samples, slopes, dips }
+  least = samples.map(sample => sample.cost).min() else panic("a band is never empty")
+  Outlook { samples, slopes, dips, least }
 }
 
 fn Outlook.estimate(self, level: Joules) -> Sample {
