@@ -16,41 +16,35 @@ pub table Quantity | unit: Str | places: Int | low: Int | high: Int  | wanted: S
   price            | "kr/kWh"  | 4           | 0        | 10_000_000 | "a price from 0 to 1000 kr/kWh"
 }
 
-// The words that haven't been read yet.
-pub type Line { pub readonly number: Int, words: Deque<Text> }
+// `unread` has no comment, and no space at either end.
+pub type Line { pub readonly number: Int, unread: Str }
+
+pub fn Line.new(number: Int, text: Str) -> Line { Line { number, unread: text.cut('#').0.trim() } }
 
 const number_chars = ascii_set("0123456789+-.,:")
 
-fn is_numeric(word: Str) -> Bool {
-  word[..word.skip(0, number_chars)].bytes.any(byte => byte.is_digit())
+fn leading_number(text: Str) -> Str? {
+  number = text[..text.skip(0, number_chars)]
+  if number.bytes.any(byte => byte.is_digit()) { number } else { none }
 }
 
-// Drops any comment, and parts a number from its unit, so that "20%" is the same as "20 %".
-pub fn Line.new(number: Int, text: Str) -> Line {
-  var words = Deque<Text>()
-  for word in text.cut('#').0.words() {
-    end = if is_numeric(word) { word.skip(0, number_chars) } else { word.size }
-    words.push_back(word[..end])
-    if end < word.size { words.push_back(word[end..]) }
-  }
+// A number is a word of its own, so that "20%" is the same as "20 %".
+fn Line.peek(self) -> Str { leading_number(@unread) else @unread.words().first() else "" }
 
-  Line { number, words }
-}
-
-pub fn Line.is_finished(self) -> Bool { @words.is_empty() }
+pub fn Line.is_finished(self) -> Bool { @unread.is_empty() }
 
 pub fn Line.mistake(self, message: Str) -> Mistake { Mistake { line: @number, message } }
 
 pub fn Line.expected(self, wanted: Str) -> Mistake {
-  found = @words.first() else return @mistake("expected {wanted}, but the line ends")
-  @mistake("expected {wanted}, but found \"{found}\"")
+  if @is_finished() { return @mistake("expected {wanted}, but the line ends") }
+  @mistake("expected {wanted}, but found \"{@peek()}\"")
 }
 
-fn Line.advance(edit self) { _ = @words.pop_front() }
+fn Line.advance(edit self) { @unread = @unread[@peek().size..].trim_start() }
 
 // Reads the next word if it's this one, in upper or lower case.
 pub fn Line.accept(edit self, word: Str) -> Bool {
-  is_next = @words.first() is some(next) and next.equals_no_case_ascii(word)
+  is_next = @peek().equals_no_case_ascii(word)
   if is_next { @advance() }
   is_next
 }
@@ -63,11 +57,17 @@ pub fn Line.finish(self) {
   if not @is_finished() { fail @expected("the end of the line") }
 }
 
+// Reads all that's left of the line, which mustn't be empty.
+pub fn Line.rest(edit self, wanted: Str) -> Text {
+  if @is_finished() { fail @expected(wanted) }
+  replace(edit @unread, "")
+}
+
 // Reads a name, which runs up to the next number.
 pub fn Line.quay(edit self) -> Text {
   var parts = List<Text>()
-  while @words.first() is some(word) and not is_numeric(word) {
-    parts.push(word)
+  while not @is_finished() and leading_number(@unread) is none {
+    parts.push(@peek())
     @advance()
   }
 
@@ -86,7 +86,7 @@ fn parse_fixed(word: Str, places: Int) -> Int? {
 }
 
 pub fn Line.quantity(edit self, kind: Quantity) -> Int {
-  if parse_fixed(@words.first() else "", kind.places) is some(n) and kind.low <= n <= kind.high {
+  if parse_fixed(@peek(), kind.places) is some(n) and kind.low <= n <= kind.high {
     @advance()
     @keyword(kind.unit)
     return n
@@ -111,15 +111,14 @@ fn parse_time(word: Str) -> Seconds? {
 }
 
 pub fn Line.time(edit self) -> Seconds {
-  time = parse_time(@words.first() else "") else fail @expected("a time from 00:00 to 47:59:59")
+  time = parse_time(@peek()) else fail @expected("a time from 00:00 to 47:59:59")
   @advance()
   time
 }
 
 // Reads a length of time, such as "4 min" or "90 s".
 pub fn Line.duration(edit self) -> Seconds {
-  count = (@words.first() else "").parse_digits(10)
-    else fail @expected("a whole number of minutes or seconds")
+  count = @peek().parse_digits(10) else fail @expected("a whole number of minutes or seconds")
   @advance()
   scale = if @accept("min") {
     60

@@ -89,3 +89,19 @@ pub fn tiny_day(seed: u64) -> Day {
     legs,
   }
 }
+
+// The same day as `round_trip`, as a crew would write it.
+pub const round_trip_file = """
+  battery 500 kWh
+  reserve 20%
+  taper above 80% 120 kW
+  speed 12 kn 800 kW
+  speed 6 kn 100 kW
+  speed 10 kn 400 kW
+  charger Vik 600 kW 1 kr/kWh
+  charger Øy 600 kW 2 kr/kWh
+  start 05:50 24%
+  leg Vik 06:00 Øy 06:30 3 nm loading 5 min
+  leg Øy 06:40 Vik 07:10 3 nm loading 5 min
+  end 07:20
+  """
