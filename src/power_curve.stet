@@ -11,10 +11,10 @@ pub data PowerCurve { points: List<Point> }
 
 pub data Passage { distance: Distance, current: Current }
 
-// The speed through the water times the sailing time. Unlike the speed, this is a whole number.
-pub fn Passage.through_water(self, sailing: Seconds) -> Int {
-  @distance * seconds_per_hour - @current * sailing
-}
+// These two give a speed times the sailing time. Unlike the speed, that's a whole number.
+pub fn Passage.over_ground(self) -> Int { @distance * seconds_per_hour }
+
+pub fn Passage.through_water(self, sailing: Seconds) -> Int { @over_ground() - @current * sailing }
 
 pub fn PowerCurve.top_speed(self) -> Speed { @points[@points.size - 1].speed }
 
@@ -47,7 +47,7 @@ pub fn PowerCurve.energy(self, passage: Passage, sailing: Seconds) -> Int? {
 // Returns the seconds that the passage takes at top speed, rounded up, or none if the ferry makes
 // no headway against the current.
 pub fn PowerCurve.shortest_sailing(self, passage: Passage) -> Int? {
-  over_ground = @top_speed() + passage.current
-  if over_ground <= 0 { return none }
-  (passage.distance * seconds_per_hour).ceil_div(over_ground)
+  headway = @top_speed() + passage.current
+  if headway <= 0 { return none }
+  passage.over_ground().ceil_div(headway)
 }

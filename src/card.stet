@@ -1,0 +1,152 @@
+// Lays a plan out as a bridge card.
+import printf
+import unicode
+import ./day { Call, Day }
+import ./plan { Plan, Stop, is_sound }
+import ./show
+import ./units { Joules, joules_per_kwh }
+
+type Kroner = Decimal(2)
+
+fn bought(stop: Stop) -> Int { stop.end.level - stop.start.level }
+
+fn cost(call: Call, stop: Stop) -> Kroner {
+  hundredths = bought(stop).mul_div(call.price(), joules_per_kwh * 100, :half_up)
+  Kroner.units(hundredths else panic("the limits on capacity and price keep a cost small"))
+}
+
+fn percent(day: Day, level: Joules) -> Text { show.percent(level, day.battery.capacity) }
+
+// Names a leg as the crew counts them, from 1.
+pub fn leg_name(day: Day, leg: Size) -> Text {
+  (from, to) = (day.calls[leg], day.calls[leg + 1])
+  printf.replace_control_chars("leg {leg + 1}, {from.quay} {show.clock(from.ends)} to {to.quay}")
+}
+
+fn time_to_spare(day: Day, plan: Plan, leg: Size) -> Int {
+  day.deadline(leg) - plan.crossings[leg].end.time
+}
+
+// The crossing that arrives with the least charge. Of equals, it's the one with the least time to
+// spare, and then the earliest.
+fn tightest(day: Day, plan: Plan) -> Size {
+  require plan.crossings.size == day.legs.size
+  claim result < plan.crossings.size
+  claim every crossing in plan.crossings { plan.crossings[result].end.level <= crossing.end.level }
+
+  var best: Size = 0
+  for leg, crossing in plan.crossings {
+    invariant best < plan.crossings.size
+    invariant every i in 0..leg {
+      plan.crossings[best].end.level <= plan.crossings[i].end.level
+    }
+
+    least = (plan.crossings[best].end.level, time_to_spare(day, plan, best))
+    if (crossing.end.level, time_to_spare(day, plan, leg)) < least { best = leg }
+  }
+
+  best
+}
+
+fn heading(day: Day) -> Text {
+  ferry = if day.ferry is some(name) { ": {printf.replace_control_chars(name)}" } else { "" }
+  """
+    BRIDGE CARD{ferry}
+    Battery {show.kwh(day.battery.capacity)} kWh, reserve {percent(day, day.reserve)}
+
+    """
+}
+
+fn crossings_table(day: Day, plan: Plan) -> Text {
+  var rows: List<List<Text>> = [
+    ["Leg", "From", "To", "Departs", "Battery", "STW", "SOG", "Sailing", "Arrives", "Battery"],
+  ]
+  for i, crossing in plan.crossings {
+    passage = day.legs[i].passage
+    rows.push([
+      "{i + 1}",
+      day.calls[i].quay,
+      day.calls[i + 1].quay,
+      show.clock(crossing.start.time),
+      percent(day, crossing.start.level),
+      show.knots(passage.through_water(crossing.sailing), crossing.sailing),
+      show.knots(passage.over_ground(), crossing.sailing),
+      show.minutes(crossing.sailing),
+      show.clock(crossing.end.time),
+      percent(day, crossing.end.level),
+    ])
+  }
+
+  "CROSSINGS (knots through the water, STW, and over the ground, SOG)\n" + aligned(rows, names: 2)
+}
+
+fn stops_table(day: Day, plan: Plan) -> Text {
+  var rows: List<List<Text>> = [
+    ["Leg", "Quay", "Begins", "Loading", "Waiting", "Charging", "Up to", "kWh", "kr"],
+  ]
+  for i, stop in plan.stops {
+    call = day.calls[i]
+    var row: List<Text> = [
+      if i < day.legs.size { "{i + 1}" } else { "end" },
+      call.quay,
+      show.clock(stop.start.time),
+      show.minutes(stop.loading),
+      show.minutes(stop.waiting),
+      if stop.charging > 0 { show.minutes(stop.charging) } else { "-" },
+    ]
+    if stop.charging > 0 {
+      row.append([percent(day, stop.end.level), show.kwh(bought(stop)), "{cost(call, stop)}"])
+    }
+
+    rows.push(row)
+  }
+
+  "STOPS (before each leg; charging overlaps loading and waiting)\n" + aligned(rows, names: 1)
+}
+
+// Lines up a table whose first column is followed by `names` columns of text. The rest are numbers.
+fn aligned(rows: [List<Text>], names: Size) -> Text {
+  sides: List<unicode.Align> =
+    List.filled_by(rows[0].size, i => if 1 <= i <= names { :left } else { :right })
+  unicode.format_table(rows, sides)
+}
+
+fn tightest_lines(day: Day, plan: Plan) -> Text {
+  leg = tightest(day, plan)
+  level = plan.crossings[leg].end.level
+  margin = show.kwh(level - day.reserve, :down)
+  spare = show.minutes(time_to_spare(day, plan, leg))
+  """
+    TIGHTEST CROSSING: {leg_name(day, leg)}
+    Arrives with {percent(day, level)}, {margin} kWh above the reserve, and {spare} to spare.
+
+    """
+}
+
+fn totals(day: Day, plan: Plan) -> Text {
+  sailing = show.minutes(plan.crossings.sum(crossing => crossing.sailing))
+  loading = show.minutes(plan.stops.sum(stop => stop.loading))
+  waiting = show.minutes(plan.stops.sum(stop => stop.waiting))
+  end = day.calls[day.legs.size].ends
+  var paid: Kroner = 0
+  for i, stop in plan.stops { paid += cost(day.calls[i], stop) }
+  """
+    THE DAY: {show.clock(day.start)} to {show.clock(end)}
+    Sailing {sailing} + loading {loading} + waiting {waiting} = {show.minutes(end - day.start)} (min:s)
+    Charging {show.kwh(plan.stops.sum(bought))} kWh for {paid} kr
+
+    """
+}
+
+pub fn render(day: Day, plan: Plan) -> Text {
+  // No card can be made for a plan that breaks a rule.
+  proved require is_sound(day, plan)
+
+  [
+    heading(day),
+    crossings_table(day, plan),
+    stops_table(day, plan),
+    tightest_lines(day, plan),
+    totals(day, plan),
+  ].join("\n")
+}

@@ -1,0 +1,50 @@
+import ./plan { Proposal, follow }
+import ./samples { kwh, round_trip }
+
+fn card(day: Day, proposal: Proposal) -> Text {
+  render(day, follow(day, proposal) else panic("the proposal keeps the rules"))
+}
+
+test "the card shows each crossing and each stop" {
+  var day = Day { ..round_trip(), ferry: "MF Vik" }
+  day.legs[1].passage.current = 2_000
+  proposal = Proposal { sailings: [1800, 1080], levels: [kwh(200), kwh(180), kwh(105)] }
+  expect card(day, proposal) == """
+    BRIDGE CARD: MF Vik
+    Battery 500.0 kWh, reserve 20.0%
+
+    CROSSINGS (knots through the water, STW, and over the ground, SOG)
+    Leg  From  To    Departs  Battery   STW    SOG  Sailing   Arrives  Battery
+      1  Vik   Øy   06:00:00    40.0%  6.00   6.00    30:00  06:30:00    30.0%
+      2  Øy    Vik  06:40:00    36.0%  8.00  10.00    18:00  06:58:00    21.0%
+
+    STOPS (before each leg; charging overlaps loading and waiting)
+    Leg  Quay    Begins  Loading  Waiting  Charging  Up to   kWh     kr
+      1  Vik   05:50:00     5:00     5:00      8:00  40.0%  80.0  80.00
+      2  Øy    06:30:00     5:00     5:00      3:00  36.0%  30.0  60.00
+    end  Vik   06:58:00     0:00    22:00         -
+
+    TIGHTEST CROSSING: leg 2, Øy 06:40:00 to Vik
+    Arrives with 21.0%, 5.0 kWh above the reserve, and 12:00 to spare.
+
+    THE DAY: 05:50:00 to 07:20:00
+    Sailing 48:00 + loading 10:00 + waiting 32:00 = 90:00 (min:s)
+    Charging 110.0 kWh for 140.00 kr
+
+    """
+}
+
+test "of crossings with equal charge, the tightest has the least time, or else comes first" {
+  var day = round_trip()
+  proposal = Proposal { sailings: [1800, 1800], levels: [kwh(150), kwh(150), kwh(100)] }
+  expect card(day, proposal).contains("TIGHTEST CROSSING: leg 1,")
+  day.legs[0].due += 1
+  expect card(day, proposal).contains("TIGHTEST CROSSING: leg 2,")
+}
+
+test "a name can't send commands to the terminal" {
+  var day = Day { ..round_trip(), ferry: "\u{1b}[2J" }
+  day.calls[1].quay = "\u{1b}[2J"
+  proposal = Proposal { sailings: [1800, 1800], levels: [kwh(150), kwh(150), kwh(100)] }
+  expect not card(day, proposal).contains("\u{1b}")
+}
