@@ -1,0 +1,48 @@
+// Tells the crew why a day has no plan.
+import ./card
+import ./day { Day }
+import ./feasibility { Obstacle }
+import ./show
+
+fn deadline_phrase(day: Day, leg: Size) -> Text {
+  due = day.legs[leg].due
+  if day.deadline(leg) == due { return "by {show.clock(due)}" }
+  next = day.calls[leg + 1]
+  "with {show.minutes(next.loading)} left to load for the {show.clock(next.ends)} departure"
+}
+
+fn reason_text(day: Day, obstacle: Obstacle) -> Text {
+  leg = obstacle.leg
+  call = day.calls[leg]
+  capacity = day.battery.capacity
+  match obstacle.reason {
+    :starts_below_reserve => {
+      "The day starts with {show.percent(day.start_level, capacity)}, "
+        + "which is below the reserve of {show.percent(day.reserve, capacity)}."
+    }
+    :no_time_to_load => {
+      "Loading takes {show.minutes(call.loading)}, "
+        + "but the day starts only {show.minutes(call.ends - day.start)} before the departure."
+    }
+    :no_headway => "Even at top speed, the ferry makes no headway against the current."
+    :too_slow(shortest) => {
+      "It has to arrive {deadline_phrase(day, leg)}.\n"
+        + "At top speed it would be {show.minutes(shortest - day.longest_sailing(leg))} late."
+    }
+    :no_whole_second => "No speed on the power curve sails it in a whole number of seconds."
+    :short_of_charge(fullest, least_used) => {
+      "It takes at least {show.kwh(least_used, :up)} kWh to arrive {deadline_phrase(day, leg)}.\n"
+        + "The ferry can set out with at most {show.kwh(fullest - day.reserve, :down)} kWh "
+        + "above the reserve."
+    }
+    :short_at_end(fullest) => {
+      "The day has to end with {show.percent(day.end_level, capacity)}, "
+        + "but after this leg the battery can reach only {show.percent(fullest, capacity)}."
+    }
+  }
+}
+
+pub fn explain(day: Day, obstacle: Obstacle) -> Text {
+  "No workable plan. The first failing leg is {card.leg_name(day, obstacle.leg)}.\n"
+    + reason_text(day, obstacle)
+}
