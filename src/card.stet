@@ -8,10 +8,8 @@ import ./units { Joules, joules_per_kwh }
 
 type Kroner = Decimal(2)
 
-fn bought(stop: Stop) -> Int { stop.end.level - stop.start.level }
-
 fn cost(call: Call, stop: Stop) -> Kroner {
-  hundredths = bought(stop).mul_div(call.price(), joules_per_kwh * 100, :half_up)
+  hundredths = stop.bought().mul_div(call.price(), joules_per_kwh * 100, :half_up)
   Kroner.units(hundredths else panic("the limits on capacity and price keep a cost small"))
 }
 
@@ -95,7 +93,7 @@ fn stops_table(day: Day, plan: Plan) -> Text {
       if stop.charging > 0 { show.minutes(stop.charging) } else { "-" },
     ]
     if stop.charging > 0 {
-      row.append([percent(day, stop.end.level), show.kwh(bought(stop)), "{cost(call, stop)}"])
+      row.append([percent(day, stop.end.level), show.kwh(stop.bought()), "{cost(call, stop)}"])
     }
 
     rows.push(row)
@@ -133,7 +131,7 @@ fn totals(day: Day, plan: Plan) -> Text {
   """
     THE DAY: {show.clock(day.start)} to {show.clock(end)}
     Sailing {sailing} + loading {loading} + waiting {waiting} = {show.minutes(end - day.start)} (min:s)
-    Charging {show.kwh(plan.stops.sum(bought))} kWh for {paid} kr
+    Charging {show.kwh(plan.stops.sum(stop => stop.bought()))} kWh for {paid} kr
 
     """
 }

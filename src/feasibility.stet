@@ -49,7 +49,7 @@ fn diagnose(day: Day, leg: Size, level: Joules) -> Reason {
 }
 
 // Returns the highest level that each call can end with, or fails with the first obstacle.
-pub fn fullest_levels(day: Day) -> List<Joules> {
+fn fullest_levels(day: Day) -> List<Joules> {
   first = day.calls[0]
   if day.start_level < day.reserve { fail Obstacle { leg: 0, reason: :starts_below_reserve } }
   if day.start + first.loading > first.ends { fail Obstacle { leg: 0, reason: :no_time_to_load } }
@@ -67,6 +67,11 @@ pub fn fullest_levels(day: Day) -> List<Joules> {
   }
 
   levels
+}
+
+pub fn is_workable(day: Day) -> Bool {
+  _ = fullest_levels(day) catch _ { return false }
+  true
 }
 
 // The levels that a call can end with in a workable plan. With less than `low` the rest of the day

@@ -7,12 +7,13 @@
 import ./day { Call, Day, Pace }
 import ./feasibility { Band }
 import ./outlook { Outlook }
-import ./plan { Plan, Proposal }
+import ./plan { Plan, Proposal, Stop }
 import ./units { Joules, Seconds }
 
 type GridSteps = Int where it >= 1
 const default_grid_steps = 1000
 const max_refinements = 30
+const shortest_useful_charge: Seconds = 10
 
 // A cost is mostly money, as joules times price. The two smaller weights settle ties: first for
 // using less energy, and then for keeping the battery fuller.
@@ -129,9 +130,52 @@ fn propose(day: Day, steps: GridSteps) -> Proposal {
   }
 }
 
+fn checked(day: Day, proposal: Proposal) -> Plan {
+  claim plan.is_sound(day, result)
+
+  plan.follow(day, proposal) else panic("the search proposed a plan that breaks a rule")
+}
+
+fn is_token_charge(stop: Stop) -> Bool { 0 < stop.charging < shortest_useful_charge }
+
+// The same day without the chargers that the plan hardly uses, as far as it can do without them.
+// The unused ones go too, or a token charge would just move to one of those.
+fn without_token_chargers(day: Day, found: Plan) -> Day {
+  var reduced = day
+  for i, stop in found.stops {
+    if stop.charging == 0 { reduced.calls[i].charger = none }
+  }
+
+  for i, stop in found.stops {
+    if not is_token_charge(stop) { continue }
+    charger = reduced.calls[i].charger.take()
+    if not feasibility.is_workable(reduced) { reduced.calls[i].charger = charger }
+  }
+
+  reduced
+}
+
+// In joules times price.
+fn bill(day: Day, found: Plan) -> i128 {
+  var total: i128 = 0
+  for i, stop in found.stops { total += i128(stop.bought()) * day.calls[i].price() }
+  total
+}
+
 // Returns the cheapest plan that the search finds, or fails with the day's first obstacle.
+//
+// Sailing times are whole seconds, so the very cheapest plan often plugs in for a second to save a
+// few øre. No crew would do that, and so such charges are dropped if that costs at most 0.1% more.
 pub fn cheapest_plan(day: Day, steps: GridSteps = default_grid_steps) -> Plan {
   claim if succeeds { plan.is_sound(day, result) }
 
-  plan.follow(day, propose(day, steps)) else panic("the search proposed a plan that breaks a rule")
+  cheapest = checked(day, propose(day, steps))
+  if not cheapest.stops.any(is_token_charge) { return cheapest }
+
+  proposal = propose(without_token_chargers(day, cheapest), steps) catch _ {
+    panic("only chargers that the day can do without were taken away")
+  }
+
+  tidy = checked(day, proposal)
+  if bill(day, tidy) * 1000 <= bill(day, cheapest) * 1001 { tidy } else { cheapest }
 }

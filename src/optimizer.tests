@@ -59,6 +59,22 @@ test "at one price it charges early, and free power isn't wasted" {
   expect choices(day) == Proposal { sailings: [1800, 1800], levels: [kwh(220), kwh(270), kwh(320)] }
 }
 
+// The cheap quays fall 0.01 kWh short, which the dear one could make up in a second.
+fn just_short() -> Day { Day { ..round_trip(), end_level: kwh(220) + 36_000 } }
+
+test "it sails a second faster to avoid a token charge" {
+  found = cheapest_plan(just_short())
+  expect found.stops[1].charging == 0 and found.crossings[1].sailing == 1799
+}
+
+test "a token charge stays if the day needs it" {
+  expect cheapest_plan(Day { ..just_short(), reserve: kwh(120) }).stops[1].charging == 1
+}
+
+test "a token charge stays if it saves more than 0.1%" {
+  expect cheapest_plan(Day { ..round_trip(), end_level: kwh(221) }).stops[1].charging == 6
+}
+
 test "the cost is the least that trying every plan finds" {
   var workable = 0
   for seed in 0..3000 {

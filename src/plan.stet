@@ -13,6 +13,8 @@ pub data State { time: Seconds, level: Joules }
 pub data Stop { start: State, loading: Seconds, waiting: Seconds, charging: Seconds, end: State }
 pub data Crossing { start: State, sailing: Seconds, end: State }
 
+pub fn Stop.bought(self) -> Int { @end.level - @start.level }
+
 // There's a stop for each call, and a crossing for each leg.
 pub data Plan { stops: List<Stop>, crossings: List<Crossing> }
 
