@@ -16,11 +16,14 @@ pub fn Battery.charged(self, from: Joules, charger: Watts, time: Seconds) -> Jou
   require from <= @capacity
   claim from <= result <= @capacity
   claim result - from <= charger * time
+  claim result == level_after(@capacity, @tapers, from, charger, time)
 
   var level: Joules = from, left: Seconds = time, power: Watts = charger
-  for taper in @tapers {
+  for at, taper in @tapers {
     invariant from <= level <= @capacity and power <= charger
     invariant level - from <= charger * (time - left)
+    invariant level_after(@capacity, @tapers[at..], level, power, left)
+      == level_after(@capacity, @tapers, from, charger, time)
 
     if level < taper.level {
       if level + power * left <= taper.level { break }
@@ -52,4 +55,70 @@ pub fn Battery.time_to_charge(
   }
 
   limit
+}
+
+// Charging as a recursion over the tapers, for proofs by induction.
+pub spec fn level_after(
+  capacity: Int,
+  tapers: [Taper],
+  level: Int,
+  power: Watts,
+  time: Int,
+) -> Int {
+  taper = tapers.first() else return min(level + power * time, capacity)
+  slower = min(power, taper.limit)
+  if level >= taper.level {
+    return level_after(capacity, tapers[1..], level, slower, time)
+  }
+
+  if level + power * time <= taper.level { return min(level + power * time, capacity) }
+  level_after(
+    capacity,
+    tapers[1..],
+    taper.level,
+    slower,
+    time - (taper.level - level).ceil_div(power),
+  )
+}
+
+proof fn never_drains(capacity: Int, tapers: [Taper], level: Int, power: Watts, time: Int) {
+  require time >= 0
+  claim level_after(capacity, tapers, level, power, time) >= min(level, capacity)
+}
+
+// A battery that starts with no less, and charges for no shorter, ends with no less.
+pub proof fn fuller_stays_ahead(
+  capacity: Int,
+  tapers: [Taper],
+  power: Watts,
+  low: Int,
+  short: Int,
+  high: Int,
+  long: Int,
+) {
+  require low <= high, 0 <= short <= long
+  claim level_after(capacity, tapers, low, power, short)
+    <= level_after(capacity, tapers, high, power, long)
+
+  if tapers.first() is some(taper) {
+    slower = min(power, taper.limit)
+    short_left = short - max(taper.level - low, 0).ceil_div(power)
+    long_left = long - max(taper.level - high, 0).ceil_div(power)
+    prove short_left <= long_left
+    if long_left >= 0 {
+      never_drains(capacity, tapers[1..], max(high, taper.level), slower, long_left)
+    }
+
+    if short_left >= 0 {
+      fuller_stays_ahead(
+        capacity,
+        tapers[1..],
+        slower,
+        max(low, taper.level),
+        short_left,
+        max(high, taper.level),
+        long_left,
+      )
+    }
+  }
 }

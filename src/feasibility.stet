@@ -1,7 +1,9 @@
 // Whether a day can be sailed at all, whatever it costs. Departure times are fixed, so all that one
 // leg hands to the next is the battery's level, and a fuller battery is never worse. It's therefore
 // enough to follow the ferry that leaves each quay as full as it can.
+import ./battery { fuller_stays_ahead }
 import ./day { Day }
+import ./plan { Plan, Stop, is_sound_so_far, is_sound_stop }
 import ./units { Joules, Seconds }
 
 pub type Reason =
@@ -16,22 +18,79 @@ pub type Reason =
 // The first leg that no plan gets through, counted from 0.
 pub data Obstacle { leg: Size, reason: Reason }
 
+// The rival plan gets through the leg and the stop after it without breaking a rule.
+pub spec fn gets_through(day: Day, rival: Plan, leg: Size) -> Bool {
+  is_sound_so_far(day, rival) and leg < rival.crossings.size
+}
+
+spec fn sets_out_behind(day: Day, rival: Plan, leg: Size, level: Joules) -> Bool {
+  gets_through(day, rival, leg) and rival.stops[leg].end.level <= level
+}
+
+spec fn ends_behind(rival: Plan, leg: Size, level: Joules?) -> Bool {
+  level is some(most) and rival.stops.get(leg + 1) is some(stop) and stop.end.level <= most
+}
+
+// The highest level that a call can end with.
+fn fullest_at(day: Day, call: Size, level: Joules, stay: Seconds) -> Joules {
+  require call < day.calls.size, level <= day.battery.capacity
+  claim result <= day.battery.capacity
+  claim every stop: Stop {
+    if is_sound_stop(day, call, stop)
+        and stop.start.level <= level
+        and stop.loading + stop.waiting <= stay {
+      stop.end.level <= result
+    }
+  } by {
+    if day.calls[call].charger is some(charger) {
+      fuller_stays_ahead(
+        day.battery.capacity,
+        day.battery.tapers,
+        charger.power,
+        stop.start.level,
+        stop.charging,
+        level,
+        charger.window(stay),
+      )
+    }
+  }
+
+  day.calls[call].fullest(day.battery, level, stay)
+}
+
 // The highest level at the end of the next call, for a ferry that sets out on the leg with `level`
 // and sails it in `sailing`. Returns none if it can't, or would arrive late or below the reserve.
 fn fullest_by(day: Day, leg: Size, level: Joules, sailing: Seconds) -> Joules? {
   require leg < day.legs.size, level <= day.battery.capacity
+  claim if result is some(most) { most <= day.battery.capacity }
+  claim every rival: Plan {
+    if sets_out_behind(day, rival, leg, level) and rival.crossings[leg].sailing == sailing {
+      ends_behind(rival, leg, result)
+    }
+  }
 
   used = try day.curve.energy(day.legs[leg].passage, sailing)
   if sailing > day.longest_sailing(leg) or level - used < day.reserve { return none }
-  day.calls[leg + 1].fullest(day.battery, level - used, day.stay_after(leg, sailing))
+  fullest_at(day, leg + 1, level - used, day.stay_after(leg, sailing))
 }
 
 // The same, for the best of all sailing times.
 fn fullest_after(day: Day, leg: Size, level: Joules) -> Joules? {
   require leg < day.legs.size, level <= day.battery.capacity
+  claim if result is some(most) { most <= day.battery.capacity }
+  claim every rival: Plan {
+    if sets_out_behind(day, rival, leg, level) { ends_behind(rival, leg, result) }
+  }
 
   var best: Joules? = none
   for sailing in 0..day.longest_sailing(leg) + 1 {
+    invariant if best is some(most) { most <= day.battery.capacity }
+    invariant every rival: Plan {
+      if sets_out_behind(day, rival, leg, level) and rival.crossings[leg].sailing < sailing {
+        ends_behind(rival, leg, best)
+      }
+    }
+
     reached = fullest_by(day, leg, level, sailing) else continue
     best = max(reached, best else reached)
   }
@@ -50,13 +109,25 @@ fn diagnose(day: Day, leg: Size, level: Joules) -> Reason {
 
 // Returns the highest level that each call can end with, or fails with the first obstacle.
 fn fullest_levels(day: Day) -> List<Joules> {
+  // A leg is never blamed if any plan at all could get through it.
+  claim if fails Obstacle { leg: blamed, .. } {
+    every rival: Plan { not gets_through(day, rival, blamed) }
+  }
+
   first = day.calls[0]
   if day.start_level < day.reserve { fail Obstacle { leg: 0, reason: :starts_below_reserve } }
   if day.start + first.loading > first.ends { fail Obstacle { leg: 0, reason: :no_time_to_load } }
 
-  var level = first.fullest(day.battery, day.start_level, first.ends - day.start)
+  var level = fullest_at(day, 0, day.start_level, first.ends - day.start)
   var levels: List<Joules> = [level]
   for leg in 0..day.legs.size {
+    invariant level <= day.battery.capacity
+    invariant every rival: Plan {
+      if is_sound_so_far(day, rival) and leg < rival.stops.size {
+        rival.stops[leg].end.level <= level
+      }
+    }
+
     level = fullest_after(day, leg, level)
       else fail Obstacle { leg, reason: diagnose(day, leg, level) }
     levels.push(level)

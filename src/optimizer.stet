@@ -5,7 +5,7 @@
 // cheapest. Only the costs are estimates: every move stays inside the workable bands, so no plan is
 // ever missed.
 import ./day { Call, Day, Pace }
-import ./feasibility { Band }
+import ./feasibility { Band, Obstacle }
 import ./outlook { Outlook }
 import ./plan { Plan, Proposal, Stop }
 import ./units { Joules, Seconds }
@@ -168,6 +168,9 @@ fn bill(day: Day, found: Plan) -> i128 {
 // few øre. No crew would do that, and so such charges are dropped if that costs at most 0.1% more.
 pub fn cheapest_plan(day: Day, steps: GridSteps = default_grid_steps) -> Plan {
   claim if succeeds { plan.is_sound(day, result) }
+  claim if fails Obstacle { leg: blamed, .. } {
+    every rival: Plan { not feasibility.gets_through(day, rival, blamed) }
+  }
 
   cheapest = checked(day, propose(day, steps))
   if not cheapest.stops.any(is_token_charge) { return cheapest }

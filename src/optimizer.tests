@@ -1,6 +1,5 @@
 import random
 import ./day { Charger, Leg }
-import ./feasibility { Obstacle }
 import ./model
 import ./power_curve { Passage }
 import ./samples { at, kwh, round_trip, tiny_day }
