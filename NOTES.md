@@ -18,3 +18,19 @@
    give and the battery can take in the time at the quay.
 5. A day is refused only if no plan works, and then the first failing leg is named.
 6. No other workable plan is noticeably cheaper.
+
+## Other rules
+- The ferry charges while it loads and waits, so charging isn't a fourth part of the day.
+- A leg has to arrive by its own time, and early enough to load for the next departure. If it can't,
+  it's the failing leg, and not the one after it. Time to spare is counted to the earlier of the two.
+- Starting below the reserve fails the first leg, even at a charger. Missing the level asked for at
+  the day's end fails the last leg.
+- Of plans that cost the same, the one that uses less energy wins, and then the one that charges sooner.
+- Charges of under 10 seconds are dropped if the day can do without them for at most 0.1% more.
+- Of crossings that arrive with equal charge, the tightest has the least time to spare, or else is the earliest.
+- Charging has no losses: a charger's power and price are for what reaches the battery.
+- A taper holds all the way to full, so a later taper with a higher power changes nothing.
+- The card rounds battery levels down. Each stop's cost is rounded to the øre, and the total is their sum.
+- Quay names and keywords ignore case. No word of a quay's name may begin with a number, so write `Kai-2`.
+- Each leg leaves from where the one before it arrived, and a charger at a quay that no leg calls at is a mistake.
+- Times have no date or zone. On the night that the clocks change, write the whole day in one of the two.
