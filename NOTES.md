@@ -30,7 +30,7 @@
 - Of crossings that arrive with equal charge, the tightest has the least time to spare, or else is the earliest.
 - Charging has no losses: a charger's power and price are for what reaches the battery.
 - A taper holds all the way to full, so a later taper with a higher power changes nothing.
-- The card rounds battery levels down. Each stop's cost is rounded to the øre, and the total is their sum.
+- The card rounds battery levels down and charging times up. Each stop's cost is rounded to the øre, and the total is their sum.
 - Quay names and keywords ignore case. No word of a quay's name may begin with a number, so write `Kai-2`.
 - Each leg leaves from where the one before it arrived, and a charger at a quay that no leg calls at is a mistake.
 - Times have no date or zone. On the night that the clocks change, write the whole day in one of the two.

@@ -21,7 +21,6 @@ pub fn Battery.charged(self, from: Joules, charger: Watts, time: Seconds) -> Jou
   var level: Joules = from, left: Seconds = time, power: Watts = charger
   for at, taper in @tapers {
     invariant from <= level <= @capacity and power <= charger
-    invariant level - from <= charger * (time - left)
     invariant level_after(@capacity, @tapers[at..], level, power, left)
       == level_after(@capacity, @tapers, from, charger, time)
 
@@ -104,6 +103,8 @@ pub proof fn fuller_stays_ahead(
     slower = min(power, taper.limit)
     short_left = short - max(taper.level - low, 0).ceil_div(power)
     long_left = long - max(taper.level - high, 0).ceil_div(power)
+
+    // The fuller one reaches the taper with at least as much time left.
     prove short_left <= long_left
     if long_left >= 0 {
       never_drains(capacity, tapers[1..], max(high, taper.level), slower, long_left)

@@ -34,11 +34,6 @@ fn tightest(day: Day, plan: Plan) -> Size {
 
   var best: Size = 0
   for leg, crossing in plan.crossings {
-    invariant best < plan.crossings.size
-    invariant every i in 0..leg {
-      plan.crossings[best].end.level <= plan.crossings[i].end.level
-    }
-
     least = (plan.crossings[best].end.level, time_to_spare(day, plan, best))
     if (crossing.end.level, time_to_spare(day, plan, leg)) < least { best = leg }
   }

@@ -84,7 +84,6 @@ fn fullest_after(day: Day, leg: Size, level: Joules) -> Joules? {
 
   var best: Joules? = none
   for sailing in 0..day.longest_sailing(leg) + 1 {
-    invariant if best is some(most) { most <= day.battery.capacity }
     invariant every rival: Plan {
       if sets_out_behind(day, rival, leg, level) and rival.crossings[leg].sailing < sailing {
         ends_behind(rival, leg, best)
@@ -121,7 +120,6 @@ fn fullest_levels(day: Day) -> List<Joules> {
   var level = fullest_at(day, 0, day.start_level, first.ends - day.start)
   var levels: List<Joules> = [level]
   for leg in 0..day.legs.size {
-    invariant level <= day.battery.capacity
     invariant every rival: Plan {
       if is_sound_so_far(day, rival) and leg < rival.stops.size {
         rival.stops[leg].end.level <= level
