@@ -18,6 +18,17 @@ pub fn Battery.charged(self, from: Joules, charger: Watts, time: Seconds) -> Jou
   claim result - from <= charger * time
   claim result == level_after(@capacity, @tapers, from, charger, time)
 
+  // Above a taper, the battery never takes more than that taper's power. The time that the charger
+  // needs to get it up to the taper doesn't count.
+  claim every i, taper in @tapers {
+    if result > taper.level {
+      result - max(from, taper.level)
+        <= taper.limit * (time - max(taper.level - from, 0).ceil_div(charger))
+    }
+  } by {
+    keeps_to_taper(@capacity, @tapers, i, from, charger, time, charger)
+  }
+
   var level: Joules = from, left: Seconds = time, power: Watts = charger
   for at, taper in @tapers {
     invariant from <= level <= @capacity and power <= charger
@@ -47,6 +58,9 @@ pub fn Battery.time_to_charge(
   require from <= @capacity
   claim (result is none) == (@charged(from, charger, limit) < target)
   claim if result is some(time) { time <= limit and @charged(from, charger, time) >= target }
+  claim if result is some(time) {
+    every shorter in 0..time { @charged(from, charger, shorter) < target }
+  }
 
   if @charged(from, charger, limit) < target { return none }
   for time in 0..limit {
@@ -82,7 +96,96 @@ pub spec fn level_after(
 
 proof fn never_drains(capacity: Int, tapers: [Taper], level: Int, power: Watts, time: Int) {
   require time >= 0
-  claim level_after(capacity, tapers, level, power, time) >= min(level, capacity)
+  claim min(level, capacity) <= level_after(capacity, tapers, level, power, time) <= capacity
+}
+
+proof fn keeps_to_power(capacity: Int, tapers: [Taper], level: Int, power: Watts, time: Int) {
+  require time >= 0
+  claim level_after(capacity, tapers, level, power, time) <= level + power * time
+
+  if tapers.first() is some(taper) {
+    left = time - max(taper.level - level, 0).ceil_div(power)
+    if left >= 0 {
+      keeps_to_power(capacity, tapers[1..], max(level, taper.level), min(power, taper.limit), left)
+    }
+  }
+}
+
+proof fn keeps_to_taper(
+  capacity: Int,
+  tapers: [Taper],
+  index: Int,
+  level: Int,
+  power: Watts,
+  time: Int,
+  charger: Watts,
+) {
+  require 0 <= index < tapers.size, time >= 0, power <= charger
+  require every i in 0..index { tapers[i].level <= tapers[index].level }
+
+  spec taper = tapers[index]
+  spec reached = level_after(capacity, tapers, level, power, time)
+  claim if reached > taper.level {
+    reached - max(level, taper.level)
+      <= taper.limit * (time - max(taper.level - level, 0).ceil_div(charger))
+  }
+
+  first = tapers[0]
+  left = time - max(first.level - level, 0).ceil_div(power)
+  next = max(level, first.level)
+  slower = min(power, first.limit)
+  if left < 0 {
+    prove reached <= first.level <= taper.level
+  } else if index == 0 {
+    keeps_to_power(capacity, tapers[1..], next, slower, left)
+    prove left <= time - max(taper.level - level, 0).ceil_div(charger)
+  } else {
+    keeps_to_taper(capacity, tapers[1..], index - 1, next, slower, left, charger)
+    prove (time - left) * charger >= next - level
+    prove left - max(taper.level - next, 0).ceil_div(charger)
+      <= time - max(taper.level - level, 0).ceil_div(charger)
+  }
+}
+
+// A second of charging ended at `next` only because of the capacity, the charger or a taper.
+spec fn is_held_back(capacity: Int, tapers: [Taper], power: Int, level: Int, next: Int) -> Bool {
+  next == capacity or next == level + power or any taper in tapers {
+    if level < taper.level { next == taper.level } else { next == level + taper.limit }
+  }
+}
+
+// The battery takes all that it can in every second, so no day is refused for charge that it could
+// have had.
+pub proof fn wastes_no_second(capacity: Int, tapers: [Taper], level: Int, power: Watts, time: Int) {
+  require time >= 0
+  claim is_held_back(
+    capacity,
+    tapers,
+    power,
+    level_after(capacity, tapers, level, power, time),
+    level_after(capacity, tapers, level, power, time + 1),
+  )
+
+  if tapers.first() is some(taper) {
+    left = time - max(taper.level - level, 0).ceil_div(power)
+    next = max(level, taper.level)
+    slower = min(power, taper.limit)
+    if left >= 0 {
+      wastes_no_second(capacity, tapers[1..], next, slower, left)
+      never_drains(capacity, tapers[1..], next, slower, left)
+      never_drains(capacity, tapers[1..], next, slower, left + 1)
+      keeps_to_power(capacity, tapers[1..], next, slower, left)
+      prove level_after(capacity, tapers, level, power, time + 1)
+        == level_after(capacity, tapers[1..], next, slower, left + 1)
+      prove level_after(capacity, tapers, level, power, time)
+        == level_after(capacity, tapers[1..], next, slower, left)
+    }
+
+    if left == -1 {
+      never_drains(capacity, tapers[1..], next, slower, 0)
+      keeps_to_power(capacity, tapers[1..], next, slower, 0)
+    }
+  }
 }
 
 // A battery that starts with no less, and charges for no shorter, ends with no less.
