@@ -3,7 +3,7 @@
 // enough to follow the ferry that leaves each quay as full as it can.
 import ./battery { fuller_stays_ahead }
 import ./day { Day }
-import ./plan { Plan, Stop, is_sound_so_far, is_sound_stop }
+import ./plan { Crossing, Plan, State, Stop, can_sail, can_stop, is_sound_so_far, is_sound_stop }
 import ./units { Joules, Seconds }
 
 pub type Reason =
@@ -29,6 +29,83 @@ spec fn sets_out_behind(day: Day, rival: Plan, leg: Size, level: Joules) -> Bool
 
 spec fn ends_behind(rival: Plan, leg: Size, level: Joules?) -> Bool {
   level is some(most) and rival.stops.get(leg + 1) is some(stop) and stop.end.level <= most
+}
+
+// The plan keeps every rule up to the end of this call, where it breaks off with `level`.
+spec fn leads_to(day: Day, plan: Plan, call: Int, level: Int) -> Bool {
+  is_sound_so_far(day, plan) and plan.crossings.size == call and plan.stops[call].end.level == level
+}
+
+// A stop that's plugged in for as long as it can be.
+spec fn longest_stop(day: Day, index: Size, start: State, target: Joules) -> Stop {
+  require index < day.calls.size
+  require can_stop(day, index, start.level, day.calls[index].ends - start.time, target)
+  claim if index < day.legs.size or target >= day.end_level { is_sound_stop(day, index, result) }
+
+  call = day.calls[index]
+  stay = call.ends - start.time
+  Stop {
+    start,
+    loading: call.loading,
+    waiting: stay - call.loading,
+    charging: if call.charger is some(charger) { charger.window(stay) } else { 0 },
+    end: State { time: call.ends, level: target },
+  }
+}
+
+// The plan with one more leg, and the stop after it.
+spec fn extended(
+  day: Day,
+  plan: Plan,
+  leg: Size,
+  level: Joules,
+  sailing: Seconds,
+  target: Joules,
+) -> Plan {
+  require leads_to(day, plan, leg, level), can_sail(day, leg, level, sailing, target)
+  claim if leg + 1 < day.legs.size or target >= day.end_level {
+    leads_to(day, result, leg + 1, target)
+  }
+
+  start = plan.stops[leg].end
+  used = day.curve.energy(day.legs[leg].passage, sailing) else 0
+  end = State { time: start.time + sailing, level: level - used }
+  Plan {
+    stops: plan.stops + [longest_stop(day, leg + 1, end, target)],
+    crossings: plan.crossings + [Crossing { start, sailing, end }],
+  }
+}
+
+// Some plan ends this call with `level`, unless that's too little to end the day with.
+spec fn is_reached(day: Day, call: Int, level: Int) -> Bool {
+  (call == day.legs.size and level < day.end_level)
+    or any plan: Plan { leads_to(day, plan, call, level) }
+}
+
+proof fn reaches_first(day: Day, target: Joules) {
+  require can_stop(day, 0, day.start_level, day.calls[0].ends - day.start, target)
+  claim is_reached(day, 0, target)
+
+  stop = longest_stop(day, 0, State { time: day.start, level: day.start_level }, target)
+  prove leads_to(day, Plan { stops: [stop], crossings: [] }, 0, target)
+}
+
+proof fn reaches_next(day: Day, leg: Size, level: Joules, target: Joules) {
+  require is_reached(day, leg, level),
+    any sailing: Seconds { can_sail(day, leg, level, sailing, target) }
+  claim is_reached(day, leg + 1, target)
+
+  prove every plan: Plan {
+    every sailing: Seconds {
+      if leads_to(day, plan, leg, level) and can_sail(day, leg, level, sailing, target) {
+        is_reached(day, leg + 1, target)
+      }
+    }
+  } by {
+    prove if leg + 1 < day.legs.size or target >= day.end_level {
+      leads_to(day, extended(day, plan, leg, level, sailing, target), leg + 1, target)
+    }
+  }
 }
 
 // The highest level that a call can end with.
@@ -63,6 +140,7 @@ fn fullest_at(day: Day, call: Size, level: Joules, stay: Seconds) -> Joules {
 fn fullest_by(day: Day, leg: Size, level: Joules, sailing: Seconds) -> Joules? {
   require leg < day.legs.size, level <= day.battery.capacity
   claim if result is some(most) { most <= day.battery.capacity }
+  claim if result is some(most) { can_sail(day, leg, level, sailing, most) }
   claim every rival: Plan {
     if sets_out_behind(day, rival, leg, level) and rival.crossings[leg].sailing == sailing {
       ends_behind(rival, leg, result)
@@ -78,12 +156,20 @@ fn fullest_by(day: Day, leg: Size, level: Joules, sailing: Seconds) -> Joules? {
 fn fullest_after(day: Day, leg: Size, level: Joules) -> Joules? {
   require leg < day.legs.size, level <= day.battery.capacity
   claim if result is some(most) { most <= day.battery.capacity }
+  claim if result is some(most) {
+    any sailing: Seconds { can_sail(day, leg, level, sailing, most) }
+  }
+
   claim every rival: Plan {
     if sets_out_behind(day, rival, leg, level) { ends_behind(rival, leg, result) }
   }
 
   var best: Joules? = none
   for sailing in 0..day.longest_sailing(leg) + 1 {
+    invariant if best is some(most) {
+      any tried: Seconds { can_sail(day, leg, level, tried, most) }
+    }
+
     invariant every rival: Plan {
       if sets_out_behind(day, rival, leg, level) and rival.crossings[leg].sailing < sailing {
         ends_behind(rival, leg, best)
@@ -113,21 +199,32 @@ fn fullest_levels(day: Day) -> List<Joules> {
     every rival: Plan { not gets_through(day, rival, blamed) }
   }
 
+  // It's the first such leg, since some plan gets through all those before it.
+  claim if fails Obstacle { leg: blamed, .. } {
+    blamed < day.legs.size
+      and (blamed == 0 or any rival: Plan { gets_through(day, rival, blamed - 1) })
+  }
+
   first = day.calls[0]
   if day.start_level < day.reserve { fail Obstacle { leg: 0, reason: :starts_below_reserve } }
   if day.start + first.loading > first.ends { fail Obstacle { leg: 0, reason: :no_time_to_load } }
 
   var level = fullest_at(day, 0, day.start_level, first.ends - day.start)
   var levels: List<Joules> = [level]
+  proof reaches_first(day, level)
   for leg in 0..day.legs.size {
+    invariant is_reached(day, leg, level)
+    invariant leg < 2 or any rival: Plan { gets_through(day, rival, leg - 2) }
     invariant every rival: Plan {
       if is_sound_so_far(day, rival) and leg < rival.stops.size {
         rival.stops[leg].end.level <= level
       }
     }
 
+    spec before = level
     level = fullest_after(day, leg, level)
       else fail Obstacle { leg, reason: diagnose(day, leg, level) }
+    proof reaches_next(day, leg, before, level)
     levels.push(level)
   }
 

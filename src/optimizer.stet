@@ -172,6 +172,11 @@ pub fn cheapest_plan(day: Day, steps: GridSteps = default_grid_steps) -> Plan {
     every rival: Plan { not feasibility.gets_through(day, rival, blamed) }
   }
 
+  claim if fails Obstacle { leg: blamed, .. } {
+    blamed < day.legs.size
+      and (blamed == 0 or any rival: Plan { feasibility.gets_through(day, rival, blamed - 1) })
+  }
+
   cheapest = checked(day, propose(day, steps))
   if not cheapest.stops.any(is_token_charge) { return cheapest }
 

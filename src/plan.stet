@@ -60,6 +60,23 @@ pub spec fn is_sound(day: Day, plan: Plan) -> Bool {
   plan.crossings.size == day.legs.size and is_sound_so_far(day, plan)
 }
 
+// A ferry that reaches the call with `level`, and stays for `stay`, can leave with `target`.
+pub spec fn can_stop(day: Day, call: Int, level: Int, stay: Int, target: Int) -> Bool {
+  0 <= call < day.calls.size
+    and day.calls[call].loading <= stay <= day.calls[call].ends
+    and day.reserve <= level <= target <= day.battery.capacity
+    and target <= day.calls[call].fullest(day.battery, level, stay)
+}
+
+// A ferry that sets out on the leg with `level` can sail it in `sailing`, and leave the next quay
+// with `target`.
+pub spec fn can_sail(day: Day, leg: Int, level: Int, sailing: Seconds, target: Int) -> Bool {
+  0 <= leg < day.legs.size
+    and sailing <= day.longest_sailing(leg)
+    and day.curve.energy(day.legs[leg].passage, sailing) is some(used)
+    and can_stop(day, leg + 1, level - used, day.stay_after(leg, sailing), target)
+}
+
 fn make_stop(day: Day, index: Size, start: State, target: Joules) -> Stop? {
   require index < day.calls.size
   claim if result is some(stop) { stop.start == start and is_sound_stop(day, index, stop) }
