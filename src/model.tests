@@ -5,21 +5,23 @@ import ./day { Call, Day, Leg }
 // A cost is joules times price.
 pub type Verdict = cheapest(Int) | fails_on(Int)
 
-fn energy(day: Day, leg: Leg, seconds: Int) -> Int? {
+pub fn energy(day: Day, leg: Leg, seconds: Int) -> Int? {
   speed = F64(leg.passage.distance * 3600) / F64(seconds) - F64(leg.passage.current)
   for i in 1..day.curve.points.size {
     (a, b) = (day.curve.points[i - 1], day.curve.points[i])
     if F64(a.speed) <= speed <= F64(b.speed) {
       slope = F64(b.power - a.power) / F64(b.speed - a.speed)
       power = F64(a.power) + slope * (speed - F64(a.speed))
-      return (power * F64(seconds) - 1e-7).ceil().to_int()
+
+      // The allowance is above a float's error at full size, and below the least true fraction.
+      return (power * F64(seconds) - 1e-5).ceil().to_int()
     }
   }
 
   none
 }
 
-fn one_second_later(day: Day, charger: Int, level: Int) -> Int {
+pub fn one_second_later(day: Day, charger: Int, level: Int) -> Int {
   var next = min(level + charger, day.battery.capacity)
   for taper in day.battery.tapers {
     next = min(next, if level >= taper.level { level + taper.limit } else { taper.level })

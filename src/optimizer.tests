@@ -1,5 +1,6 @@
 import random
 import ./day { Charger, Leg }
+import ./exact
 import ./model
 import ./power_curve { Passage }
 import ./samples { at, kwh, round_trip, tiny_day }
@@ -113,4 +114,14 @@ test "at full size, a grid that's ten times finer saves less than 0.05%" {
   day = varied_day(u64(each(0..8)))
   fine = cost(day, cheapest_plan(day, 10 * default_grid_steps))
   expect (cost(day, cheapest_plan(day)) - fine) * 2000 < fine
+}
+
+test "at full size, the search comes within 0.01% of the exact planner" {
+  set_time_limit(120s)
+  seed = each(0..16)
+  day = exact.round_day(u64(seed), if seed == 0 { 34 } else { 3 + seed % 4 })
+  least = exact.least_cost(day) else panic("these days are workable")
+  expect least
+    <= cost(day, checked(day, propose(day, default_grid_steps)))
+    <= least + least / 10_000
 }
