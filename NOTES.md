@@ -27,6 +27,9 @@
   the day's end fails the last leg.
 - Of plans that cost the same, the one that uses less energy wins, and then the one that charges sooner.
 - Charges of under 10 seconds are dropped if the day can do without them for at most 0.1% more.
+  That may mean charging elsewhere, or for the full 10 seconds. The 0.1% is for the whole day, and if
+  it doesn't pay for them all, the shortest go first. (Those are then tried one at a time, and a day
+  of over 50 stops gets only 2,500 / stops tries, to keep it quick.)
 - Of crossings that arrive with equal charge, the tightest has the least time to spare, or else is the earliest.
 - Charging has no losses: a charger's power and price are for what reaches the battery.
 - A taper holds all the way to full, so a later taper with a higher power changes nothing.

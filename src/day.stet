@@ -52,17 +52,26 @@ pub fn Day.stay_after(self, leg: Size, sailing: Seconds) -> Seconds {
 // leaves at the next quay.
 pub data Pace { sailing: Seconds, energy: Int, stay: Seconds }
 
-// The paces worth considering, from the thriftiest to the fastest. A pace is left out if a faster
-// one uses no more energy, as happens at low speed against a current.
+// Every way to sail the leg on time, from the thriftiest. Of equals, the faster comes first.
 pub fn Day.paces(self, leg: Size) -> List<Pace> {
   var found = List<Pace>()
-  for sailing in 1..=@longest_sailing(leg) {
+  for sailing in 0..@longest_sailing(leg) + 1 {
     energy = @curve.energy(@legs[leg].passage, sailing) else continue
-    if found.last() is some(faster) and faster.energy <= energy { continue }
     found.push(Pace { sailing, energy, stay: @stay_after(leg, sailing) })
   }
 
-  found.reversed()
+  found.sorted_by(pace => pace.energy)
+}
+
+// Leaves out a pace if a faster one uses no more energy, as happens at low speed against a current.
+pub fn without_waste(paces: [Pace]) -> List<Pace> {
+  var kept = List<Pace>()
+  for pace in paces {
+    if kept.last() is some(thriftier) and thriftier.stay >= pace.stay { continue }
+    kept.push(pace)
+  }
+
+  kept
 }
 
 // The seconds of a stay in which power can flow. Charging goes on while the ferry loads.

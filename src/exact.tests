@@ -9,8 +9,17 @@ import ./model
 import ./power_curve { Passage, Point, PowerCurve }
 import ./samples { at, kwh, tiny_day }
 
-const unit = 100_000
+pub const unit = 100_000
 const impossible = 1 << 60
+
+// Each knot adds a whole number of units a second.
+const curve = PowerCurve {
+  points: [
+    Point { speed: 6_000, power: 2 * unit },
+    Point { speed: 9_000, power: 5 * unit },
+    Point { speed: 12_000, power: 11 * unit },
+  ],
+}
 
 // A day in whole units. Its prices are often close, which is when short charges pay.
 pub fn round_day(seed: u64, leg_count: Int) -> Day {
@@ -51,17 +60,36 @@ pub fn round_day(seed: u64, leg_count: Int) -> Day {
         Taper { level: whole(90 * percent), limit: 2 * unit },
       ],
     },
-    curve: PowerCurve {
-      points: [
-        Point { speed: 6_000, power: 2 * unit },
-        Point { speed: 9_000, power: 5 * unit },
-        Point { speed: 12_000, power: 11 * unit },
-      ],
-    },
+    curve,
     reserve: whole(20 * percent),
     start: at(0, 50),
     start_level: whole(rng.between(21, 90) * percent),
     end_level: whole(rng.between(0, 50) * percent),
+    calls,
+    legs,
+  }
+}
+
+// A shuttle in whole units, whose cheap quay is a few seconds of charging short of a round trip.
+pub fn just_short_shuttle(seed: u64, leg_count: Int) -> Day {
+  var rng = random.new(seed), calls = List<Call>(), legs = List<Leg>()
+  for i in 0..=leg_count {
+    markup = if i % 2 == 0 { rng.between(0, 50) } else { rng.between(100, 600) }
+    charger = Charger { power: 10 * unit, price: 1_0000 + markup, plugging: rng.between(4, 13) }
+    calls.push(Call { quay: "Quay", charger, loading: 10, ends: 100 + i * 340 })
+    if i > 0 {
+      legs.push(Leg { passage: Passage { distance: 400, current: 0 }, due: i * 340 })
+    }
+  }
+
+  Day {
+    ferry: none,
+    battery: Battery { capacity: rng.between(960, 1200) * unit, tapers: [] },
+    curve,
+    reserve: 100 * unit,
+    start: 0,
+    start_level: 100 * unit,
+    end_level: 0,
     calls,
     legs,
   }
@@ -129,28 +157,19 @@ fn cheapest_within_a_second(next: [Int], price: Int, after: [Int]) -> List<Int> 
   })
 }
 
-// The least cost in joules times price, with at most so many short charges if there's a limit.
-pub fn least_cost(day: Day, short_charges: Size? = none, step: Int = unit) -> Int? {
+// The least cost in joules times price. If `short_at` is given, only those calls may have a charge
+// of under 10 seconds.
+pub fn least_cost(day: Day, short_at: [Size]? = none, step: Int = unit) -> Int? {
   level_count = day.battery.capacity / step + 1
   ruled_out = List.filled(level_count, impossible)
-  at_end =
+  var costs =
     List.filled_by(level_count, level => if level * step < day.end_level { impossible } else { 0 })
-
-  // By the number of short charges that are still allowed.
-  var costs = List.filled((short_charges else 0) + 1, at_end)
   for call in reverse 0..day.calls.size {
-    costs = List.filled_by(costs.size, allowed => {
-      after_short = if short_charges is none {
-        costs[0]
-      } else {
-        costs.get(allowed - 1) else ruled_out
-      }
-
-      costs_before(day, call, step, costs[allowed], after_short)
-    })
+    after_short = if short_at is some(calls) and not calls.has(call) { ruled_out } else { costs }
+    costs = costs_before(day, call, step, costs, after_short)
   }
 
-  least = costs[costs.size - 1][day.start_level / step]
+  least = costs[day.start_level / step]
   if least < impossible / 2 { least * step } else { none }
 }
 

@@ -4,16 +4,28 @@
 // levels at each call. Then it goes forward with exact levels, and takes the move that looks
 // cheapest. Only the costs are estimates: every move stays inside the workable bands, so no plan is
 // ever missed.
-import ./day { Call, Day, Pace }
+import ./battery { Battery }
+import ./day { Call, Day, Pace, without_waste }
 import ./feasibility { Band, Obstacle }
 import ./outlook { Outlook }
 import ./plan { Plan, Proposal, Stop }
-import ./units { Joules, Seconds }
+import ./units { Joules, Seconds, joules_per_kwh }
 
 type GridSteps = Int where it >= 1
 const default_grid_steps = 1000
 const max_refinements = 30
+
+// A shorter charge than this is a token charge.
 const shortest_useful_charge: Seconds = 10
+const token_grid_steps = 250
+const token_grid_fineness = 16
+
+// Dropping token charges one at a time takes a search of the whole day for each. This limits the
+// stages in all those searches, and so keeps a very long day to seconds.
+const max_retried_stages = 2500
+
+// In joules times price.
+const one_ore = joules_per_kwh * 100
 
 // A cost is mostly money, as joules times price. The two smaller weights settle ties: first for
 // using less energy, and then for keeping the battery fuller.
@@ -21,8 +33,9 @@ const weight_of_money: i128 = 1_000_000_000_000
 const weight_of_energy_used: i128 = 100_000_000
 const weight_of_charge_kept: i128 = 1_000
 
-// A call, the ways to get there, and the levels that it may end with.
-type Stage { paces: List<Pace>, call: Call, band: Band }
+// A call, the ways to get there, and the levels that it may end with. If it may waste energy, the
+// search also tries reaching a target by paces that use more than they need to.
+type Stage { paces: List<Pace>, call: Call, band: Band, may_waste: Bool }
 
 // A stage buys the difference between its target and the level on arrival. So its cost splits into
 // a part that depends only on the target, and one that depends only on the way there.
@@ -36,21 +49,54 @@ fn Stage.cost_of_arrival(self, pace: Pace, arrival: Joules) -> i128 {
 
 // A sailing time and the level to charge to afterward, with what they cost by themselves and
 // together with the rest of the day.
-type Move { sailing: Seconds, target: Joules, cost: i128, cost_to_end: i128 }
+type Move { sailing: Seconds, arrival: Joules, target: Joules, cost: i128, cost_to_end: i128 }
 
-fn stages_of(day: Day) -> List<Stage> {
-  bands = feasibility.bands(day)
+// How long a move may charge for.
+type Charging = any_time | no_time | useful_time
+
+// The highest level that a token charge can reach.
+fn token_limit(battery: Battery, call: Call, arrival: Joules) -> Joules {
+  charger = call.charger else return arrival
+  battery.charged(arrival, charger.power, shortest_useful_charge - 1)
+}
+
+fn stages_of(day: Day, bands: [Band], may_waste: Bool) -> List<Stage> {
   already_there = Pace { sailing: 0, energy: 0, stay: day.calls[0].ends - day.start }
-  List.filled_by(day.calls.size, i => Stage {
-    paces: if i == 0 { [already_there] } else { day.paces(i - 1) },
-    call: day.calls[i],
-    band: bands[i],
+  List.filled_by(day.calls.size, i => {
+    paces: List<Pace> = if i == 0 { [already_there] } else { day.paces(i - 1) }
+    Stage {
+      paces: if may_waste { paces } else { without_waste(paces) },
+      call: day.calls[i],
+      band: bands[i],
+      may_waste,
+    }
   })
+}
+
+// Using more energy only helps if it makes room for a longer charge. So it's not worth trying
+// unless the ferry can arrive somewhere so full that a token charge fills the battery.
+fn can_arrive_nearly_full(day: Day, bands: [Band]) -> Bool {
+  for leg in 0..day.legs.size {
+    thriftiest = day.paces(leg).first() else continue
+    arrival = bands[leg].high - thriftiest.energy
+    if arrival >= day.reserve
+        and token_limit(day.battery, day.calls[leg + 1], arrival) == day.battery.capacity {
+      return true
+    }
+  }
+
+  false
 }
 
 // The cheapest way through a stage, for a ferry that sets out with `level`. The outlook has the
 // cost of each target plus the rest of the day.
-fn best_move(day: Day, stage: Stage, outlook: Outlook, level: Joules) -> Move {
+fn cheapest_move(
+  day: Day,
+  stage: Stage,
+  outlook: Outlook,
+  level: Joules,
+  charging: Charging,
+) -> Move? {
   var best: Move? = none
 
   // The cheapest way to a target is the thriftiest pace that can reach it. So each pace only needs
@@ -64,27 +110,64 @@ fn best_move(day: Day, stage: Stage, outlook: Outlook, level: Joules) -> Move {
     getting_there = stage.cost_of_arrival(pace, arrival)
     if best is some(rival) and rival.cost_to_end <= getting_there + outlook.least { break }
 
-    fullest = stage.call.fullest(day.battery, arrival, pace.stay)
-    if fullest < untried { continue }
+    fullest = if charging is :no_time {
+      arrival
+    } else {
+      stage.call.fullest(day.battery, arrival, pace.stay)
+    }
 
-    target = outlook.cheapest(max(arrival, untried), fullest)
-    untried = fullest + 1
+    if fullest < untried { continue }
+    emptiest = if charging is :useful_time {
+      token_limit(day.battery, stage.call, arrival) + 1
+    } else {
+      arrival
+    }
+
+    if fullest < emptiest { continue }
+
+    target = outlook.cheapest(max(emptiest, untried), fullest)
+    if not stage.may_waste { untried = fullest + 1 }
     cost_to_end = getting_there + target.cost
     if best is some(rival) and rival.cost_to_end <= cost_to_end { continue }
     cost = getting_there + stage.cost_of_target(target.level)
-    best = Move { sailing: pace.sailing, target: target.level, cost, cost_to_end }
+    best = Move { sailing: pace.sailing, arrival, target: target.level, cost, cost_to_end }
   }
 
-  best else panic("every level in a band leads into the next band")
+  best
+}
+
+// The same, for any length of charge, but a token charge costs `penalty` more.
+fn best_move(day: Day, stage: Stage, outlook: Outlook, level: Joules, penalty: i128) -> Move {
+  var best = cheapest_move(day, stage, outlook, level, :any_time)
+    else panic("every level in a band leads into the next band")
+  if penalty == 0
+      or not (best.arrival < best.target <= token_limit(day.battery, stage.call, best.arrival)) {
+    return best
+  }
+
+  best.cost += penalty
+  best.cost_to_end += penalty
+  for charging in [Charging.no_time, :useful_time] {
+    other = cheapest_move(day, stage, outlook, level, charging) else continue
+    if other.cost_to_end < best.cost_to_end { best = other }
+  }
+
+  best
 }
 
 // Returns a move for each stage. `grid_at` gives the levels to sample, by the stage's index.
-fn search(day: Day, stages: [Stage], grid_at: fn(Size) -> List<Int>) -> List<Move> {
+fn search(
+  day: Day,
+  stages: [Stage],
+  penalties: [i128],
+  grid_at: fn(Size) -> List<Int>,
+) -> List<Move> {
   var outlooks = Deque<Outlook>()
   for i, stage in reverse stages {
     outlook = Outlook(stage.band, grid_at(i), level => {
       next = outlooks.first() else return stage.cost_of_target(level)
-      stage.cost_of_target(level) + best_move(day, stages[i + 1], next, level).cost_to_end
+      stage.cost_of_target(level)
+        + best_move(day, stages[i + 1], next, level, penalties[i + 1]).cost_to_end
     })
 
     outlooks.push_front(outlook)
@@ -92,7 +175,9 @@ fn search(day: Day, stages: [Stage], grid_at: fn(Size) -> List<Int>) -> List<Mov
 
   var moves = List<Move>()
   for i, stage in stages {
-    moves.push(best_move(day, stage, outlooks[i], moves.last()?.target else day.start_level))
+    moves.push(
+      best_move(day, stage, outlooks[i], moves.last()?.target else day.start_level, penalties[i])
+    )
   }
 
   moves
@@ -102,32 +187,58 @@ fn even_grid(band: Band, steps: GridSteps) -> List<Int> {
   List.filled_by(steps, i => band.low + (band.high - band.low) * i / steps)
 }
 
-// A grid that's one joule fine at `center`, and twice as coarse with each step away from it.
-fn grid_around(center: Joules, band: Band) -> List<Int> {
+// A grid that's one joule fine at `center`. Further out, a step is its distance from there,
+// divided by `fineness`.
+fn grid_around(center: Joules, band: Band, fineness: GridSteps) -> List<Int> {
   var grid: List<Int> = [center], offset = 1
   while offset < band.high - band.low {
     grid.extend([center - offset, center + offset])
-    offset *= 2
+    offset += max(offset / fineness, 1)
   }
 
   grid
 }
 
-// An even grid finds the shape of the plan, but leaves slivers of charge to be bought at the wrong
-// quay. Searching again around the plan, for as long as that helps, gets rid of those.
-fn propose(day: Day, steps: GridSteps) -> Proposal {
-  stages = stages_of(day)
-  var moves = search(day, stages, i => even_grid(stages[i].band, steps))
+// A first search finds the shape of the plan, but leaves slivers of charge to be bought at the
+// wrong quay. Searching again around the plan, for as long as that helps, gets rid of those.
+fn refine(day: Day, stages: [Stage], penalties: [i128], take moves: List<Move>) -> Plan {
   for _ in 0..max_refinements {
-    refined = search(day, stages, i => grid_around(moves[i].target, stages[i].band))
+    refined = search(day, stages, penalties, i => grid_around(moves[i].target, stages[i].band, 1))
     if refined.sum(move => move.cost) >= moves.sum(move => move.cost) { break }
     moves = refined
   }
 
-  Proposal {
+  checked(day, Proposal {
     sailings: moves[1..].map(move => move.sailing),
     levels: moves.map(move => move.target),
-  }
+  })
+}
+
+// The very cheapest plan that the search finds, which may have token charges.
+fn least_cost_plan(day: Day, bands: [Band], steps: GridSteps) -> Plan {
+  stages = stages_of(day, bands, may_waste: false)
+  penalties = List.filled(stages.size, i128(0))
+  refine(
+    day,
+    stages,
+    penalties,
+    search(day, stages, penalties, i => even_grid(stages[i].band, steps)),
+  )
+}
+
+// The cheapest plan if a token charge counts for more than the whole allowance, except at the
+// excused calls. Avoiding one mostly shifts only a little charge, so the grid is finest near the
+// plan that has them.
+fn penalized_plan(day: Day, stages: [Stage], cheapest: Plan, excused: [Size]) -> Plan {
+  penalty = (2 * allowance(day, cheapest) + one_ore) * weight_of_money
+  penalties = List.filled_by(stages.size, i => if excused.has(i) { 0 } else { penalty })
+  moves = search(day, stages, penalties, i => {
+    band = stages[i].band
+    grid_around(cheapest.stops[i].end.level, band, token_grid_fineness)
+      + even_grid(band, token_grid_steps)
+  })
+
+  refine(day, stages, penalties, moves)
 }
 
 fn checked(day: Day, proposal: Proposal) -> Plan {
@@ -136,23 +247,14 @@ fn checked(day: Day, proposal: Proposal) -> Plan {
   plan.follow(day, proposal) else panic("the search proposed a plan that breaks a rule")
 }
 
-fn is_token_charge(stop: Stop) -> Bool { 0 < stop.charging < shortest_useful_charge }
-
-// The same day without the chargers that the plan hardly uses, as far as it can do without them.
-// The unused ones go too, or a token charge would just move to one of those.
-fn without_token_chargers(day: Day, found: Plan) -> Day {
-  var reduced = day
+// The calls at which the plan has a token charge.
+fn token_calls(found: Plan) -> List<Size> {
+  var calls = List<Size>()
   for i, stop in found.stops {
-    if stop.charging == 0 { reduced.calls[i].charger = none }
+    if 0 < stop.charging < shortest_useful_charge { calls.push(i) }
   }
 
-  for i, stop in found.stops {
-    if not is_token_charge(stop) { continue }
-    charger = reduced.calls[i].charger.take()
-    if not feasibility.is_workable(reduced) { reduced.calls[i].charger = charger }
-  }
-
-  reduced
+  calls
 }
 
 // In joules times price.
@@ -160,6 +262,32 @@ fn bill(day: Day, found: Plan) -> i128 {
   var total: i128 = 0
   for i, stop in found.stops { total += i128(stop.bought()) * day.calls[i].price() }
   total
+}
+
+// What it may cost to drop the token charges of the very cheapest plan.
+fn allowance(day: Day, cheapest: Plan) -> i128 { bill(day, cheapest) / 1000 }
+
+// Drops all the token charges that the day can do without. If that's more than the allowance pays
+// for, it drops them one at a time, from the shortest.
+fn without_tokens(day: Day, bands: [Band], cheapest: Plan) -> Plan {
+  tokens = token_calls(cheapest).sorted_by(call => cheapest.stops[call].charging)
+  if tokens.is_empty() { return cheapest }
+
+  stages = stages_of(day, bands, may_waste: can_arrive_nearly_full(day, bands))
+  budget = bill(day, cheapest) + allowance(day, cheapest)
+  tidiest = penalized_plan(day, stages, cheapest, excused: [])
+  if token_calls(tidiest).size >= tokens.size { return cheapest }
+  if bill(day, tidiest) <= budget { return tidiest }
+
+  var best = cheapest
+  for call in tokens.first_items(max_retried_stages / stages.size) {
+    left = token_calls(best)
+    if left.size == 1 or not left.has(call) { continue }
+    tidier = penalized_plan(day, stages, cheapest, excused: left.filter(other => other != call))
+    if token_calls(tidier).size < left.size and bill(day, tidier) <= budget { best = tidier }
+  }
+
+  best
 }
 
 // Returns the cheapest plan that the search finds, or fails with the day's first obstacle.
@@ -177,13 +305,6 @@ pub fn cheapest_plan(day: Day, steps: GridSteps = default_grid_steps) -> Plan {
       and (blamed == 0 or any rival: Plan { feasibility.gets_through(day, rival, blamed - 1) })
   }
 
-  cheapest = checked(day, propose(day, steps))
-  if not cheapest.stops.any(is_token_charge) { return cheapest }
-
-  proposal = propose(without_token_chargers(day, cheapest), steps) catch _ {
-    panic("only chargers that the day can do without were taken away")
-  }
-
-  tidy = checked(day, proposal)
-  if bill(day, tidy) * 1000 <= bill(day, cheapest) * 1001 { tidy } else { cheapest }
+  bands = feasibility.bands(day)
+  without_tokens(day, bands, least_cost_plan(day, bands, steps))
 }

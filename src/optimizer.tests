@@ -1,5 +1,6 @@
 import random
 import ./day { Charger, Leg }
+import ./day_file
 import ./exact
 import ./model
 import ./power_curve { Passage }
@@ -75,6 +76,86 @@ test "a token charge stays if it saves more than 0.1%" {
   expect cheapest_plan(Day { ..round_trip(), end_level: kwh(221) }).stops[1].charging == 6
 }
 
+test "a token charge that the day needs is made long enough to be useful" {
+  day = day_file.parse("""
+    battery 1000 kWh
+    reserve 20%
+    taper above 80% 600 kW
+    speed 6 kn 170 kW
+    speed 9 kn 400 kW
+    speed 12 kn 960 kW
+    charger A 2000 kW 1 kr/kWh plugging 60 s
+    charger B 1200 kW 1 kr/kWh plugging 60 s
+    start 05:50 26%
+    leg A 06:00 B 06:22 3.1 nm current 0.6 kn loading 5 min price 1.01 kr/kWh
+    leg B 06:30 A 06:52 3.1 nm current 0.6 kn loading 5 min price 1.10 kr/kWh
+    leg A 07:00 B 07:22 3.1 nm current -0.1 kn loading 5 min price 1.06 kr/kWh
+    end 07:22
+    """)
+  expect cheapest_plan(day).stops.map(stop => stop.charging) == [537, 0, 10, 0]
+}
+
+fn short_charges(found: Plan) -> List<Size> {
+  var calls = List<Size>()
+  for i, stop in found.stops {
+    if stop.charging is 1..=9 { calls.push(i) }
+  }
+
+  calls
+}
+
+// Expects that the plan costs at most 0.1% over the least, and that the exact planner can't do
+// without any of its short charges for that. Returns how many it has.
+fn check_short_charges(day: Day, found: Plan, step: Int = exact.unit) -> Int {
+  least = exact.least_cost(day, step: step) else panic("the day has a plan")
+  budget = least + least / 1000
+  expect least <= cost(day, found) <= budget
+
+  kept = short_charges(found)
+  for call in kept {
+    without = exact.least_cost(day, kept.filter(other => other != call), step)
+    expect not (without is some(total) and total <= budget)
+  }
+
+  kept.size
+}
+
+test "on tiny days, no token charge stays that could be dropped" {
+  // On 437 and 1185, the only way is to use more energy, and so make room for a longer charge.
+  var kept = 0
+  for seed in 0..1500 {
+    day = tiny_day(u64(seed))
+    found = cheapest_plan(day) catch _ { continue }
+    kept += check_short_charges(day, found, step: 1)
+  }
+
+  expect kept > 500
+}
+
+test "if it can't afford to drop every token charge, it drops those that it can" {
+  set_time_limit(120s)
+  var partly_dropped = 0
+  for seed in 0..40 {
+    day = exact.just_short_shuttle(u64(seed), 12)
+    before = short_charges(least_cost_plan(day, feasibility.bands(day), default_grid_steps)).size
+    if 0 < check_short_charges(day, cheapest_plan(day)) < before { partly_dropped += 1 }
+  }
+
+  expect partly_dropped >= 5
+}
+
+test "at full size, no token charge stays that could be dropped" {
+  set_time_limit(120s)
+  first = each(0, 200, 400)
+  for seed in first..first + 200 {
+    day = exact.round_day(u64(seed), 3)
+    found = cheapest_plan(day) catch _ { continue }
+
+    // The exact planner is slow, and has nothing to look for in a plan with no short charge.
+    if not short_charges(found).is_empty() { _ = check_short_charges(day, found) }
+  }
+}
+
 test "the cost is the least that trying every plan finds" {
   var workable = 0
   for seed in 0..3000 {
@@ -122,6 +203,6 @@ test "at full size, the search comes within 0.01% of the exact planner" {
   day = exact.round_day(u64(seed), if seed == 0 { 34 } else { 3 + seed % 4 })
   least = exact.least_cost(day) else panic("these days are workable")
   expect least
-    <= cost(day, checked(day, propose(day, default_grid_steps)))
+    <= cost(day, least_cost_plan(day, feasibility.bands(day), default_grid_steps))
     <= least + least / 10_000
 }
