@@ -52,10 +52,37 @@ pub fn Day.stay_after(self, leg: Size, sailing: Seconds) -> Seconds {
 // leaves at the next quay.
 pub data Pace { sailing: Seconds, energy: Int, stay: Seconds }
 
+pub spec fn Day.is_pace(self, leg: Int, pace: Pace) -> Bool {
+  0 <= leg < @legs.size
+    and pace.sailing <= @longest_sailing(leg)
+    and @curve.energy(@legs[leg].passage, pace.sailing) == pace.energy
+    and pace.stay == @stay_after(leg, pace.sailing)
+}
+
+pub spec fn is_thriftiest_first(paces: [Pace]) -> Bool {
+  every j in 0..paces.size {
+    every i in 0..j { paces[i].energy <= paces[j].energy }
+  }
+}
+
 // Every way to sail the leg on time, from the thriftiest. Of equals, the faster comes first.
 pub fn Day.paces(self, leg: Size) -> List<Pace> {
+  require leg < @legs.size
+  claim never panics
+  claim every pace in result { @is_pace(leg, pace) }
+  claim every pace: Pace {
+    if @is_pace(leg, pace) { result.has(pace) }
+  }
+
+  claim is_thriftiest_first(result)
+
   var found = List<Pace>()
   for sailing in 0..@longest_sailing(leg) + 1 {
+    invariant every pace in found { @is_pace(leg, pace) }
+    invariant every pace: Pace {
+      if @is_pace(leg, pace) and pace.sailing < sailing { found.has(pace) }
+    }
+
     energy = @curve.energy(@legs[leg].passage, sailing) else continue
     found.push(Pace { sailing, energy, stay: @stay_after(leg, sailing) })
   }
@@ -65,8 +92,21 @@ pub fn Day.paces(self, leg: Size) -> List<Pace> {
 
 // Leaves out a pace if a faster one uses no more energy, as happens at low speed against a current.
 pub fn without_waste(paces: [Pace]) -> List<Pace> {
+  proved require is_thriftiest_first(paces)
+  claim is_thriftiest_first(result)
+  claim every pace in result { paces.has(pace) }
+  claim every pace in paces {
+    any lean in result { lean.energy <= pace.energy and lean.stay >= pace.stay }
+  }
+
   var kept = List<Pace>()
-  for pace in paces {
+  for at, pace in paces {
+    invariant is_thriftiest_first(kept)
+    invariant every lean in kept { paces[..at].has(lean) }
+    invariant every seen in paces[..at] {
+      any lean in kept { lean.energy <= seen.energy and lean.stay >= seen.stay }
+    }
+
     if kept.last() is some(thriftier) and thriftier.stay >= pace.stay { continue }
     kept.push(pace)
   }
@@ -84,6 +124,17 @@ pub fn Call.fullest(self, battery: Battery, from: Joules, stay: Seconds) -> Joul
 
   charger = @charger else return from
   battery.charged(from, charger.power, charger.window(stay))
+}
+
+// The highest level that the call can end with, for a ferry that sets out for it with `level` at
+// this pace. It's -1 if the ferry would arrive below the reserve.
+pub spec fn Day.reach(self, call: Call, level: Int, pace: Pace) -> Int {
+  arrival = level - pace.energy
+  if @reserve <= arrival <= @battery.capacity {
+    call.fullest(@battery, arrival, pace.stay)
+  } else {
+    -1
+  }
 }
 
 // Nothing can be bought at a quay with no charger, so its price makes no difference.

@@ -2,9 +2,12 @@
 // leg hands to the next is the battery's level, and a fuller battery is never worse. It's therefore
 // enough to follow the ferry that leaves each quay as full as it can.
 import ./battery { fuller_stays_ahead }
-import ./day { Day }
+import ./day { Day, Pace }
 import ./plan { Crossing, Plan, State, Stop, can_sail, can_stop, is_sound_so_far, is_sound_stop }
-import ./units { Joules, Seconds }
+import ./units { Joules, Seconds, seconds_per_hour }
+
+// A workable day has no more, since each leg takes at least a second.
+pub const max_calls = 48 * seconds_per_hour
 
 pub type Reason =
   | starts_below_reserve
@@ -108,6 +111,13 @@ proof fn reaches_next(day: Day, leg: Size, level: Joules, target: Joules) {
   }
 }
 
+// A ferry that sets out on the leg with `level` can leave the next quay with `goal` or more.
+pub spec fn can_reach(day: Day, leg: Int, level: Int, goal: Int) -> Bool {
+  any pace: Pace {
+    day.is_pace(leg, pace) and day.reach(day.calls[leg + 1], level, pace) >= goal
+  }
+}
+
 // The highest level that a call can end with.
 fn fullest_at(day: Day, call: Size, level: Joules, stay: Seconds) -> Joules {
   require call < day.calls.size, level <= day.battery.capacity
@@ -141,6 +151,13 @@ fn fullest_by(day: Day, leg: Size, level: Joules, sailing: Seconds) -> Joules? {
   require leg < day.legs.size, level <= day.battery.capacity
   claim if result is some(most) { most <= day.battery.capacity }
   claim if result is some(most) { can_sail(day, leg, level, sailing, most) }
+  claim if result is some(most) { can_reach(day, leg, level, most) }
+  claim every pace: Pace {
+    if day.is_pace(leg, pace) and pace.sailing == sailing {
+      day.reach(day.calls[leg + 1], level, pace) == (result else -1)
+    }
+  }
+
   claim every rival: Plan {
     if sets_out_behind(day, rival, leg, level) and rival.crossings[leg].sailing == sailing {
       ends_behind(rival, leg, result)
@@ -149,6 +166,8 @@ fn fullest_by(day: Day, leg: Size, level: Joules, sailing: Seconds) -> Joules? {
 
   used = try day.curve.energy(day.legs[leg].passage, sailing)
   if sailing > day.longest_sailing(leg) or level - used < day.reserve { return none }
+  spec pace = Pace { sailing, energy: used, stay: day.stay_after(leg, sailing) }
+  prove day.is_pace(leg, pace) and day.reach(day.calls[leg + 1], level, pace) >= 0
   fullest_at(day, leg + 1, level - used, day.stay_after(leg, sailing))
 }
 
@@ -164,8 +183,19 @@ fn fullest_after(day: Day, leg: Size, level: Joules) -> Joules? {
     if sets_out_behind(day, rival, leg, level) { ends_behind(rival, leg, result) }
   }
 
+  claim if result is some(most) { can_reach(day, leg, level, most) }
+  claim not can_reach(day, leg, level, (result else -1) + 1)
+  claim never panics
+
   var best: Joules? = none
   for sailing in 0..day.longest_sailing(leg) + 1 {
+    invariant if best is some(most) { can_reach(day, leg, level, most) }
+    invariant every pace: Pace {
+      if day.is_pace(leg, pace) and pace.sailing < sailing {
+        day.reach(day.calls[leg + 1], level, pace) <= (best else -1)
+      }
+    }
+
     invariant if best is some(most) {
       any tried: Seconds { can_sail(day, leg, level, tried, most) }
     }
@@ -192,6 +222,22 @@ fn diagnose(day: Day, leg: Size, level: Joules) -> Reason {
   :short_of_charge(level, thriftiest.energy)
 }
 
+// The day can begin and end, and no call can end with more than its level here.
+spec fn are_fullest(day: Day, levels: [Joules]) -> Bool {
+  first = day.calls[0]
+  levels.size == day.calls.size <= max_calls
+    and day.start_level >= day.reserve
+    and day.start + first.loading <= first.ends
+    and levels[0] == first.fullest(day.battery, day.start_level, first.ends - day.start)
+    and levels[day.legs.size] >= max(day.end_level, day.reserve)
+    and every level in levels { level <= day.battery.capacity }
+    and every leg in 0..day.legs.size { is_most(day, leg, levels[leg], levels[leg + 1]) }
+}
+
+spec fn is_most(day: Day, leg: Int, level: Int, most: Int) -> Bool {
+  can_reach(day, leg, level, most) and not can_reach(day, leg, level, most + 1)
+}
+
 // Returns the highest level that each call can end with, or fails with the first obstacle.
 fn fullest_levels(day: Day) -> List<Joules> {
   // A leg is never blamed if any plan at all could get through it.
@@ -205,6 +251,9 @@ fn fullest_levels(day: Day) -> List<Joules> {
       and (blamed == 0 or any rival: Plan { gets_through(day, rival, blamed - 1) })
   }
 
+  claim if succeeds { are_fullest(day, result) }
+  claim never panics
+
   first = day.calls[0]
   if day.start_level < day.reserve { fail Obstacle { leg: 0, reason: :starts_below_reserve } }
   if day.start + first.loading > first.ends { fail Obstacle { leg: 0, reason: :no_time_to_load } }
@@ -213,6 +262,11 @@ fn fullest_levels(day: Day) -> List<Joules> {
   var levels: List<Joules> = [level]
   proof reaches_first(day, level)
   for leg in 0..day.legs.size {
+    invariant levels.size == leg + 1 and levels[leg] == level >= day.reserve
+    invariant day.calls[leg].ends >= leg
+    invariant levels[0] == first.fullest(day.battery, day.start_level, first.ends - day.start)
+    invariant every each in levels { each <= day.battery.capacity }
+    invariant every i in 0..leg { is_most(day, i, levels[i], levels[i + 1]) }
     invariant is_reached(day, leg, level)
     invariant leg < 2 or any rival: Plan { gets_through(day, rival, leg - 2) }
     invariant every rival: Plan {
@@ -235,33 +289,58 @@ fn fullest_levels(day: Day) -> List<Joules> {
   levels
 }
 
-pub fn is_workable(day: Day) -> Bool {
-  _ = fullest_levels(day) catch _ { return false }
-  true
-}
-
 // The levels that a call can end with in a workable plan. With less than `low` the rest of the day
 // can't be sailed, and more than `high` can't be reached.
 pub data Band { low: Joules, high: Joules } where low <= high
 
+// From the bottom of one band the ferry can get into the next, and from the top it can't overshoot.
+pub spec fn leads_into(day: Day, leg: Int, from: Band, to: Band) -> Bool {
+  can_reach(day, leg, from.low, to.low) and not can_reach(day, leg, from.high, to.high + 1)
+}
+
+// The bands lead from the day's start to its end.
+pub spec fn are_workable(day: Day, found: [Band]) -> Bool {
+  first = day.calls[0]
+  found.size == day.calls.size <= max_calls
+    and day.start_level >= day.reserve
+    and day.start + first.loading <= first.ends
+    and found[0].high == first.fullest(day.battery, day.start_level, first.ends - day.start)
+    and found[day.legs.size].low >= day.end_level
+    and every band in found { band.high <= day.battery.capacity }
+    and every leg in 0..day.legs.size { leads_into(day, leg, found[leg], found[leg + 1]) }
+}
+
 // Returns a band for each call, or fails with the first obstacle.
 pub fn bands(day: Day) -> List<Band> {
+  claim if succeeds { are_workable(day, result) }
+  claim never panics
+
   highs = fullest_levels(day)
-  var low = max(day.end_level, day.reserve)
-  var found: List<Band> = [Band { low, high: highs[day.legs.size] }]
+  var found = highs.map(high => Band { low: high, high })
+  found[day.legs.size].low = max(day.end_level, day.reserve)
   for leg in reverse 0..day.legs.size {
-    low = least_to_reach(day, leg, low, highs[leg])
-    found.push(Band { low, high: highs[leg] })
+    invariant found.size == highs.size and found[day.legs.size].low >= day.end_level
+    invariant every i, band in found { band.high == highs[i] }
+    invariant every i in leg..day.legs.size { leads_into(day, i, found[i], found[i + 1]) }
+
+    found[leg].low = least_to_reach(day, leg, found[leg + 1].low, highs[leg])
   }
 
-  found.reversed()
+  found
 }
 
 // The least level to set out on the leg with, if the next call is to end with `goal` or more.
 // `plenty` is known to be enough.
 fn least_to_reach(day: Day, leg: Size, goal: Joules, plenty: Joules) -> Joules {
+  require leg < day.legs.size, plenty <= day.battery.capacity
+  proved require can_reach(day, leg, plenty, goal)
+  claim result <= plenty and can_reach(day, leg, result, goal)
+  claim never panics
+
   var low: Joules = 0, high = plenty
   while low < high {
+    invariant high <= plenty and can_reach(day, leg, high, goal)
+
     middle = (low + high) / 2
     if fullest_after(day, leg, middle) is some(reached) and reached >= goal {
       high = middle

@@ -76,6 +76,8 @@ fn energy_between(slower: Point, faster: Point, passage: Passage, sailing: Secon
 // Returns the joules that the passage takes, rounded up, or none if sailing it in that time needs a
 // speed outside the curve.
 pub fn PowerCurve.energy(self, passage: Passage, sailing: Seconds) -> Int? {
+  claim never panics
+
   // Every speed from the curve's slowest to its fastest can be sailed, and no other.
   claim (result is not none)
     == sails_between(@points[0], @points[@points.size - 1], passage, sailing)
