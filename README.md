@@ -96,5 +96,5 @@ that no card is made without that check, and that in any plan that passes it:
 ## The code
 
 src/day_file.stet reads a day, src/feasibility.stet finds the first failing leg, src/optimizer.stet
-searches, src/plan.stet checks the answer, and src/card.stet lays it out. [NOTES.md](NOTES.md) has
-the open questions and the finer rules.
+searches, a step of src/stage.stet at a time, src/plan.stet checks the answer, and src/card.stet lays
+it out. [NOTES.md](NOTES.md) has the open questions and the finer rules.

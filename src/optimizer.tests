@@ -1,5 +1,5 @@
 import random
-import ./day { Charger, Leg }
+import ./day { Call, Charger, Leg }
 import ./day_file
 import ./exact
 import ./model
