@@ -1,5 +1,5 @@
 // A day's service as the crew entered it: the ferry, its timetable and the chargers.
-import ./battery { Battery }
+import ./battery { Battery, fuller_stays_ahead }
 import ./power_curve { Passage, PowerCurve }
 import ./units { Joules, Price, Seconds, Watts }
 
@@ -134,6 +134,25 @@ pub spec fn Day.reach(self, call: Call, level: Int, pace: Pace) -> Int {
     call.fullest(@battery, arrival, pace.stay)
   } else {
     -1
+  }
+}
+
+// A ferry that arrives with no less, and no later, can leave with no less.
+pub proof fn reaches_no_less(day: Day, call: Call, low: Int, worse: Pace, high: Int, better: Pace) {
+  require low - worse.energy <= high - better.energy <= day.battery.capacity,
+    worse.stay <= better.stay
+  claim day.reach(call, low, worse) <= day.reach(call, high, better)
+
+  if call.charger is some(charger) {
+    fuller_stays_ahead(
+      day.battery.capacity,
+      day.battery.tapers,
+      charger.power,
+      low - worse.energy,
+      charger.window(worse.stay),
+      high - better.energy,
+      charger.window(better.stay),
+    )
   }
 }
 

@@ -80,6 +80,12 @@ pub spec fn can_sail(day: Day, leg: Int, level: Int, sailing: Seconds, target: I
 fn make_stop(day: Day, index: Size, start: State, target: Joules) -> Stop? {
   require index < day.calls.size
   claim if result is some(stop) { stop.start == start and is_sound_stop(day, index, stop) }
+  claim if can_stop(day, index, start.level, day.calls[index].ends - start.time, target)
+      and (index < day.legs.size or target >= day.end_level) {
+    result is not none
+  }
+
+  claim if result is some(stop) { stop.end.level == target }
 
   call = day.calls[index]
   stay = call.ends - start.time
@@ -110,10 +116,22 @@ fn make_crossing(day: Day, index: Size, start: State, sailing: Seconds) -> Cross
   Crossing { start, sailing, end: State { time: start.time + sailing, level: start.level - used } }
 }
 
+// Each step of the proposal can be taken from where the one before it ends.
+pub spec fn can_follow(day: Day, proposal: Proposal) -> Bool {
+  (sailings, levels) = (proposal.sailings, proposal.levels)
+  sailings.size == day.legs.size
+    and levels.size == day.calls.size
+    and can_stop(day, 0, day.start_level, day.calls[0].ends - day.start, levels[0])
+    and levels[day.legs.size] >= day.end_level
+    and every leg, sailing in sailings { can_sail(day, leg, levels[leg], sailing, levels[leg + 1]) }
+}
+
 // Follows a proposal through the day. Returns none if it breaks a rule.
 pub fn follow(day: Day, proposal: Proposal) -> Plan? {
   require proposal.sailings.size == day.legs.size, proposal.levels.size == day.calls.size
   claim if result is some(plan) { is_sound(day, plan) }
+  claim if can_follow(day, proposal) { result is not none }
+  claim never panics
 
   // Nobody is left on the quay by an early departure, or adrift by a flat battery.
   claim if result is some(plan) {
@@ -134,6 +152,7 @@ pub fn follow(day: Day, proposal: Proposal) -> Plan? {
   var plan = Plan { stops: [try make_stop(day, 0, morning, proposal.levels[0])], crossings: [] }
   for i in 0..day.legs.size {
     invariant plan.crossings.size == i and is_sound_so_far(day, plan)
+    invariant plan.stops[i].end.level == proposal.levels[i]
     invariant plan.crossings.sum(crossing => crossing.sailing)
         + plan.stops.sum(stop => stop.loading + stop.waiting)
       == plan.stops[i].end.time - day.start

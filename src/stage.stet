@@ -1,8 +1,9 @@
 // One step of the search: sailing to a call, and charging there.
 import ./battery { Battery }
-import ./day { Call, Day, Pace, without_waste }
-import ./feasibility { Band }
+import ./day { Call, Day, Pace, is_thriftiest_first, reaches_no_less, without_waste }
+import ./feasibility { Band, are_workable }
 import ./outlook { Outlook }
+import ./plan { can_sail, can_stop }
 import ./units { Joules, Seconds }
 
 // A shorter charge than this is a token charge.
@@ -14,23 +15,36 @@ pub const weight_of_money: i128 = 1_000_000_000_000
 const weight_of_energy_used: i128 = 100_000_000
 const weight_of_charge_kept: i128 = 1_000
 
+// No part of a stage's cost is further from zero than this.
+pub const max_part: i128 = 37_000_000_000_000_000_000_000_000_000_000
+pub type CostPart = i128 where -max_part <= it <= max_part
+
 // A call, the ways to get there, and the levels that it may end with. If it may waste energy, the
 // search also tries reaching a target by paces that use more than they need to.
 pub data Stage { paces: List<Pace>, call: Call, band: Band, may_waste: Bool }
 
 // A stage buys the difference between its target and the level on arrival. So its cost splits into
 // a part that depends only on the target, and one that depends only on the way there.
-pub fn Stage.cost_of_target(self, target: Joules) -> i128 {
+pub fn Stage.cost_of_target(self, target: Joules) -> CostPart {
   (weight_of_money * @call.price() - weight_of_charge_kept) * target
 }
 
-fn Stage.cost_of_arrival(self, pace: Pace, arrival: Joules) -> i128 {
-  weight_of_energy_used * pace.energy - weight_of_money * @call.price() * arrival
+fn Stage.cost_of_arrival(self, used: Joules, arrival: Joules) -> CostPart {
+  weight_of_energy_used * used - weight_of_money * @call.price() * arrival
 }
 
 // A sailing time and the level to charge to afterward, with what they cost by themselves and
 // together with the rest of the day.
 pub data Move { sailing: Seconds, arrival: Joules, target: Joules, cost: i128, cost_to_end: i128 }
+
+// Beyond the outlook's, its costs are no larger than so many parts. This rules out overflow.
+pub spec fn Move.has_parts(self, count: Int, outlook: Outlook) -> Bool {
+  -count * max_part <= @cost <= count * max_part and every limit: i128 {
+    if outlook.is_within(limit) {
+      -limit - (count - 1) * max_part <= @cost_to_end <= limit + (count - 1) * max_part
+    }
+  }
+}
 
 // How long a move may charge for.
 type Charging = any_time | no_time | useful_time
@@ -41,22 +55,133 @@ fn token_limit(battery: Battery, call: Call, arrival: Joules) -> Joules {
   battery.charged(arrival, charger.power, shortest_useful_charge - 1)
 }
 
-pub fn stages_of(day: Day, bands: [Band], may_waste: Bool) -> List<Stage> {
-  already_there = Pace { sailing: 0, energy: 0, stay: day.calls[0].ends - day.start }
-  List.filled_by(day.calls.size, i => {
-    paces: List<Pace> = if i == 0 { [already_there] } else { day.paces(i - 1) }
-    Stage {
-      paces: if may_waste { paces } else { without_waste(paces) },
-      call: day.calls[i],
-      band: bands[i],
-      may_waste,
+// The only way to the day's first call.
+fn already_there(day: Day) -> Pace {
+  Pace { sailing: 0, energy: 0, stay: day.calls[0].ends - day.start }
+}
+
+spec fn is_way_to(day: Day, call: Int, pace: Pace) -> Bool {
+  if call == 0 {
+    day.start <= day.calls[0].ends and pace == already_there(day)
+  } else {
+    day.is_pace(call - 1, pace)
+  }
+}
+
+// Each of the paces is a way to the call, and no other way is better than them all.
+spec fn are_ways_to(day: Day, call: Int, paces: [Pace]) -> Bool {
+  is_thriftiest_first(paces)
+    and every pace in paces { is_way_to(day, call, pace) and pace.energy >= 0 }
+    and every other: Pace {
+      if is_way_to(day, call, other) {
+        any pace in paces { pace.energy <= other.energy and pace.stay >= other.stay }
+      }
     }
-  })
+}
+
+fn ways_to(day: Day, call: Size, may_waste: Bool) -> List<Pace> {
+  require call < day.calls.size, day.start <= day.calls[0].ends
+  claim are_ways_to(day, call, result)
+  claim never panics
+
+  if call == 0 { return [already_there(day)] }
+  paces = day.paces(call - 1)
+  if may_waste { paces } else { without_waste(paces) }
+}
+
+// There's a stage for each call of a workable day.
+pub spec fn are_stages(day: Day, stages: [Stage]) -> Bool {
+  are_workable(day, stages.map(stage => stage.band)) and every i, stage in stages {
+    stage.call == day.calls[i] and are_ways_to(day, i, stage.paces)
+  }
+}
+
+pub fn stages_of(day: Day, bands: [Band], may_waste: Bool) -> List<Stage> {
+  proved require are_workable(day, bands)
+  claim are_stages(day, result)
+  claim never panics
+
+  var stages = List<Stage>()
+  for i, band in bands {
+    invariant stages.map(stage => stage.band) == bands[..i]
+    invariant every j, stage in stages {
+      stage.call == day.calls[j] and are_ways_to(day, j, stage.paces)
+    }
+
+    stages.push(Stage { paces: ways_to(day, i, may_waste), call: day.calls[i], band, may_waste })
+  }
+
+  stages
+}
+
+// From `level`, some pace gets into the stage's band, and none gets above it.
+pub spec fn Stage.admits(self, day: Day, level: Int) -> Bool {
+  level <= day.battery.capacity
+    and is_thriftiest_first(@paces)
+    and every pace in @paces {
+      pace.energy >= 0 and day.reach(@call, level, pace) <= @band.high
+    }
+    and any pace in @paces { day.reach(@call, level, pace) >= @band.low }
+}
+
+// The move takes one of the stage's paces from `level`, and charges into the band.
+pub spec fn Stage.allows(self, day: Day, level: Int, move: Move) -> Bool {
+  @band.low <= move.target <= @band.high
+    and day.reserve <= move.arrival <= move.target <= day.battery.capacity
+    and any pace in @paces {
+      pace.sailing == move.sailing
+        and move.arrival == level - pace.energy
+        and move.target <= day.reach(@call, level, pace)
+    }
+}
+
+pub proof fn admits_start(day: Day, stages: [Stage]) {
+  require are_stages(day, stages)
+  claim stages[0].admits(day, day.start_level)
+
+  prove is_way_to(day, 0, already_there(day))
+}
+
+// The search can't strand the ferry: every level in a band leads into the next band.
+pub proof fn admits_band(day: Day, stages: [Stage], leg: Size, level: Int) {
+  require are_stages(day, stages), leg + 1 < stages.size
+  require stages[leg].band.low <= level <= stages[leg].band.high
+  claim stages[leg + 1].admits(day, level)
+
+  (from, next) = (stages[leg].band, stages[leg + 1])
+  prove feasibility.leads_into(day, leg, from, next.band) and from.high <= day.battery.capacity
+  prove next.call == day.calls[leg + 1] and are_ways_to(day, leg + 1, next.paces)
+  prove every pace in next.paces { day.reach(next.call, level, pace) <= next.band.high } by {
+    reaches_no_less(day, next.call, level, pace, from.high, pace)
+  }
+
+  prove every other: Pace {
+    every pace in next.paces {
+      if pace.energy <= other.energy and pace.stay >= other.stay {
+        day.reach(next.call, from.low, other) <= day.reach(next.call, level, pace)
+      }
+    }
+  } by {
+    reaches_no_less(day, next.call, from.low, other, level, pace)
+  }
+}
+
+// A move that a stage allows is one that the check of the plan will accept.
+pub proof fn is_accepted(day: Day, stages: [Stage], index: Size, level: Int, move: Move) {
+  require are_stages(day, stages), index < stages.size, stages[index].allows(day, level, move)
+  claim if index == 0 {
+    can_stop(day, 0, level, day.calls[0].ends - day.start, move.target)
+  } else {
+    can_sail(day, index - 1, level, move.sailing, move.target)
+  }
 }
 
 // Using more energy only helps if it makes room for a longer charge. So it's not worth trying
 // unless the ferry can arrive somewhere so full that a token charge fills the battery.
 pub fn can_arrive_nearly_full(day: Day, bands: [Band]) -> Bool {
+  proved require are_workable(day, bands)
+  claim never panics
+
   for leg in 0..day.legs.size {
     thriftiest = day.paces(leg).first() else continue
     arrival = bands[leg].high - thriftiest.energy
@@ -78,17 +203,38 @@ fn cheapest_move(
   level: Joules,
   charging: Charging,
 ) -> Move? {
+  proved require stage.admits(day, level),
+    outlook.covers(stage.band.low),
+    outlook.covers(stage.band.high)
+  claim if charging is :any_time { result is not none }
+  claim if result is some(move) {
+    stage.allows(day, level, move) and move.has_parts(2, outlook)
+  }
+
+  claim never panics
+
   var best: Move? = none
 
   // The cheapest way to a target is the thriftiest pace that can reach it. So each pace only needs
   // to try the targets that the ones before it couldn't reach.
   var untried: Int = stage.band.low
-  for pace in stage.paces {
+  for at, pace in stage.paces {
+    invariant if best is some(move) {
+      stage.allows(day, level, move) and move.has_parts(2, outlook)
+    }
+
+    invariant untried >= stage.band.low
+    invariant if best is none and charging is :any_time {
+      untried == stage.band.low and every tried in stage.paces[..at] {
+        day.reach(stage.call, level, tried) < stage.band.low
+      }
+    }
+
     arrival = level - pace.energy
     if arrival < day.reserve or untried > stage.band.high { break }
 
     // Each pace costs more than the one before, so once one is hopeless the rest are too.
-    getting_there = stage.cost_of_arrival(pace, arrival)
+    getting_there = stage.cost_of_arrival(pace.energy, arrival)
     if best is some(rival) and rival.cost_to_end <= getting_there + outlook.least { break }
 
     fullest = if charging is :no_time {
@@ -118,9 +264,20 @@ fn cheapest_move(
 }
 
 // The same, for any length of charge, but a token charge costs `penalty` more.
-pub fn best_move(day: Day, stage: Stage, outlook: Outlook, level: Joules, penalty: i128) -> Move {
-  var best = cheapest_move(day, stage, outlook, level, :any_time)
-    else panic("every level in a band leads into the next band")
+pub fn best_move(
+  day: Day,
+  stage: Stage,
+  outlook: Outlook,
+  level: Joules,
+  penalty: CostPart,
+) -> Move {
+  proved require stage.admits(day, level),
+    outlook.covers(stage.band.low),
+    outlook.covers(stage.band.high)
+  claim stage.allows(day, level, result) and result.has_parts(3, outlook)
+  claim never panics
+
+  var best = cheapest_move(day, stage, outlook, level, :any_time) else never
   if penalty == 0
       or not (best.arrival < best.target <= token_limit(day.battery, stage.call, best.arrival)) {
     return best
