@@ -2,15 +2,23 @@
 import printf
 import unicode
 import ./day { Call, Day }
-import ./plan { Plan, Stop, is_sound }
+import ./plan { Plan, Stop, is_sound, takes_time }
 import ./show
 import ./units { Joules, joules_per_kwh }
 
 type Kroner = Decimal(2)
 
 fn cost(call: Call, stop: Stop) -> Kroner {
+  require stop.start.level <= stop.end.level
+
+  // It's the kWh times the price, to the nearest øre. An øre is 360,000,000 in joules times price.
+  claim -180_000_000
+    < result.units * 360_000_000 - (stop.end.level - stop.start.level) * call.price()
+    <= 180_000_000
+  claim never panics
+
   hundredths = stop.bought().mul_div(call.price(), joules_per_kwh * 100, :half_up)
-  Kroner.units(hundredths else panic("the limits on capacity and price keep a cost small"))
+  Kroner.units(hundredths else never)
 }
 
 fn percent(day: Day, level: Joules) -> Text { show.percent(level, day.battery.capacity) }
@@ -29,8 +37,15 @@ fn time_to_spare(day: Day, plan: Plan, leg: Size) -> Int {
 // spare, and then the earliest.
 fn tightest(day: Day, plan: Plan) -> Size {
   require plan.crossings.size == day.legs.size
+  claim never panics
   claim result < plan.crossings.size
   claim every crossing in plan.crossings { plan.crossings[result].end.level <= crossing.end.level }
+  claim every leg, crossing in plan.crossings {
+    if crossing.end.level == plan.crossings[result].end.level {
+      time_to_spare(day, plan, result) < time_to_spare(day, plan, leg)
+        or (time_to_spare(day, plan, result) == time_to_spare(day, plan, leg) and result <= leg)
+    }
+  }
 
   var best: Size = 0
   for leg, crossing in plan.crossings {
@@ -117,12 +132,21 @@ fn tightest_lines(day: Day, plan: Plan) -> Text {
 }
 
 fn totals(day: Day, plan: Plan) -> Text {
+  proved require is_sound(day, plan)
+  claim never panics
+
+  proof takes_time(day, plan, day.legs.size)
   sailing = show.minutes(plan.crossings.sum(crossing => crossing.sailing))
   loading = show.minutes(plan.stops.sum(stop => stop.loading))
   waiting = show.minutes(plan.stops.sum(stop => stop.waiting))
   end = day.calls[day.legs.size].ends
   var paid: Kroner = 0
-  for i, stop in plan.stops { paid += cost(day.calls[i], stop) }
+  for i, stop in plan.stops {
+    invariant 0 <= paid.units <= i * 100_000_000_000
+
+    paid += cost(day.calls[i], stop)
+  }
+
   """
     THE DAY: {show.clock(day.start)} to {show.clock(end)}
     Sailing {sailing} + loading {loading} + waiting {waiting} = {show.minutes(end - day.start)} (min:s)
@@ -134,6 +158,7 @@ fn totals(day: Day, plan: Plan) -> Text {
 pub fn render(day: Day, plan: Plan) -> Text {
   // No card can be made for a plan that breaks a rule.
   proved require is_sound(day, plan)
+  claim never panics
 
   [
     heading(day),

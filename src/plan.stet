@@ -60,6 +60,17 @@ pub spec fn is_sound(day: Day, plan: Plan) -> Bool {
   plan.crossings.size == day.legs.size and is_sound_so_far(day, plan)
 }
 
+// Each crossing takes at least a second, which limits how many stops a day can have.
+pub proof fn takes_time(day: Day, plan: Plan, index: Int) {
+  require is_sound(day, plan), 0 <= index < plan.stops.size
+  claim plan.stops[index].end.time >= day.start + index
+
+  if index > 0 {
+    takes_time(day, plan, index - 1)
+    prove plan.crossings[index - 1].sailing > 0
+  }
+}
+
 // A ferry that reaches the call with `level`, and stays for `stay`, can leave with `target`.
 pub spec fn can_stop(day: Day, call: Int, level: Int, stay: Int, target: Int) -> Bool {
   0 <= call < day.calls.size
