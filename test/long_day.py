@@ -1,17 +1,11 @@
 #!/usr/bin/env python3
-"""Plans the longest day that a file can hold, and checks the rules on the card as it's printed."""
+"""Plans the longest day that a file can hold, and audits the card as it's printed."""
 import os
 import subprocess
 
+from audit import audit, clock
+
 DAY = 48 * 3600 - 1
-
-
-def clock(time):
-    return f"{time // 3600:02}:{time // 60 % 60:02}:{time % 60:02}"
-
-
-def seconds(text):
-    return sum(int(part) * 60**place for place, part in enumerate(reversed(text.split(":"))))
 
 
 def day_file(timetable, loading):
@@ -34,26 +28,8 @@ def check(leg_count):
     gap = DAY // (leg_count + 1)
     loading = gap // 8
     timetable = [(i * gap, i * gap + gap * 5 // 6) for i in range(1, leg_count + 1)]
-    card = subprocess.check_output(
-        [os.environ["PROGRAM"], "-"], input=day_file(timetable, loading), text=True
-    )
-    crossings, stops = (
-        [row.split() for row in table.splitlines()[2:]] for table in card.split("\n\n")[1:3]
-    )
-    assert len(crossings) == leg_count and len(stops) == leg_count + 1
-
-    now = 0
-    for i, (_, _, begins, loads, waits, *_) in enumerate(stops):
-        assert seconds(begins) == now
-        now += seconds(loads) + seconds(waits)
-        if i < leg_count:
-            _, _, _, departs, _, _, _, sailing, arrives, level = crossings[i]
-            assert seconds(loads) == loading
-            assert now == seconds(departs) == timetable[i][0]
-            now += seconds(sailing)
-            assert now == seconds(arrives) <= timetable[i][1]
-            assert float(level.rstrip("%")) >= 20
-    assert now == DAY
+    text = day_file(timetable, loading)
+    audit(text, subprocess.check_output([os.environ["PROGRAM"], "-"], input=text, text=True))
 
 
 check(96)

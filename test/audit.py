@@ -1,0 +1,230 @@
+"""Checks every figure on a printed card against the day file, in exact fractions.
+
+It works from README.md and NOTES.md, and shares nothing with the program. A card only shows rounded
+levels, so the audit carries the range of joules that agrees with all that it has read so far. The
+card is wrong if that range is ever empty. Quay names have to be single words.
+"""
+import re
+from collections import namedtuple
+from fractions import Fraction
+from math import ceil, floor
+
+KWH = 3_600_000
+HALF = Fraction(1, 2)
+
+Charger = namedtuple("Charger", "power price plugging")
+Call = namedtuple("Call", "quay charger loading ends")
+Leg = namedtuple("Leg", "miles current due")
+
+
+def seconds(text):
+    return sum(int(part) * 60**place for place, part in enumerate(reversed(text.split(":"))))
+
+
+def time_of_day(text):
+    return seconds(text if text.count(":") == 2 else text + ":00")
+
+
+def clock(time):
+    return f"{time // 3600:02}:{time // 60 % 60:02}:{time % 60:02}"
+
+
+def to_hundredths(number):
+    return Fraction(floor(number * 100 + HALF), 100)
+
+
+def number_after(words, keyword, default=0):
+    if keyword not in words:
+        return default
+    at = words.index(keyword)
+    return Fraction(words[at + 1]) * (60 if words[at + 2] == "min" else 1)
+
+
+class Range(namedtuple("Range", "low high")):
+    """The joules that something may be, with both ends included."""
+
+    def __add__(self, other):
+        return Range(self.low + other.low, self.high + other.high)
+
+    def shifted(self, joules):
+        return Range(self.low + joules, self.high + joules)
+
+    def within(self, other):
+        low, high = max(self.low, other.low), min(self.high, other.high)
+        assert low <= high, f"{self} doesn't agree with {other}"
+        return Range(low, high)
+
+
+def rounded_down(number, last_place, joules_each):
+    """The amounts that are shown as this number."""
+    return Range(ceil(number * joules_each), ceil((number + last_place) * joules_each) - 1)
+
+
+def rounded(number, last_place, joules_each):
+    return rounded_down(number - last_place / 2, last_place, joules_each)
+
+
+def shown_kwh(text):
+    return rounded(Fraction(text), Fraction(1, 10), KWH)
+
+
+class Day:
+    def __init__(self, text):
+        lines = {}
+        for line in text.splitlines():
+            if words := line.partition("#")[0].split():
+                lines.setdefault(words[0], []).append(words[1:])
+
+        [start], [end] = lines["start"], lines["end"]
+        self.capacity = int(Fraction(lines["battery"][0][0]) * KWH)
+        self.reserve = self.shown_level(lines["reserve"][0][0]).low
+        self.start, self.start_level = time_of_day(start[0]), self.shown_level(start[1]).low
+        self.end_level = self.shown_level(end[1]).low if end[1:] else 0
+        self.curve = sorted((Fraction(w[0]), Fraction(w[2]) * 1000) for w in lines["speed"])
+        self.tapers = [
+            (self.shown_level(w[1]).low, int(Fraction(w[2]) * 1000)) for w in lines["taper"]
+        ]
+        chargers = {
+            w[0]: Charger(int(Fraction(w[1]) * 1000), Fraction(w[3]), number_after(w, "plugging"))
+            for w in lines.get("charger", [])
+        }
+
+        self.calls, self.legs = [], []
+        for quay, departs, to, due, miles, *rest in lines["leg"]:
+            if charger := chargers.get(quay):
+                charger = charger._replace(price=number_after(rest, "price", charger.price))
+            loading = number_after(rest, "loading")
+            self.calls.append(Call(quay, charger, loading, time_of_day(departs)))
+            self.legs.append(Leg(Fraction(miles), number_after(rest, "current"), time_of_day(due)))
+        self.calls.append(Call(to, chargers.get(to), 0, time_of_day(end[0])))
+
+    def shown_level(self, text):
+        assert text.endswith("%")
+        return rounded_down(Fraction(text[:-1]), Fraction(1, 10), Fraction(self.capacity, 100))
+
+    def power_at(self, knots):
+        for (slow, low), (fast, high) in zip(self.curve, self.curve[1:]):
+            if slow <= knots <= fast:
+                return low + (high - low) * (knots - slow) / (fast - slow)
+        raise AssertionError(f"{float(knots)} kn is outside the power curve")
+
+    def charged(self, level, charger, time):
+        for _ in range(time):
+            limits = [level + limit if level >= knee else knee for knee, limit in self.tapers]
+            level = min(level + charger.power, self.capacity, *limits)
+        return level
+
+
+class Voyage:
+    """Follows the card's rows through the day."""
+
+    def __init__(self, day):
+        self.day, self.now = day, day.start
+        self.level = Range(day.start_level, day.start_level)
+        self.used = self.paid = 0
+        self.arrivals = []
+
+        # The level of a ferry whose crew goes by the printed times alone.
+        self.level_by_clock = day.start_level
+
+    def stop(self, index, row):
+        day, call = self.day, self.day.calls[index]
+        number, quay, begins, loading, waiting, charging, *purchase = row
+        assert (number, quay) == (str(index + 1) if index < len(day.legs) else "end", call.quay)
+        assert seconds(begins) == self.now and seconds(loading) == call.loading
+        assert self.now + call.loading + seconds(waiting) == call.ends
+        if charging == "-":
+            assert not purchase
+        else:
+            assert 0 < seconds(charging) <= call.ends - self.now - call.charger.plugging
+            self.charge(call.charger, seconds(charging), *purchase)
+        self.now = call.ends
+
+    def charge(self, charger, time, up_to, kwh, kroner):
+        day, bought, cost = self.day, shown_kwh(kwh), Fraction(kroner)
+        if charger.price == 0:
+            assert cost == 0
+        else:
+            bought = bought.within(rounded(cost, Fraction(1, 100), KWH / charger.price))
+
+        # The time is enough, and a second less wouldn't be.
+        in_time = Range(
+            day.charged(self.level.low, charger, time - 1) + 1,
+            day.charged(self.level.high, charger, time),
+        )
+        self.level = (self.level + bought).within(in_time).within(day.shown_level(up_to))
+        self.level_by_clock = day.charged(self.level_by_clock, charger, time)
+        self.paid += cost
+
+    def cross(self, index, row):
+        day, leg, ahead = self.day, self.day.legs[index], self.day.calls[index + 1]
+        *names, departs, before, through_water, over_ground, sailing, arrives, after = row
+        assert names == [str(index + 1), day.calls[index].quay, ahead.quay]
+        assert seconds(departs) == self.now
+        self.now += seconds(sailing)
+        assert seconds(arrives) == self.now <= leg.due
+
+        knots = leg.miles * 3600 / seconds(sailing)
+        assert Fraction(over_ground) == to_hundredths(knots)
+        assert Fraction(through_water) == to_hundredths(knots - leg.current)
+
+        used = ceil(day.power_at(knots - leg.current) * seconds(sailing))
+        self.level = self.level.within(day.shown_level(before)).shifted(-used)
+        self.level = self.level.within(day.shown_level(after))
+        self.level_by_clock -= used
+        assert self.level_by_clock >= day.shown_level(after).low >= day.reserve
+        self.used += used
+        self.arrivals.append((self.level, min(leg.due, ahead.ends - ahead.loading) - self.now))
+
+    def check_tightest(self, text):
+        day = self.day
+        number, quay, departs, to, percent, margin, spare = re.fullmatch(
+            r"TIGHTEST CROSSING: leg (\d+), (\S+) (\S+) to (\S+)\n"
+            r"Arrives with (\S+), (\S+) kWh above the reserve, and (\S+) to spare\.",
+            text,
+        ).groups()
+        index = int(number) - 1
+        call = day.calls[index]
+        assert (quay, seconds(departs), to) == (call.quay, call.ends, day.calls[index + 1].quay)
+
+        level, least_spare = self.arrivals[index]
+        above = rounded_down(Fraction(margin), Fraction(1, 10), KWH)
+        level = level.within(day.shown_level(percent)).within(above.shifted(day.reserve))
+        assert seconds(spare) == least_spare
+        for other, (other_level, other_spare) in enumerate(self.arrivals):
+            assert (level.low, least_spare, index) <= (other_level.high, other_spare, other)
+
+    def check_totals(self, text, crossings, stops):
+        day = self.day
+        start, end, *parts, whole, kwh, kroner = re.fullmatch(
+            r"THE DAY: (\S+) to (\S+)\n"
+            r"Sailing (\S+) \+ loading (\S+) \+ waiting (\S+) = (\S+) \(min:s\)\n"
+            r"Charging (\S+) kWh for (\S+) kr\n",
+            text,
+        ).groups()
+        assert (seconds(start), seconds(end)) == (day.start, day.calls[-1].ends)
+        for part, (rows, column) in zip(parts, [(crossings, 7), (stops, 3), (stops, 4)]):
+            assert seconds(part) == sum(seconds(row[column]) for row in rows)
+        assert sum(map(seconds, parts)) == seconds(whole) == seconds(end) - seconds(start)
+
+        level = self.level.within(shown_kwh(kwh).shifted(day.start_level - self.used))
+        assert min(level.low, self.level_by_clock) >= day.end_level
+        assert Fraction(kroner) == self.paid
+
+
+def audit(day_file, card):
+    day = Day(day_file)
+    heading, *tables, tightest, totals = card.split("\n\n")
+    capacity, reserve = re.search(r"\nBattery (\S+) kWh, reserve (\S+)$", heading).groups()
+    assert (Fraction(capacity) * KWH, day.shown_level(reserve).low) == (day.capacity, day.reserve)
+
+    crossings, stops = ([row.split() for row in table.splitlines()[2:]] for table in tables)
+    assert (len(crossings), len(stops)) == (len(day.legs), len(day.calls))
+
+    voyage = Voyage(day)
+    voyage.stop(0, stops[0])
+    for index, row in enumerate(crossings):
+        voyage.cross(index, row)
+        voyage.stop(index + 1, stops[index + 1])
+    voyage.check_tightest(tightest)
+    voyage.check_totals(totals, crossings, stops)
