@@ -50,6 +50,16 @@ test "a price needs a charger" {
   expect parse(text) fails Mistake { line: 11, message: "there's a price, but Øy has no charger" }
 }
 
+test "a negative price is refused" {
+  expect complaint("2 kr/kWh", "-0.0001 kr/kWh").starts_with("8: expected a price from 0 ")
+  expect complaint("5 min", "5 min price -1 kr/kWh").starts_with("10: expected a price from 0 ")
+}
+
+test "a quay's name may hold a number, but no word of it may begin with one" {
+  expect changed("Øy", "Kai-2").calls[1].quay == "Kai-2"
+  expect complaint("Øy", "Kai 2") == `8: expected "kW", but found "600"`
+}
+
 test "nothing that matters has a default" {
   keyword = each("battery", "reserve", "taper", "speed", "start", "leg", "end")
   expect complaint(keyword, "#").starts_with("0: the day needs")

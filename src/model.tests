@@ -5,6 +5,9 @@ import ./day { Call, Day, Leg }
 // A cost is joules times price.
 pub type Verdict = cheapest(Int) | fails_on(Int)
 
+// What a cost counts: the bill, each joule that's used, and each joule that a call ends with.
+pub data Weights { bill: Int = 1, used: Int = 0, kept: Int = 0 }
+
 pub fn energy(day: Day, leg: Leg, seconds: Int) -> Int? {
   speed = F64(leg.passage.distance * 3600) / F64(seconds) - F64(leg.passage.current)
   for i in 1..day.curve.points.size {
@@ -31,7 +34,15 @@ pub fn one_second_later(day: Day, charger: Int, level: Int) -> Int {
 }
 
 // Records the cost of each level that the ferry can leave with, unless a cheaper way is known.
-fn stay(day: Day, call: Call, arrival: Int, level: Int, spent: Int, edit costs: Map<Int, Int>) {
+fn stay(
+  day: Day,
+  call: Call,
+  arrival: Int,
+  level: Int,
+  spent: Int,
+  weights: Weights,
+  edit costs: Map<Int, Int>,
+) {
   if level < day.reserve or arrival + call.loading > call.ends { return }
   var most = level, price = 0
   if call.charger is some(charger) {
@@ -42,21 +53,29 @@ fn stay(day: Day, call: Call, arrival: Int, level: Int, spent: Int, edit costs: 
   }
 
   for target in level..=most {
-    cost = spent + (target - level) * price
+    cost = spent + (target - level) * price * weights.bill + target * weights.kept
     costs[target] = min(cost, costs.get(target) else cost)
   }
 }
 
-pub fn solve(day: Day) -> Verdict {
+pub fn solve(day: Day, weights: Weights = Weights {}) -> Verdict {
   var costs = Map<Int, Int>()
-  stay(day, day.calls[0], day.start, day.start_level, 0, edit costs)
+  stay(day, day.calls[0], day.start, day.start_level, 0, weights, edit costs)
   for i, leg in day.legs {
     var next = Map<Int, Int>()
     departure = day.calls[i].ends
     for arrival in departure + 1..=leg.due {
       used = energy(day, leg, arrival - departure) else continue
       for level, spent in costs {
-        stay(day, day.calls[i + 1], arrival, level - used, spent, edit next)
+        stay(
+          day,
+          day.calls[i + 1],
+          arrival,
+          level - used,
+          spent + used * weights.used,
+          weights,
+          edit next,
+        )
       }
     }
 

@@ -172,6 +172,20 @@ test "the cost is the least that trying every plan finds" {
   expect workable > 1000
 }
 
+test "of plans that cost the same, it uses the least energy, and then charges soonest" {
+  // A tiny day uses and keeps under 10,000 joules, so each weight only settles the ties of the
+  // last.
+  weights = model.Weights { bill: 100_000_000, used: 10_000, kept: -1 }
+  for seed in 0..1500 {
+    day = tiny_day(u64(seed))
+    :cheapest(least) = model.solve(day, weights) else continue
+    found = least_cost_plan(day, feasibility.bands(day), default_grid_steps)
+    used = found.crossings.sum(crossing => crossing.start.level - crossing.end.level)
+    kept = found.stops.sum(stop => stop.end.level)
+    expect cost(day, found) * weights.bill + used * weights.used + kept * weights.kept == least
+  }
+}
+
 test "even the coarsest grid finds a plan if there is one" (seed: u64) {
   day = tiny_day(seed)
   if model.solve(day) is :cheapest(least) { expect cost(day, cheapest_plan(day, 1)) >= least }
