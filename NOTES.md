@@ -25,11 +25,11 @@
   it's the failing leg, and not the one after it. Time to spare is counted to the earlier of the two.
 - Starting below the reserve fails the first leg, even at a charger. Missing the level asked for at
   the day's end fails the last leg.
-- Of plans that cost the same, the one that uses less energy wins, and then the one that charges sooner.
-- Charges of under 10 seconds are dropped if the day can do without them for at most 0.1% more.
-  That may mean charging elsewhere, or for the full 10 seconds. The 0.1% is for the whole day, and if
-  it doesn't pay for them all, the shortest go first. (Those are then tried one at a time, and a day
-  of over 50 stops gets only 2,500 / stops tries, to keep it quick.)
+- Charges of under 10 seconds are dropped if the day can do without them for at most 0.1% more. That
+  may mean charging elsewhere, or for long enough that the card shows 0:10.
+- The 0.1% is for the whole day. If it doesn't pay for dropping them all, they're tried one at a time
+  from the shortest. A day of over 50 stops gets only 2,500 / stops such tries, since each is a search.
+- Otherwise, of plans that cost the same, the one that uses less energy wins, and then the one that charges sooner.
 - Of crossings that arrive with equal charge, the tightest has the least time to spare, or else is the earliest.
 - Charging has no losses: a charger's power and price are for what reaches the battery.
 - A taper holds all the way to full, so a later taper with a higher power changes nothing.

@@ -51,7 +51,8 @@ It exits with 0 for a card, 1 for no workable plan, 2 for a mistake in the input
 couldn't be written. A day of 48 legs takes about a second.
 
 **The cheapest plan often arrives exactly on the reserve and exactly on time.** Put your margins for
-weather and traffic into the reserve and the arrival times.
+weather and traffic into the reserve and the arrival times. Go by the card's sailing and charging
+times, since its speeds and levels are rounded.
 
 ## The day file
 
@@ -73,25 +74,40 @@ go on past midnight from 24:00 to 47:59:59. A length of time is whole `min` or `
 
 ## What's proved, and what isn't
 
-**Checked on every run.** The search's answer goes through a check before it's printed. It's proved
-that no card is made without that check, and that in any plan that passes it:
+The proofs begin with the day as it was read, and end with the plan that the card is made from. They
+assume that memory doesn't run out, and that Stet's libraries do what they say.
+
+**Proved of every plan.** (It's also checked on every run, and no card is made without that check.)
 - Each departure is exactly on time, after the full loading time, and no arrival is late.
 - The charge is never below the reserve or above the capacity, and the day ends with the level asked for.
 - Sailing, loading and waiting are whole seconds that add up to exactly the day.
-- Each speed is within the power curve, and no stop gains more than its charger can give in the time.
+- Each speed is within the power curve. A crossing uses the curve's power at its speed through the
+  water, times its time, rounded up to a joule.
+- No stop gains more than its charger can give in the time, and above a taper the battery takes no
+  more than that taper's power.
 
-**Proved.**
-- If a leg is named as failing, no plan at all gets through that leg and the stop after it. So a
-  workable day is never reported as unworkable.
-- No crossing arrives with less charge than the one that's chosen as the tightest.
+**Proved of every day.**
+- A workable day gets a plan. The search always ends, and neither it nor laying out the card can crash.
+- If a leg is named as failing, no plan at all gets through that leg and the stop after it, and some
+  plan gets through all the legs before it. "No plan" covers every speed on the curve that sails a leg
+  in whole seconds, and all the charge that the battery can take, except that the second in which it
+  reaches a taper counts only up to that taper.
+- The tightest crossing arrives with the least charge, and ties are settled as NOTES.md says.
+- A stop's cost is its energy times its price, to the nearest øre.
+- Dropping charges of under 10 seconds adds at most 0.1% to the cheapest bill that the search found.
 
 **Only tested.**
-- The formulas for a crossing's energy and for the taper, on which all of the above rests.
-- That the named leg is the first to fail, and that the cost is the least. Both match a planner that
-  tries everything, on thousands of tiny days. At full size the search samples battery levels, so it
-  may miss the very least cost. In the tests, ten times as many samples save under 0.05%.
-- That the search always finds a plan that passes the check, if there is one.
-- Reading the day file, the reason that's given for a failing leg, and the text of the card.
+- That the cost is the least. The search samples battery levels, so it may miss the very least. It
+  matches a planner that tries everything on thousands of tiny days, and so does its choice between
+  plans of equal cost. On 16 full-size days of 3 to 34 legs, with figures round enough for an exact
+  planner, it comes within 0.01% of that planner, before short charges are dropped.
+- That no charge of under 10 seconds stays which the day could afford to drop. The exact planner finds
+  none, on hundreds of tiny and full-size days. This search samples levels too, so it could miss a
+  way that costs very nearly the whole 0.1%.
+- The text of the card. test/audit.py works every figure out again from the day file, as closely as
+  the card's rounding allows, on 43 days of up to 2,000 legs. It also sails each day by the printed
+  times alone, and that never goes below a printed level.
+- Reading the day file, the reason that's given for a failing leg, and the exit codes.
 
 ## The code
 
