@@ -135,6 +135,7 @@ proof fn keeps_to_taper(
   next = max(level, first.level)
   slower = min(power, first.limit)
   if left < 0 {
+    // The time runs out before the first taper.
     prove reached <= first.level <= taper.level
   } else if index == 0 {
     keeps_to_power(capacity, tapers[1..], next, slower, left)
@@ -142,8 +143,6 @@ proof fn keeps_to_taper(
   } else {
     keeps_to_taper(capacity, tapers[1..], index - 1, next, slower, left, charger)
     prove (time - left) * charger >= next - level
-    prove left - max(taper.level - next, 0).ceil_div(charger)
-      <= time - max(taper.level - level, 0).ceil_div(charger)
   }
 }
 
@@ -173,17 +172,7 @@ pub proof fn wastes_no_second(capacity: Int, tapers: [Taper], level: Int, power:
     if left >= 0 {
       wastes_no_second(capacity, tapers[1..], next, slower, left)
       never_drains(capacity, tapers[1..], next, slower, left)
-      never_drains(capacity, tapers[1..], next, slower, left + 1)
       keeps_to_power(capacity, tapers[1..], next, slower, left)
-      prove level_after(capacity, tapers, level, power, time + 1)
-        == level_after(capacity, tapers[1..], next, slower, left + 1)
-      prove level_after(capacity, tapers, level, power, time)
-        == level_after(capacity, tapers[1..], next, slower, left)
-    }
-
-    if left == -1 {
-      never_drains(capacity, tapers[1..], next, slower, 0)
-      keeps_to_power(capacity, tapers[1..], next, slower, 0)
     }
   }
 }

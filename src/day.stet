@@ -78,7 +78,6 @@ pub fn Day.paces(self, leg: Size) -> List<Pace> {
 
   var found = List<Pace>()
   for sailing in 0..@longest_sailing(leg) + 1 {
-    invariant every pace in found { @is_pace(leg, pace) }
     invariant every pace: Pace {
       if @is_pace(leg, pace) and pace.sailing < sailing { found.has(pace) }
     }
@@ -100,13 +99,7 @@ pub fn without_waste(paces: [Pace]) -> List<Pace> {
   }
 
   var kept = List<Pace>()
-  for at, pace in paces {
-    invariant is_thriftiest_first(kept)
-    invariant every lean in kept { paces[..at].has(lean) }
-    invariant every seen in paces[..at] {
-      any lean in kept { lean.energy <= seen.energy and lean.stay >= seen.stay }
-    }
-
+  for pace in paces {
     if kept.last() is some(thriftier) and thriftier.stay >= pace.stay { continue }
     kept.push(pace)
   }

@@ -189,15 +189,10 @@ fn fullest_after(day: Day, leg: Size, level: Joules) -> Joules? {
 
   var best: Joules? = none
   for sailing in 0..day.longest_sailing(leg) + 1 {
-    invariant if best is some(most) { can_reach(day, leg, level, most) }
     invariant every pace: Pace {
       if day.is_pace(leg, pace) and pace.sailing < sailing {
         day.reach(day.calls[leg + 1], level, pace) <= (best else -1)
       }
-    }
-
-    invariant if best is some(most) {
-      any tried: Seconds { can_sail(day, leg, level, tried, most) }
     }
 
     invariant every rival: Plan {
@@ -264,9 +259,8 @@ fn fullest_levels(day: Day) -> List<Joules> {
   for leg in 0..day.legs.size {
     invariant levels.size == leg + 1 and levels[leg] == level >= day.reserve
     invariant day.calls[leg].ends >= leg
-    invariant levels[0] == first.fullest(day.battery, day.start_level, first.ends - day.start)
-    invariant every each in levels { each <= day.battery.capacity }
-    invariant every i in 0..leg { is_most(day, i, levels[i], levels[i + 1]) }
+
+    // Some plan really has this level, and so the legs before this one can all be sailed.
     invariant is_reached(day, leg, level)
     invariant leg < 2 or any rival: Plan { gets_through(day, rival, leg - 2) }
     invariant every rival: Plan {
@@ -320,7 +314,6 @@ pub fn bands(day: Day) -> List<Band> {
   found[day.legs.size].low = max(day.end_level, day.reserve)
   for leg in reverse 0..day.legs.size {
     invariant found.size == highs.size and found[day.legs.size].low >= day.end_level
-    invariant every i, band in found { band.high == highs[i] }
     invariant every i in leg..day.legs.size { leads_into(day, i, found[i], found[i + 1]) }
 
     found[leg].low = least_to_reach(day, leg, found[leg + 1].low, highs[leg])
@@ -339,8 +332,6 @@ fn least_to_reach(day: Day, leg: Size, goal: Joules, plenty: Joules) -> Joules {
 
   var low: Joules = 0, high = plenty
   while low < high {
-    invariant high <= plenty and can_reach(day, leg, high, goal)
-
     middle = (low + high) / 2
     if fullest_after(day, leg, middle) is some(reached) and reached >= goal {
       high = middle

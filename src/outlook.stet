@@ -51,14 +51,7 @@ pub fn levels_to_sample(band: Band, grid: [Int]) -> List<Joules> {
   claim never panics
 
   var levels: List<Joules> = [band.low]
-  for at, level in grid.sorted() {
-    invariant 1 <= levels.size <= at + 1
-      and levels[0] == band.low
-      and levels[levels.size - 1] <= band.high
-    invariant every j in 0..levels.size {
-      every i in 0..j { levels[i] < levels[j] }
-    }
-
+  for level in grid.sorted() {
     if levels[levels.size - 1] < level < band.high { levels.push(level) }
   }
 
@@ -73,10 +66,6 @@ pub fn Outlook.new(take samples: List<Sample>) -> Outlook {
 
   var slopes = List.filled(samples.size, i128(0)), dips = List<Sample>()
   for i in 0..samples.size - 1 {
-    invariant slopes.size == samples.size and are_rising(dips)
-    invariant every j in 0..i { slopes[j] == slope(samples[j], samples[j + 1]) }
-    invariant every dip in dips { samples.has(dip) and dip.level < samples[i].level }
-
     slopes[i] = slope(samples[i], samples[i + 1])
     if i > 0 and slopes[i - 1] < 0 <= slopes[i] { dips.push(samples[i]) }
   }
@@ -119,11 +108,6 @@ pub fn Outlook.cheapest(self, low: Joules, high: Joules) -> Sample {
 
   var best = @estimate(low)
   for dip in @dips[@dips.partition_point(each => each.level <= low)..] {
-    invariant low <= best.level <= high
-    invariant every limit: i128 {
-      if @is_within(limit) { -limit <= best.cost <= limit }
-    }
-
     if dip.level >= high { break }
     if dip.cost < best.cost { best = dip }
   }

@@ -65,10 +65,7 @@ pub proof fn takes_time(day: Day, plan: Plan, index: Int) {
   require is_sound(day, plan), 0 <= index < plan.stops.size
   claim plan.stops[index].end.time >= day.start + index
 
-  if index > 0 {
-    takes_time(day, plan, index - 1)
-    prove plan.crossings[index - 1].sailing > 0
-  }
+  if index > 0 { takes_time(day, plan, index - 1) }
 }
 
 // A ferry that reaches the call with `level`, and stays for `stay`, can leave with `target`.

@@ -99,8 +99,6 @@ pub fn PowerCurve.energy(self, passage: Passage, sailing: Seconds) -> Int? {
   }
 
   for i in 1..@points.size {
-    invariant i == 1 or not sails_between(@points[0], @points[i - 1], passage, sailing)
-
     if energy_between(@points[i - 1], @points[i], passage, sailing) is some(joules) {
       prove @points[0].speed <= @points[i - 1].speed
       prove @points[i].speed <= @points[@points.size - 1].speed

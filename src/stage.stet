@@ -104,9 +104,6 @@ pub fn stages_of(day: Day, bands: [Band], may_waste: Bool) -> List<Stage> {
   var stages = List<Stage>()
   for i, band in bands {
     invariant stages.map(stage => stage.band) == bands[..i]
-    invariant every j, stage in stages {
-      stage.call == day.calls[j] and are_ways_to(day, j, stage.paces)
-    }
 
     stages.push(Stage { paces: ways_to(day, i, may_waste), call: day.calls[i], band, may_waste })
   }
@@ -149,7 +146,6 @@ pub proof fn admits_band(day: Day, stages: [Stage], leg: Size, level: Int) {
   claim stages[leg + 1].admits(day, level)
 
   (from, next) = (stages[leg].band, stages[leg + 1])
-  prove feasibility.leads_into(day, leg, from, next.band) and from.high <= day.battery.capacity
   prove next.call == day.calls[leg + 1] and are_ways_to(day, leg + 1, next.paces)
   prove every pace in next.paces { day.reach(next.call, level, pace) <= next.band.high } by {
     reaches_no_less(day, next.call, level, pace, from.high, pace)
@@ -219,10 +215,6 @@ fn cheapest_move(
   // to try the targets that the ones before it couldn't reach.
   var untried: Int = stage.band.low
   for at, pace in stage.paces {
-    invariant if best is some(move) {
-      stage.allows(day, level, move) and move.has_parts(2, outlook)
-    }
-
     invariant untried >= stage.band.low
     invariant if best is none and charging is :any_time {
       untried == stage.band.low and every tried in stage.paces[..at] {
