@@ -92,7 +92,8 @@ assume that memory doesn't run out, and that Stet's libraries do what they say.
   plan gets through all the legs before it. "No plan" covers every speed on the curve that sails a leg
   in whole seconds, and all the charge that the battery can take, except that the second in which it
   reaches a taper counts only up to that taper.
-- The tightest crossing arrives with the least charge, and ties are settled as NOTES.md says.
+- The tightest crossing arrives with the least charge, and ties are settled as NOTES.md says. The
+  time to spare, which they go by, is only tested.
 - A stop's cost is its energy times its price, to the nearest øre.
 - Dropping charges of under 10 seconds adds at most 0.1% to the cheapest bill that the search found.
 
