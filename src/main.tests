@@ -67,6 +67,40 @@ test "a day that's short of charge names its first failing leg" with scenarios {
   })
 }
 
+// Twelve minutes at the quay, and then a crossing that takes 100 kWh.
+fn run_one_charge(tapers: Str, charger: Str, start: Str, end: Str) -> CommandResult {
+  run_command("-", input: """
+    battery 1000 kWh
+    reserve 20%
+    {tapers}
+    speed 6 kn 200 kW
+    speed 12 kn 960 kW
+    charger A {charger} 1 kr/kWh
+    start 05:48 {start}
+    leg A 06:00 B 06:30 3 nm loading 5 min
+    end 06:30 {end}
+    """)
+}
+
+test "a taper that's above the charger's power changes nothing" with scenarios {
+  with_tool(() => {
+    card = run_one_charge("taper above 80% 600 kW", "500 kW", "75.1%", "75.1%").stdout
+    expect card.ends_with("Charging 100.0 kWh for 100.00 kr\n")
+
+    steps = List.filled_by(80, i => "taper above {20 + i}% {3900 - 5 * i} kW")
+    long_card = run_one_charge(steps.join("\n"), "3500 kW", "20%", "80%").stdout
+    expect long_card.ends_with("Charging 700.0 kWh for 700.00 kr\n")
+  })
+}
+
+test "charging goes on when it reaches a taper partway through a second" with scenarios {
+  // That's 48 kWh in 345.6 seconds, and 26 kWh in the other 374.4.
+  with_tool(() => {
+    card = run_one_charge("taper above 80% 250 kW", "500 kW", "75.2%", "72.6%").stdout
+    expect card.ends_with("Charging 74.0 kWh for 74.00 kr\n")
+  })
+}
+
 test "input that can't be read exits with 2" with scenarios {
   with_tool(() => {
     expect run_command("x") == bad_input(`"x": no such file or folder`)
