@@ -146,18 +146,18 @@ proof fn keeps_to_taper(
   }
 }
 
-// A second of charging ended at `next` only because of the capacity, the charger or a taper.
-spec fn is_held_back(capacity: Int, tapers: [Taper], power: Int, level: Int, next: Int) -> Bool {
-  next == capacity or next == level + power or any taper in tapers {
-    if level < taper.level { next == taper.level } else { next == level + taper.limit }
-  }
+// A second of charging from `level` to `next` filled the battery, or else gave it no less than the
+// power of the charger, or of a taper that it had reached by then.
+spec fn is_full_second(capacity: Int, tapers: [Taper], power: Int, level: Int, next: Int) -> Bool {
+  next == capacity
+    or next >= level + power
+    or any taper in tapers { next >= taper.level and next >= level + taper.limit }
 }
 
-// The battery takes all that it can in every second, so no day is refused for charge that it could
-// have had.
+// Charging never pauses, not even for part of a second, however many tapers there are.
 pub proof fn wastes_no_second(capacity: Int, tapers: [Taper], level: Int, power: Watts, time: Int) {
   require time >= 0
-  claim is_held_back(
+  claim is_full_second(
     capacity,
     tapers,
     power,

@@ -1,3 +1,5 @@
+import random
+
 const small = Battery {
   capacity: 1000,
   tapers: [Taper { level: 800, limit: 20 }, Taper { level: 900, limit: 7 }],
@@ -31,5 +33,55 @@ test "charging agrees with a count of each second" (from: SmallLevel, charger: S
       800..=899 => min(level + min(charger, 20), 900)
       else => min(level + min(charger, 7), 1000)
     }
+  }
+}
+
+// A joule takes a whole number of these at any power up to 20 W.
+const ticks_per_second = 232_792_560
+
+// The exact time that charging takes, counted a joule at a time. It goes on past full.
+fn ticks_to_charge(battery: Battery, charger: Watts, from: Int, to: Int) -> Int {
+  var ticks = 0
+  for level in from..to {
+    var power = charger
+    for taper in battery.tapers {
+      if taper.level <= level { power = min(power, taper.limit) }
+    }
+
+    ticks += ticks_per_second / power
+  }
+
+  ticks
+}
+
+// It has from no tapers to dozens, which may be less than a second apart, and needn't fall.
+fn drawn_battery(edit rng: random.Rng) -> Battery {
+  var tapers = List<Taper>()
+  density = rng.float().powi(3)
+  for level in 0..100 {
+    if rng.chance(density) {
+      tapers.push(Taper { level, limit: rng.between(max(14 - level / 5, 1), 20) })
+    }
+  }
+
+  Battery { capacity: 100, tapers }
+}
+
+test "charging is exact, to within a joule for each taper that slows it" (seed: u64) {
+  var rng = random.new(seed)
+  battery = drawn_battery(edit rng)
+  (from, charger) = (rng.below(100), rng.between(1, 20))
+  for time in 0..30 {
+    reached = battery.charged(from, charger, time)
+    var power = charger, slowdowns = 0
+    for taper in battery.tapers {
+      if taper.limit < power and from < taper.level <= reached { slowdowns += 1 }
+      power = min(power, taper.limit)
+    }
+
+    ticks = time * ticks_per_second
+    expect ticks_to_charge(battery, charger, from, reached) <= ticks
+    expect reached == battery.capacity
+      or ticks_to_charge(battery, charger, from, reached + max(slowdowns, 1)) > ticks
   }
 }
