@@ -32,6 +32,8 @@
 - Otherwise, of plans that cost the same, the one that uses less energy wins, and then the one that charges sooner.
 - Of crossings that arrive with equal charge, the tightest has the least time to spare, or else is the earliest.
 - Charging has no losses: a charger's power and price are for what reaches the battery.
+- The power drops at the moment that the battery reaches a taper, even partway through a second. The
+  charge that's still to come is then rounded down to a joule.
 - A taper holds all the way to full, so a later taper with a higher power changes nothing.
 - The card rounds battery levels down and charging times up. Each stop's cost is rounded to the øre, and the total is their sum.
 - Quay names and keywords ignore case. No word of a quay's name may begin with a number, so write `Kai-2`.

@@ -26,10 +26,10 @@ That prints a bridge card:
     Leg  Quay       Begins  Loading  Waiting  Charging  Up to    kWh      kr
       1  Lavik    05:40:00     5:00    15:00     19:15  92.1%  221.9  199.69
       2  Oppedal  06:25:00     4:00     1:00         -
-      3  Lavik    06:55:00     5:00     0:00      4:15  80.0%  104.6   94.16
+      3  Lavik    06:55:00     5:00     0:00      4:15  80.0%  104.8   94.30
       4  Måren    07:35:00     3:00     2:00         -
       5  Oppedal  08:04:00     6:00     0:00         -
-      6  Lavik    08:35:00     5:00     0:00      3:43  40.0%   92.6  120.43
+      6  Lavik    08:35:00     5:00     0:00      3:42  40.0%   92.5  120.24
       7  Oppedal  09:05:00     4:00     1:00         -
     end  Lavik    09:35:00     0:00    25:00     16:00  60.0%  400.0  360.00
 
@@ -38,7 +38,7 @@ That prints a bridge card:
 
     THE DAY: 05:40:00 to 10:00:00
     Sailing 184:00 + loading 32:00 + waiting 44:00 = 260:00 (min:s)
-    Charging 819.1 kWh for 774.28 kr
+    Charging 819.1 kWh for 774.23 kr
 
 If no plan works, it names the first failing leg and says why. Here `-` reads standard input:
 
@@ -90,8 +90,8 @@ assume that memory doesn't run out, and that Stet's libraries do what they say.
 - A workable day gets a plan. The search always ends, and neither it nor laying out the card can crash.
 - If a leg is named as failing, no plan at all gets through that leg and the stop after it, and some
   plan gets through all the legs before it. "No plan" covers every speed on the curve that sails a leg
-  in whole seconds, and all the charge that the battery can take, except that the second in which it
-  reaches a taper counts only up to that taper.
+  in whole seconds, and charging that never pauses: each second gives at least the lowest power that
+  applies during it.
 - The tightest crossing arrives with the least charge, and ties are settled as NOTES.md says. The
   time to spare, which they go by, is only tested.
 - A stop's cost is its energy times its price, to the nearest øre.
@@ -105,6 +105,7 @@ assume that memory doesn't run out, and that Stet's libraries do what they say.
 - That no charge of under 10 seconds stays which the day could afford to drop. The exact planner finds
   none, on hundreds of tiny and full-size days. This search samples levels too, so it could miss a
   way that costs very nearly the whole 0.1%.
+- That a second which passes a taper is split exactly between the two powers, to within a joule.
 - The text of the card. test/audit.py works every figure out again from the day file, as closely as
   the card's rounding allows, on 43 days of up to 2,000 legs. It also sails each day by the printed
   times alone, and that never goes below a printed level.

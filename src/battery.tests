@@ -28,11 +28,13 @@ test "charging agrees with a count of each second" (from: SmallLevel, charger: S
   var level: Int = from
   for time in 0..200 {
     expect small.charged(from, charger, time) == level
-    level = match level {
-      0..=799 => min(level + charger, 800)
-      800..=899 => min(level + min(charger, 20), 900)
-      else => min(level + min(charger, 7), 1000)
-    }
+
+    // What a second would add above a taper shrinks with the power.
+    (middle, last) = (min(charger, 20), min(charger, 7))
+    var next = level + if level < 800 { charger } else if level < 900 { middle } else { last }
+    if level < 800 < next { next = 800 + (next - 800) * middle / charger }
+    if level < 900 < next { next = 900 + (next - 900) * last / middle }
+    level = min(next, 1000)
   }
 }
 

@@ -142,9 +142,9 @@ pub proof fn reaches_no_less(day: Day, call: Call, low: Int, worse: Pace, high: 
       day.battery.tapers,
       charger.power,
       low - worse.energy,
-      charger.window(worse.stay),
+      charger.power * charger.window(worse.stay),
       high - better.energy,
-      charger.window(better.stay),
+      charger.power * charger.window(better.stay),
     )
   }
 }

@@ -1,7 +1,8 @@
 // An exact planner for days of a real ferry's size. It tries every sailing time and every level, in
 // units of 100 kJ. On a day whose levels, powers and crossings all come to whole units, nothing is
-// gained by stopping between two, so what it finds is the least cost to the joule. Like the model
-// of tiny days, it calls none of the program's functions.
+// gained by stopping between two. Only a second that passes a taper can end between two units, and
+// the planner rounds that one up, so no plan can cost less than what it finds. Like the model of
+// tiny days, it calls none of the program's functions.
 import random
 import ./battery { Battery, Taper }
 import ./day { Call, Charger, Day, Leg }
@@ -123,7 +124,7 @@ fn costs_before(day: Day, call: Size, step: Int, after: [Int], after_short: [Int
   charger = day.calls[call].charger else Charger { power: 1, price: 0, plugging: longest_stay }
   next = List.filled_by(
     after.size,
-    level => model.one_second_later(day, charger.power, level * step) / step,
+    level => model.one_second_later(day, charger.power, level * step).ceil_div(step),
   )
   ending_long = cheapest_within_a_second(next, charger.price, after)
   ending_short = cheapest_within_a_second(next, charger.price, after_short)

@@ -135,9 +135,9 @@ fn fullest_at(day: Day, call: Size, level: Joules, stay: Seconds) -> Joules {
         day.battery.tapers,
         charger.power,
         stop.start.level,
-        stop.charging,
+        charger.power * stop.charging,
         level,
-        charger.window(stay),
+        charger.power * charger.window(stay),
       )
     }
   }

@@ -25,12 +25,16 @@ pub fn energy(day: Day, leg: Leg, seconds: Int) -> Int? {
 }
 
 pub fn one_second_later(day: Day, charger: Int, level: Int) -> Int {
-  var next = min(level + charger, day.battery.capacity)
+  var next = level + charger, power = charger
   for taper in day.battery.tapers {
-    next = min(next, if level >= taper.level { level + taper.limit } else { taper.level })
+    // What the second would add above the taper shrinks with the power.
+    knee = max(level, taper.level)
+    slower = min(power, taper.limit)
+    if next > knee { next = knee + (next - knee) * slower / power }
+    power = slower
   }
 
-  next
+  min(next, day.battery.capacity)
 }
 
 // Records the cost of each level that the ferry can leave with, unless a cheaper way is known.

@@ -109,10 +109,12 @@ class Day:
         raise AssertionError(f"{float(knots)} kn is outside the power curve")
 
     def charged(self, level, charger, time):
-        for _ in range(time):
-            limits = [level + limit if level >= knee else knee for knee, limit in self.tapers]
-            level = min(level + charger.power, self.capacity, *limits)
-        return level
+        power, left = charger.power, Fraction(time)
+        for knee, limit in sorted(self.tapers):
+            spent = min(left, Fraction(max(knee - level, 0), power))
+            level, power = level + power * spent, min(power, limit)
+            left = Fraction(floor((left - spent) * power), power)  # a whole number of joules
+        return min(int(level + power * left), self.capacity)
 
 
 class Voyage:
