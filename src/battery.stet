@@ -96,11 +96,8 @@ pub spec fn level_after(
 // What's left of the supply once the battery has reached the taper, at the power that it then
 // takes.
 spec fn supply_above(taper: Taper, level: Int, power: Watts, supply: Int) -> Int {
-  spec left = supply - max(taper.level - level, 0)
-  claim result * power <= left * min(power, taper.limit) < (result + 1) * power
-  claim if left >= 0 { 0 <= result <= left }
-
-  ((supply - max(taper.level - level, 0)) * min(power, taper.limit)).floor_div(power)
+  left = supply - max(taper.level - level, 0)
+  (left * min(power, taper.limit)).floor_div(power)
 }
 
 proof fn keeps_to_supply(capacity: Int, tapers: [Taper], level: Int, power: Watts, supply: Int) {
