@@ -2,7 +2,7 @@
 import ./battery { Battery }
 import ./day { Call, Day, Pace, is_thriftiest_first, reaches_no_less, without_waste }
 import ./feasibility { Band, are_workable }
-import ./outlook { Outlook }
+import ./outlook { Outlook, max_cost }
 import ./plan { can_sail, can_stop }
 import ./units { Joules, Seconds }
 
@@ -275,6 +275,8 @@ pub fn best_move(
     return best
   }
 
+  // This bounds the cost to the day's end, so the penalty can't make it overflow.
+  prove outlook.is_within(max_cost)
   best.cost += penalty
   best.cost_to_end += penalty
   for charging in [Charging.no_time, :useful_time] {
