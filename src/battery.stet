@@ -168,10 +168,6 @@ proof fn takes_no_less_time(
   require slower <= power, gap >= 0, left * power <= supply * slower
   require above * slower <= limit * (left - gap)
   claim above * power <= limit * (supply - gap)
-
-  prove (left - gap) * power <= (supply - gap) * slower
-  prove limit * (left - gap) * power <= limit * (supply - gap) * slower
-  prove above * slower * power <= limit * (left - gap) * power
 }
 
 // A second of charging from `level` to `next` filled the battery, or else gave it no less than the
@@ -253,7 +249,6 @@ proof fn completes_second(
   if tapers.first() is some(taper) and level + supply >= taper.level {
     (next, slower) = (max(level, taper.level), min(power, taper.limit))
     left = supply_above(taper, level, power, supply)
-    prove next + left >= start + slower
     completes_second(capacity, tapers[1..], start, next, slower, left)
     keeps_to_supply(capacity, tapers[1..], next, slower, left)
   }

@@ -176,9 +176,6 @@ fn plan_of(day: Day, stages: [Stage], moves: [Move]) -> Plan {
   }
 
   proof is_accepted(day, stages, 0, day.start_level, moves[0])
-  prove every leg, sailing in proposal.sailings {
-    plan.can_sail(day, leg, proposal.levels[leg], sailing, proposal.levels[leg + 1])
-  }
 
   // So the check can't refuse the proposal.
   prove plan.can_follow(day, proposal)
@@ -241,8 +238,6 @@ fn bill(day: Day, found: Plan) -> i128 {
       <= total
       <= if i == 0 { 0 } else { 1_000_000_000_000_000 * found.stops[i - 1].end.time }
 
-    prove i == 0
-      or found.stops[i - 1].end.time <= found.crossings[i - 1].end.time == stop.start.time
     prove 0 <= stop.bought() <= 100_000_000 * (stop.end.time - stop.start.time)
     prove 0 <= stop.bought() * day.calls[i].price() <= stop.bought() * 10_000_000
     total += i128(stop.bought()) * day.calls[i].price()
