@@ -9,6 +9,14 @@
   A ferry without shore power for heat and light needs a reserve that covers them.
 - **What makes a crossing the tightest?** We take the one that arrives with the least charge, and
   not the one with the least time to spare, since a cheap plan uses up the time on most legs.
+- **Do crews unplug by the clock or by the gauge?** We assume the clock, but only README.md says so,
+  and the card doesn't. Its "Up to" level is rounded down, so on the example day a crew that unplugs at
+  40.0% before leg 6 ends leg 7 with 0.7 kWh less than the reserve. If they go by the gauge, it should
+  be rounded up, and would then often show 0.1% more than the crossing's own row.
+- **Is it worth a slower run to drop every short charge that a long day can afford to?** We assume
+  not, and limit the tries (see below). On a shuttle of 120 legs with a small battery, that keeps 40
+  short charges and takes 0.4 s. With no limit it keeps 21 and takes 1.3 s, and the time grows with the
+  square of the stops.
 
 ## Rules that must always hold
 1. The ferry never departs early, and a plan never has it depart or arrive late.
@@ -38,4 +46,5 @@
 - The card rounds battery levels down and charging times up. Each stop's cost is rounded to the øre, and the total is their sum.
 - Quay names and keywords ignore case. No word of a quay's name may begin with a number, so write `Kai-2`.
 - Each leg leaves from where the one before it arrived, and a charger at a quay that no leg calls at is a mistake.
+- A line ends with LF or CR LF. A CR by itself doesn't end one, so a comment runs on past it.
 - Times have no date or zone. On the night that the clocks change, write the whole day in one of the two.

@@ -48,7 +48,7 @@ If no plan works, it names the first failing leg and says why. Here `-` reads st
     The ferry can set out with at most 8.9 kWh above the reserve.
 
 It exits with 0 for a card, 1 for no workable plan, 2 for a mistake in the input, and 3 if the card
-couldn't be written. A day of 48 legs takes about a second.
+couldn't be written. Most days take under a second, and some take several.
 
 **The cheapest plan often arrives exactly on the reserve and exactly on time.** Put your margins for
 weather and traffic into the reserve and the arrival times. Go by the card's sailing and charging
@@ -101,10 +101,11 @@ assume that memory doesn't run out, and that Stet's libraries do what they say.
 - That the cost is the least. The search samples battery levels, so it may miss the very least. It
   matches a planner that tries everything on thousands of tiny days, and so does its choice between
   plans of equal cost. On 16 full-size days of 3 to 34 legs, with figures round enough for an exact
-  planner, it comes within 0.01% of that planner, before short charges are dropped.
+  planner, it comes within 0.01% of a cost that no plan can beat, before short charges are dropped.
 - That no charge of under 10 seconds stays which the day could afford to drop. The exact planner finds
-  none, on hundreds of tiny and full-size days. This search samples levels too, so it could miss a
-  way that costs very nearly the whole 0.1%.
+  none, on hundreds of tiny and full-size days of up to 12 legs. This search samples levels too, so it
+  could miss a way that costs very nearly the whole 0.1%. On a day of over 50 stops it gives up early,
+  and may keep many.
 - That a second which passes a taper is split exactly between the two powers, to within a joule.
 - The text of the card. test/audit.py works every figure out again from the day file, as closely as
   the card's rounding allows, on 43 days of up to 2,000 legs. It also sails each day by the printed
