@@ -101,6 +101,172 @@ test "charging goes on when it reaches a taper partway through a second" with sc
   })
 }
 
+// One crossing. The cheapest plan leaves with 30.98%, and arrives on the reserve.
+const morning = """
+  battery 1000 kWh
+  reserve 20%
+  taper above 80% 600 kW
+  speed 6 kn 170 kW
+  speed 8 kn 300 kW
+  charger Lavik 1200 kW 1 kr/kWh
+  start 05:40 25%
+  leg Lavik 06:00 Oppedal 06:25 3.1 nm loading 5 min
+  end 06:30
+
+  """
+
+const morning_card = """
+  BRIDGE CARD
+  Battery 1000.0 kWh, reserve 20.0%
+
+  CROSSINGS (knots through the water, STW, and over the ground, SOG)
+  Leg  From   To        Departs  Battery   STW   SOG  Sailing   Arrives  Battery
+    1  Lavik  Oppedal  06:00:00    30.9%  7.44  7.44    25:00  06:25:00    20.0%
+
+  STOPS (before each leg; charging overlaps loading and waiting)
+  Leg  Quay       Begins  Loading  Waiting  Charging  Up to   kWh     kr
+    1  Lavik    05:40:00     5:00    15:00      3:00  31.0%  59.8  59.83
+  end  Oppedal  06:25:00     0:00     5:00         -
+  Unplug at the "Up to" level, or sooner if the ferry has to leave.
+
+  TIGHTEST CROSSING: leg 1, Lavik 06:00:00 to Oppedal
+  Arrives with 20.0%, 0.0 kWh above the reserve, and 0:00 to spare.
+
+  THE DAY: 05:40:00 to 06:30:00
+  Sailing 25:00 + loading 5:00 + waiting 20:00 = 50:00 (min:s)
+  Charging 59.8 kWh for 59.83 kr
+
+  """
+
+test "a crew that unplugs at the Up to level has enough for the crossing" with scenarios {
+  with_tool(() => {
+    write_file("day.txt", morning)
+    expect run_command("day.txt") == CommandResult { stdout: morning_card }
+  })
+}
+
+test "an Up to level that's exactly on a tenth stays as it is" with scenarios {
+  with_tool(() => {
+    day = """
+      battery 1000 kWh
+      reserve 20%
+      taper above 80% 600 kW
+      speed 6 kn 170 kW
+      speed 8 kn 300 kW
+      charger Lavik 1200 kW 2 kr/kWh
+      charger Oppedal 1200 kW 1 kr/kWh
+      start 05:40 25%
+      leg Lavik 06:00 Oppedal 06:30 4 nm loading 5 min
+      end 08:00 100%
+      """
+    expect run_command("-", input: day) == CommandResult {
+      stdout: """
+        BRIDGE CARD
+        Battery 1000.0 kWh, reserve 20.0%
+
+        CROSSINGS (knots through the water, STW, and over the ground, SOG)
+        Leg  From   To        Departs  Battery   STW   SOG  Sailing   Arrives  Battery
+          1  Lavik  Oppedal  06:00:00    35.0%  8.00  8.00    30:00  06:30:00    20.0%
+
+        STOPS (before each leg; charging overlaps loading and waiting)
+        Leg  Quay       Begins  Loading  Waiting  Charging   Up to    kWh      kr
+          1  Lavik    05:40:00     5:00    15:00      5:00   35.0%  100.0  200.00
+        end  Oppedal  06:30:00     0:00    90:00     50:00  100.0%  800.0  800.00
+        Unplug at the "Up to" level, or sooner if the ferry has to leave.
+
+        TIGHTEST CROSSING: leg 1, Lavik 06:00:00 to Oppedal
+        Arrives with 20.0%, 0.0 kWh above the reserve, and 0:00 to spare.
+
+        THE DAY: 05:40:00 to 08:00:00
+        Sailing 30:00 + loading 5:00 + waiting 105:00 = 140:00 (min:s)
+        Charging 900.0 kWh for 1000.00 kr
+
+        """,
+    }
+  })
+}
+
+test "a stop that charges for all of its time may end short of its Up to level" with scenarios {
+  with_tool(() => {
+    day = """
+      battery 1000 kWh
+      reserve 20%
+      taper above 80% 600 kW
+      speed 6 kn 170 kW
+      speed 8 kn 300 kW
+      charger Lavik 1000 kW 0.5 kr/kWh plugging 45 s
+      charger Oppedal 1000 kW 2 kr/kWh plugging 45 s
+      start 05:50 25%
+      leg Lavik 06:00 Oppedal 06:25 3.1 nm loading 5 min
+      end 07:00 50%
+      """
+    expect run_command("-", input: day) == CommandResult {
+      stdout: """
+        BRIDGE CARD
+        Battery 1000.0 kWh, reserve 20.0%
+
+        CROSSINGS (knots through the water, STW, and over the ground, SOG)
+        Leg  From   To        Departs  Battery   STW   SOG  Sailing   Arrives  Battery
+          1  Lavik  Oppedal  06:00:00    40.4%  7.44  7.44    25:00  06:25:00    29.4%
+
+        STOPS (before each leg; charging overlaps loading and waiting)
+        Leg  Quay       Begins  Loading  Waiting  Charging  Up to    kWh      kr
+          1  Lavik    05:50:00     5:00     5:00      9:15  40.5%  154.2   77.08
+        end  Oppedal  06:25:00     0:00    35:00     12:21  50.0%  205.7  411.33
+        Unplug at the "Up to" level, or sooner if the ferry has to leave.
+
+        TIGHTEST CROSSING: leg 1, Lavik 06:00:00 to Oppedal
+        Arrives with 29.4%, 94.3 kWh above the reserve, and 0:00 to spare.
+
+        THE DAY: 05:50:00 to 07:00:00
+        Sailing 25:00 + loading 5:00 + waiting 40:00 = 70:00 (min:s)
+        Charging 359.8 kWh for 488.41 kr
+
+        """,
+    }
+  })
+}
+
+test "an Up to level that's just under full is shown as 100.0%" with scenarios {
+  with_tool(() => {
+    day = """
+      battery 137.4 kWh
+      reserve 20%
+      taper above 80% 600 kW
+      speed 6 kn 170 kW
+      speed 8 kn 300 kW
+      charger Lavik 300 kW 1 kr/kWh
+      start 05:40 50%
+      leg Lavik 06:00 Oppedal 06:25 3.1 nm loading 5 min
+      end 06:30
+      """
+    expect run_command("-", input: day) == CommandResult {
+      stdout: """
+        BRIDGE CARD
+        Battery 137.4 kWh, reserve 20.0%
+
+        CROSSINGS (knots through the water, STW, and over the ground, SOG)
+        Leg  From   To        Departs  Battery   STW   SOG  Sailing   Arrives  Battery
+          1  Lavik  Oppedal  06:00:00    99.9%  7.44  7.44    25:00  06:25:00    20.0%
+
+        STOPS (before each leg; charging overlaps loading and waiting)
+        Leg  Quay       Begins  Loading  Waiting  Charging   Up to   kWh     kr
+          1  Lavik    05:40:00     5:00    15:00     13:44  100.0%  68.6  68.61
+        end  Oppedal  06:25:00     0:00     5:00         -
+        Unplug at the "Up to" level, or sooner if the ferry has to leave.
+
+        TIGHTEST CROSSING: leg 1, Lavik 06:00:00 to Oppedal
+        Arrives with 20.0%, 0.0 kWh above the reserve, and 0:00 to spare.
+
+        THE DAY: 05:40:00 to 06:30:00
+        Sailing 25:00 + loading 5:00 + waiting 20:00 = 50:00 (min:s)
+        Charging 68.6 kWh for 68.61 kr
+
+        """,
+    }
+  })
+}
+
 test "input that can't be read exits with 2" with scenarios {
   with_tool(() => {
     expect run_command("x") == bad_input(`"x": no such file or folder`)
