@@ -2,6 +2,7 @@
 import printf
 import unicode
 import ./day { Call, Day }
+import ./gauge
 import ./plan { Plan, Stop, is_sound, takes_time }
 import ./show
 import ./units { Joules, joules_per_kwh }
@@ -103,7 +104,7 @@ fn stops_table(day: Day, plan: Plan) -> Text {
       if stop.charging > 0 { show.minutes(stop.charging) } else { "-" },
     ]
     if stop.charging > 0 {
-      row.append([percent(day, stop.end.level), show.kwh(stop.bought()), "{cost(call, stop)}"])
+      row.append(["{gauge.up_to(day, stop)}%", show.kwh(stop.bought()), "{cost(call, stop)}"])
     }
 
     rows.push(row)

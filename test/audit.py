@@ -126,8 +126,9 @@ class Voyage:
         self.used = self.paid = 0
         self.arrivals = []
 
-        # The level of a ferry whose crew goes by the printed times alone.
-        self.level_by_clock = day.start_level
+        # The levels of two ferries that sail the printed times. One crew charges for the printed
+        # time, and the other until the gauge shows "Up to" or the stop's time runs out.
+        self.level_by_clock = self.level_by_gauge = day.start_level
 
     def stop(self, index, row):
         day, call = self.day, self.day.calls[index]
@@ -138,11 +139,12 @@ class Voyage:
         if charging == "-":
             assert not purchase
         else:
-            assert 0 < seconds(charging) <= call.ends - self.now - call.charger.plugging
-            self.charge(call.charger, seconds(charging), *purchase)
+            window = call.ends - self.now - call.charger.plugging
+            assert 0 < seconds(charging) <= window
+            self.charge(call.charger, window, seconds(charging), *purchase)
         self.now = call.ends
 
-    def charge(self, charger, time, up_to, kwh, kroner):
+    def charge(self, charger, window, time, up_to, kwh, kroner):
         day, bought, cost = self.day, shown_kwh(kwh), Fraction(kroner)
         if charger.price == 0:
             assert cost == 0
@@ -156,6 +158,8 @@ class Voyage:
         )
         self.level = (self.level + bought).within(in_time).within(day.shown_level(up_to))
         self.level_by_clock = day.charged(self.level_by_clock, charger, time)
+        fullest = day.charged(self.level_by_gauge, charger, window)
+        self.level_by_gauge = max(self.level_by_gauge, min(day.shown_level(up_to).low, fullest))
         self.paid += cost
 
     def cross(self, index, row):
@@ -174,7 +178,9 @@ class Voyage:
         self.level = self.level.within(day.shown_level(before)).shifted(-used)
         self.level = self.level.within(day.shown_level(after))
         self.level_by_clock -= used
+        self.level_by_gauge -= used
         assert self.level_by_clock >= day.shown_level(after).low >= day.reserve
+        assert self.level_by_gauge >= day.shown_level(after).low
         self.used += used
         self.arrivals.append((self.level, min(leg.due, ahead.ends - ahead.loading) - self.now))
 
@@ -210,7 +216,7 @@ class Voyage:
         assert sum(map(seconds, parts)) == seconds(whole) == seconds(end) - seconds(start)
 
         level = self.level.within(shown_kwh(kwh).shifted(day.start_level - self.used))
-        assert min(level.low, self.level_by_clock) >= day.end_level
+        assert min(level.low, self.level_by_clock, self.level_by_gauge) >= day.end_level
         assert Fraction(kroner) == self.paid
 
 
