@@ -9,10 +9,6 @@
   A ferry without shore power for heat and light needs a reserve that covers them.
 - **What makes a crossing the tightest?** We take the one that arrives with the least charge, and
   not the one with the least time to spare, since a cheap plan uses up the time on most legs.
-- **Do crews unplug by the clock or by the gauge?** We assume the clock, but only README.md says so,
-  and the card doesn't. Its "Up to" level is rounded down, so on the example day a crew that unplugs at
-  40.0% before leg 6 ends leg 7 with 0.7 kWh less than the reserve. If they go by the gauge, it should
-  be rounded up, and would then often show 0.1% more than the crossing's own row.
 - **Is it worth a slower run to drop every short charge that a long day can afford to?** We assume
   not, and limit the tries (see below). On a shuttle of 120 legs with a small battery, that keeps 40
   short charges and takes 0.4 s. With no limit it keeps 21 and takes 1.3 s, and the time grows with the
@@ -26,6 +22,9 @@
    give and the battery can take in the time at the quay.
 5. A day is refused only if no plan works, and then the first failing leg is named.
 6. No other workable plan is noticeably cheaper.
+7. A crew that sails the card's times, and charges at each charging stop until "Up to" is reached or
+   the stop's time for charging runs out, never goes below the reserve, and ends the day with at least
+   the level asked for. The same goes for a crew that charges for the printed times.
 
 ## Other rules
 - The ferry charges while it loads and waits, so charging isn't a fourth part of the day.
@@ -43,7 +42,10 @@
 - The power drops at the moment that the battery reaches a taper, even partway through a second. The
   charge that's still to come is then rounded down to a joule.
 - A taper holds all the way to full, so a later taper with a higher power changes nothing.
-- The card rounds battery levels down and charging times up. Each stop's cost is rounded to the øre, and the total is their sum.
+- "Up to" is the planned level rounded up to a tenth of a percent, and is never over 100.0%. Every
+  other level is rounded down, on the card and in a refusal.
+- Every card says when to unplug, directly under the `end` row of STOPS, even if it has no charging.
+- The card rounds charging times up. Each stop's cost is rounded to the øre, and the total is their sum.
 - Quay names and keywords ignore case. No word of a quay's name may begin with a number, so write `Kai-2`.
 - Each leg leaves from where the one before it arrived, and a charger at a quay that no leg calls at is a mistake.
 - A line ends with LF or CR LF. A CR by itself doesn't end one, so a comment runs on past it.

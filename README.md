@@ -24,14 +24,15 @@ That prints a bridge card:
 
     STOPS (before each leg; charging overlaps loading and waiting)
     Leg  Quay       Begins  Loading  Waiting  Charging  Up to    kWh      kr
-      1  Lavik    05:40:00     5:00    15:00     19:15  92.1%  221.9  199.69
+      1  Lavik    05:40:00     5:00    15:00     19:15  92.2%  221.9  199.69
       2  Oppedal  06:25:00     4:00     1:00         -
-      3  Lavik    06:55:00     5:00     0:00      4:15  80.0%  104.8   94.30
+      3  Lavik    06:55:00     5:00     0:00      4:15  80.1%  104.8   94.30
       4  Måren    07:35:00     3:00     2:00         -
       5  Oppedal  08:04:00     6:00     0:00         -
-      6  Lavik    08:35:00     5:00     0:00      3:42  40.0%   92.5  120.24
+      6  Lavik    08:35:00     5:00     0:00      3:42  40.1%   92.5  120.24
       7  Oppedal  09:05:00     4:00     1:00         -
     end  Lavik    09:35:00     0:00    25:00     16:00  60.0%  400.0  360.00
+    Unplug at the "Up to" level, or sooner if the ferry has to leave.
 
     TIGHTEST CROSSING: leg 7, Oppedal 09:10:00 to Lavik
     Arrives with 20.0%, 0.0 kWh above the reserve, and 0:00 to spare.
@@ -51,8 +52,13 @@ It exits with 0 for a card, 1 for no workable plan, 2 for a mistake in the input
 couldn't be written. Most days take under a second, and some take several.
 
 **The cheapest plan often arrives exactly on the reserve and exactly on time.** Put your margins for
-weather and traffic into the reserve and the arrival times. Go by the card's sailing and charging
-times, since its speeds and levels are rounded.
+weather and traffic into the reserve and the arrival times. Go by the card's sailing times, since its
+speeds are rounded.
+
+**Charge by the gauge or by the clock: either way works.** Unplug at the "Up to" level, or after the
+printed charging time. "Up to" is rounded up and the other levels down, so it's often 0.1% above the
+same departure's level under CROSSINGS. A stop that charges for all of its time may end just short of
+it, so don't wait for it when the ferry has to leave.
 
 ## The day file
 
@@ -94,6 +100,11 @@ assume that memory doesn't run out, and that Stet's libraries do what they say.
   applies during it.
 - The tightest crossing arrives with the least charge, and ties are settled as NOTES.md says. The
   time to spare, which they go by, is only tested.
+- "Up to" is the planned level rounded up to a tenth of a percent, and is at most 100.0%.
+- A crew that sails the card's times never goes below the reserve, and ends the day with at least the
+  level asked for, if at each charging stop it goes on until "Up to", for the printed time, or until
+  the stop's time for charging runs out. That takes the chargers and the power curve to be as the day
+  file says. That the card prints those figures is only tested.
 - A stop's cost is its energy times its price, to the nearest øre.
 - Dropping charges of under 10 seconds adds at most 0.1% to the cheapest bill that the search found.
 
@@ -109,11 +120,12 @@ assume that memory doesn't run out, and that Stet's libraries do what they say.
 - That a second which passes a taper is split exactly between the two powers, to within a joule.
 - The text of the card. test/audit.py works every figure out again from the day file, as closely as
   the card's rounding allows, on 43 days of up to 2,000 legs. It also sails each day by the printed
-  times alone, and that never goes below a printed level.
+  times, charging once by the clock and once by the gauge, and neither arrives below a printed level.
 - Reading the day file, the reason that's given for a failing leg, and the exit codes.
 
 ## The code
 
 src/day_file.stet reads a day, src/feasibility.stet finds the first failing leg, src/optimizer.stet
 searches, a step of src/stage.stet at a time, src/plan.stet checks the answer, and src/card.stet lays
-it out. [NOTES.md](NOTES.md) has the open questions and the finer rules.
+it out. src/gauge.stet has the "Up to" level, and the proof that a crew can go by the card.
+[NOTES.md](NOTES.md) has the open questions and the finer rules.

@@ -110,7 +110,9 @@ fn stops_table(day: Day, plan: Plan) -> Text {
     rows.push(row)
   }
 
-  "STOPS (before each leg; charging overlaps loading and waiting)\n" + aligned(rows, names: 1)
+  "STOPS (before each leg; charging overlaps loading and waiting)\n"
+    + aligned(rows, names: 1)
+    + "Unplug at the \"Up to\" level, or sooner if the ferry has to leave.\n"
 }
 
 // Lines up a table whose first column is followed by `names` columns of text. The rest are numbers.

@@ -23,6 +23,7 @@ test "the card shows each crossing and each stop" {
       1  Vik   05:50:00     5:00     5:00      8:00  40.0%  80.0  80.00
       2  Øy    06:30:00     5:00     5:00      3:00  36.0%  30.0  60.00
     end  Vik   06:58:00     0:00    22:00         -
+    Unplug at the "Up to" level, or sooner if the ferry has to leave.
 
     TIGHTEST CROSSING: leg 2, Øy 06:40:00 to Vik
     Arrives with 21.0%, 5.0 kWh above the reserve, and 12:00 to spare.

@@ -6,9 +6,15 @@ import ./units { Joules }
 
 type Percent = Decimal(1)
 
-// The stop's "Up to" on the card.
+// The stop's "Up to" on the card. Unlike the other levels it's an order to the crew, so it's
+// rounded up.
 pub fn up_to(day: Day, stop: Stop) -> Percent {
-  Percent.units(stop.end.level * 1000 / day.battery.capacity)
+  spec capacity = day.battery.capacity
+  claim (result.units - 1) * capacity < stop.end.level * 1000 <= result.units * capacity
+  claim if stop.end.level <= capacity { result <= 100 }
+  claim never panics
+
+  Percent.units((stop.end.level * 1000).ceil_div(day.battery.capacity))
 }
 
 // A crew that arrives with `from` has done as the card says, if it leaves with `level`. At a stop

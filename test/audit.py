@@ -11,6 +11,7 @@ from math import ceil, floor
 
 KWH = 3_600_000
 HALF = Fraction(1, 2)
+UNPLUG = 'Unplug at the "Up to" level, or sooner if the ferry has to leave.'
 
 Charger = namedtuple("Charger", "power price plugging")
 Call = namedtuple("Call", "quay charger loading ends")
@@ -60,6 +61,10 @@ def rounded_down(number, last_place, joules_each):
     return Range(ceil(number * joules_each), ceil((number + last_place) * joules_each) - 1)
 
 
+def rounded_up(number, last_place, joules_each):
+    return Range(floor((number - last_place) * joules_each) + 1, floor(number * joules_each))
+
+
 def rounded(number, last_place, joules_each):
     return rounded_down(number - last_place / 2, last_place, joules_each)
 
@@ -98,9 +103,9 @@ class Day:
             self.legs.append(Leg(Fraction(miles), number_after(rest, "current"), time_of_day(due)))
         self.calls.append(Call(to, chargers.get(to), 0, time_of_day(end[0])))
 
-    def shown_level(self, text):
+    def shown_level(self, text, rounding=rounded_down):
         assert text.endswith("%")
-        return rounded_down(Fraction(text[:-1]), Fraction(1, 10), Fraction(self.capacity, 100))
+        return rounding(Fraction(text[:-1]), Fraction(1, 10), Fraction(self.capacity, 100))
 
     def power_at(self, knots):
         for (slow, low), (fast, high) in zip(self.curve, self.curve[1:]):
@@ -156,10 +161,12 @@ class Voyage:
             day.charged(self.level.low, charger, time - 1) + 1,
             day.charged(self.level.high, charger, time),
         )
-        self.level = (self.level + bought).within(in_time).within(day.shown_level(up_to))
+        target = day.shown_level(up_to, rounded_up)
+        assert target.high <= day.capacity
+        self.level = (self.level + bought).within(in_time).within(target)
         self.level_by_clock = day.charged(self.level_by_clock, charger, time)
         fullest = day.charged(self.level_by_gauge, charger, window)
-        self.level_by_gauge = max(self.level_by_gauge, min(day.shown_level(up_to).low, fullest))
+        self.level_by_gauge = max(self.level_by_gauge, min(target.high, fullest))
         self.paid += cost
 
     def cross(self, index, row):
@@ -216,7 +223,8 @@ class Voyage:
         assert sum(map(seconds, parts)) == seconds(whole) == seconds(end) - seconds(start)
 
         level = self.level.within(shown_kwh(kwh).shifted(day.start_level - self.used))
-        assert min(level.low, self.level_by_clock, self.level_by_gauge) >= day.end_level
+        level.within(Range(day.end_level, day.capacity))
+        assert min(self.level_by_clock, self.level_by_gauge) >= day.end_level
         assert Fraction(kroner) == self.paid
 
 
@@ -227,6 +235,7 @@ def audit(day_file, card):
     assert (Fraction(capacity) * KWH, day.shown_level(reserve).low) == (day.capacity, day.reserve)
 
     crossings, stops = ([row.split() for row in table.splitlines()[2:]] for table in tables)
+    assert stops.pop() == UNPLUG.split()
     assert (len(crossings), len(stops)) == (len(day.legs), len(day.calls))
 
     voyage = Voyage(day)
