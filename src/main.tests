@@ -267,6 +267,84 @@ test "an Up to level that's just under full is shown as 100.0%" with scenarios {
   })
 }
 
+test "a comment that ends with a CR doesn't hide the taper after it" with scenarios {
+  with_tool(() => {
+    write_file(
+      "day.txt",
+      """
+        battery 1000 kWh
+        reserve 20%
+        # Near full\rtaper above 80% 100 kW
+        taper above 95% 50 kW
+        speed 6 kn 170 kW
+        speed 8 kn 300 kW
+        charger Oppedal 1200 kW 1 kr/kWh
+        start 05:40 80%
+        leg Lavik 06:00 Oppedal 06:25 3.1 nm loading 5 min
+        end 06:45 90%
+        """,
+    )
+    expect run_command("day.txt") == no_plan(
+      "leg 1, Lavik 06:00:00 to Oppedal",
+      "The day has to end with 90.0%, but after this leg the battery can reach only 82.6%.",
+    )
+  })
+}
+
+test "a file with only CR endings may begin with a comment" with scenarios {
+  with_tool(() => {
+    day = "# Morning\r" + morning.replace("\n", "\r")
+    expect run_command("-", input: day) == CommandResult { stdout: morning_card }
+  })
+}
+
+test "one file may mix the line ends of pasted text" with scenarios {
+  with_tool(() => {
+    day = """
+      # One\u{b}battery 1000 kWh # two\u{c}reserve 20% # three\u{85}taper above 80% 600 kW # four\u{2029}speed 6 kn 170 kW
+      speed 8 kn 300 kW
+      start 05:40 70%
+      leg Lavik 06:00 Oppedal 06:25 3.1 nm loading 5 min
+      # And back\u{2028}leg Oppedal 06:30 Lavik 06:55 3.1 nm loading 5 min
+      end 07:00
+      """
+    expect run_command("-", input: day) == CommandResult {
+      stdout: """
+        BRIDGE CARD
+        Battery 1000.0 kWh, reserve 20.0%
+
+        CROSSINGS (knots through the water, STW, and over the ground, SOG)
+        Leg  From     To        Departs  Battery   STW   SOG  Sailing   Arrives  Battery
+          1  Lavik    Oppedal  06:00:00    70.0%  7.44  7.44    25:00  06:25:00    59.0%
+          2  Oppedal  Lavik    06:30:00    59.0%  7.44  7.44    25:00  06:55:00    48.0%
+
+        STOPS (before each leg; charging overlaps loading and waiting)
+        Leg  Quay       Begins  Loading  Waiting  Charging  Up to  kWh  kr
+          1  Lavik    05:40:00     5:00    15:00         -
+          2  Oppedal  06:25:00     5:00     0:00         -
+        end  Lavik    06:55:00     0:00     5:00         -
+        Unplug at the "Up to" level, or sooner if the ferry has to leave.
+
+        TIGHTEST CROSSING: leg 2, Oppedal 06:30:00 to Lavik
+        Arrives with 48.0%, 280.3 kWh above the reserve, and 0:00 to spare.
+
+        THE DAY: 05:40:00 to 07:00:00
+        Sailing 50:00 + loading 10:00 + waiting 20:00 = 80:00 (min:s)
+        Charging 0.0 kWh for 0.00 kr
+
+        """,
+    }
+  })
+}
+
+test "each line end counts once in a mistake's line number" with scenarios {
+  with_tool(() => {
+    day = "battery 1000 kWh\r\nreserve 20%\r\r\n# The curve\u{2028}speed 6 kn 170 kW\n"
+      + "# Top speed\rspeed 8 kn 300 kV\n"
+    expect run_command("-", input: day) == bad_input(`line 7: expected "kW", but found "kV"`)
+  })
+}
+
 test "input that can't be read exits with 2" with scenarios {
   with_tool(() => {
     expect run_command("x") == bad_input(`"x": no such file or folder`)
