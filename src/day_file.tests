@@ -1,3 +1,4 @@
+import random
 import ./samples { kwh, round_trip, round_trip_file }
 
 fn changed(from: Str, to: Str) -> Day { parse(round_trip_file.replace(from, to)) }
@@ -11,6 +12,69 @@ test "a file is read into a day" {
   expect parse(round_trip_file) == round_trip()
   expect parse("\u{feff}" + round_trip_file.replace("\n", " # note\r\n\r\n")) == round_trip()
   expect changed("charger Øy", "CHARGER øy") == round_trip()
+}
+
+const line_ends: List<Text> = [
+  "\n",
+  "\r\n",
+  "\r",
+  "\u{b}",
+  "\u{c}",
+  "\u{85}",
+  "\u{2028}",
+  "\u{2029}",
+]
+
+const comments: List<Text> = ["#", " # note", "# Måren – Øy…", " # reserve 5%"]
+
+fn refusal_of(text: Str) -> Mistake {
+  _ = parse(text) catch mistake { return mistake }
+  panic("the file was accepted")
+}
+
+// Each line gets a drawn end, and may get a comment. The last line may have no end.
+fn with_drawn_ends(lines: [Text], edit rng: random.Rng) -> Text {
+  var text = ""
+  for i, line in lines {
+    text.add(line)
+    if rng.chance(0.5) { text.add(comments[rng.below(comments.size)]) }
+    if i == lines.size - 1 and rng.chance(0.5) { break }
+    end = line_ends[rng.below(line_ends.size)]
+
+    // An empty line between a CR and an LF would be no line, but one CR LF.
+    if end == "\n" and text.ends_with("\r") { text.add(" ") }
+    text.add(end)
+  }
+
+  text
+}
+
+test "a file gets the same answer whichever line ends it uses" (seed: u64) {
+  var rng = random.new(seed), lines = List<Text>()
+  for line in round_trip_file.lines() {
+    while rng.chance(0.4) { lines.push("") }
+    lines.push(line)
+  }
+
+  expect parse(with_drawn_ends(lines, edit rng)) == round_trip()
+
+  wrong = rng.below(lines.size + 1)
+  lines.insert(wrong, "anchor")
+  mistake = Mistake {
+    line: wrong + 1,
+    message: "expected ferry, battery, reserve, taper, speed, charger, start, leg or end, "
+      + `but found "anchor"`,
+  }
+
+  expect refusal_of(with_drawn_ends(lines, edit rng)) == mistake
+}
+
+test "a comment ends at a line end, and at no other character" {
+  for code in 0..=0x10ffff {
+    char = Char.of(u32(code)) else continue
+    line_number: Int? = if line_ends.has("{char}") { 2 } else { none }
+    expect refusal_of("#{char}anchor").line == line_number
+  }
 }
 
 test "the optional parts are read" {
