@@ -25,6 +25,7 @@
 7. A crew that sails the card's times, and charges at each charging stop until "Up to" is reached or
    the stop's time for charging runs out, never goes below the reserve, and ends the day with at least
    the level asked for. The same goes for a crew that charges for the printed times.
+8. A day file gets the same answer whichever line ends it uses.
 
 ## Other rules
 - The ferry charges while it loads and waits, so charging isn't a fourth part of the day.
@@ -48,5 +49,5 @@
 - The card rounds charging times up. Each stop's cost is rounded to the øre, and the total is their sum.
 - Quay names and keywords ignore case. No word of a quay's name may begin with a number, so write `Kai-2`.
 - Each leg leaves from where the one before it arrived, and a charger at a quay that no leg calls at is a mistake.
-- A line ends with LF or CR LF. A CR by itself doesn't end one, so a comment runs on past it.
+- Each line end that README.md lists counts as one in a mistake's line number, and so CR LF is one.
 - Times have no date or zone. On the night that the clocks change, write the whole day in one of the two.

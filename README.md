@@ -66,6 +66,9 @@ Start from [examples/fjord.day](examples/fjord.day). Parts in brackets are optio
 comment, and a number may have a decimal point or a decimal comma. Times are HH:MM or HH:MM:SS, and
 go on past midnight from 24:00 to 47:59:59. A length of time is whole `min` or `s`.
 
+A line ends at LF, CR LF, a CR alone, a vertical tab, a form feed, U+0085, U+2028 or U+2029, and so
+does its comment. One file may mix them.
+
 | Line | Meaning |
 |-|-|
 | `[ferry MF Fjordlys]` | The name on the card. |
@@ -121,7 +124,8 @@ assume that memory doesn't run out, and that Stet's libraries do what they say.
 - The text of the card. test/audit.py works every figure out again from the day file, as closely as
   the card's rounding allows, on 43 days of up to 2,000 legs. It also sails each day by the printed
   times, charging once by the clock and once by the gauge, and neither arrives below a printed level.
-- Reading the day file, the reason that's given for a failing leg, and the exit codes.
+- Reading the day file, and that its line ends make no difference. That's tried on drawn mixes of them.
+- The reason that's given for a failing leg, and the exit codes.
 
 ## The code
 

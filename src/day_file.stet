@@ -204,10 +204,20 @@ fn Draft.calls(self, start: Boundary, end: Boundary) -> List<Call> {
   calls
 }
 
+// Turns every line end into one LF. CR LF has to go before a CR alone.
+fn with_lf_ends(text: Str) -> Text {
+  var unified = text.replace("\r\n", "\n")
+  for end in ["\r", "\u{b}", "\u{c}", "\u{85}", "\u{2028}", "\u{2029}"] {
+    unified = unified.replace(end, "\n")
+  }
+
+  unified
+}
+
 // Fails with the first mistake that it finds.
 pub fn parse(text: Str) -> Day {
   var draft = Draft {}
-  for index, content in text.trim_prefix("\u{feff}").lines() {
+  for index, content in with_lf_ends(text.trim_prefix("\u{feff}")).lines() {
     draft.read_line(Line(index + 1, content))
   }
 

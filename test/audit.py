@@ -76,7 +76,7 @@ def shown_kwh(text):
 class Day:
     def __init__(self, text):
         lines = {}
-        for line in text.splitlines():
+        for line in re.split("\r\n|[\n\r\v\f\x85\u2028\u2029]", text):
             if words := line.partition("#")[0].split():
                 lines.setdefault(words[0], []).append(words[1:])
 
