@@ -1,18 +1,7 @@
 # Notes
 
 ## Open questions about the spec
-- **May the ferry leave late?** The spec only rules out leaving early. We take "on its timetable"
-  to mean that it leaves exactly on time, so a day that only a delay could save has no plan.
-- **Is "energy cost" money or kWh?** Money: each charger has a price. With one price everywhere, the
-  plan buys the fewest kWh. A negative price is refused, since it would reward wasting energy.
-- **Does the ferry draw on its battery at a quay?** The spec lists no such load, so we assume not.
-  A ferry without shore power for heat and light needs a reserve that covers them.
-- **What makes a crossing the tightest?** We take the one that arrives with the least charge, and
-  not the one with the least time to spare, since a cheap plan uses up the time on most legs.
-- **Is it worth a slower run to drop every short charge that a long day can afford to?** We assume
-  not, and limit the tries (see below). On a shuttle of 120 legs with a small battery, that keeps 40
-  short charges and takes 0.4 s. With no limit it keeps 21 and takes 1.3 s, and the time grows with the
-  square of the stops.
+None.
 
 ## Rules that must always hold
 1. The ferry never departs early, and a plan never has it depart or arrive late.
@@ -28,6 +17,11 @@
 8. A day file gets the same answer whichever line ends it uses.
 
 ## Other rules
+- Departures are exactly on time, so a day that only a delay could save has no plan.
+- Cost is money: each charger has a price, and a negative one is refused. With one price everywhere,
+  the plan buys the fewest kWh.
+- The ferry draws nothing on its battery at a quay. One without shore power for heat and light needs a
+  reserve that covers them.
 - The ferry charges while it loads and waits, so charging isn't a fourth part of the day.
 - A leg has to arrive by its own time, and early enough to load for the next departure. If it can't,
   it's the failing leg, and not the one after it. Time to spare is counted to the earlier of the two.
@@ -36,9 +30,11 @@
 - Charges of under 10 seconds are dropped if the day can do without them for at most 0.1% more. That
   may mean charging elsewhere, or for long enough that the card shows 0:10.
 - The 0.1% is for the whole day. If it doesn't pay for dropping them all, they're tried one at a time
-  from the shortest. A day of over 50 stops gets only 2,500 / stops such tries, since each is a search.
+  from the shortest. A day of over 50 stops gets only 2,500 / stops such tries, since each is a search,
+  and so it may keep short charges that it could afford to drop.
 - Otherwise, of plans that cost the same, the one that uses less energy wins, and then the one that charges sooner.
-- Of crossings that arrive with equal charge, the tightest has the least time to spare, or else is the earliest.
+- The tightest crossing is the one that arrives with the least charge. Of equals, it has the least time
+  to spare, or else is the earliest.
 - Charging has no losses: a charger's power and price are for what reaches the battery.
 - The power drops at the moment that the battery reaches a taper, even partway through a second. The
   charge that's still to come is then rounded down to a joule.

@@ -132,4 +132,4 @@ assume that memory doesn't run out, and that Stet's libraries do what they say.
 src/day_file.stet reads a day, src/feasibility.stet finds the first failing leg, src/optimizer.stet
 searches, a step of src/stage.stet at a time, src/plan.stet checks the answer, and src/card.stet lays
 it out. src/gauge.stet has the "Up to" level, and the proof that a crew can go by the card.
-[NOTES.md](NOTES.md) has the open questions and the finer rules.
+[NOTES.md](NOTES.md) has the rules that must always hold, and the finer ones.
