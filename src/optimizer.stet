@@ -238,7 +238,10 @@ fn bill(day: Day, found: Plan) -> i128 {
       <= total
       <= if i == 0 { 0 } else { 1_000_000_000_000_000 * found.stops[i - 1].end.time }
 
+    // A stop buys no more than the strongest charger gives.
     prove 0 <= stop.bought() <= 100_000_000 * (stop.end.time - stop.start.time)
+
+    // It pays no more than the highest price.
     prove 0 <= stop.bought() * day.calls[i].price() <= stop.bought() * 10_000_000
     total += i128(stop.bought()) * day.calls[i].price()
   }
