@@ -5,16 +5,23 @@ None.
 
 ## Rules that must always hold
 1. The ferry never departs early, and a plan never has it depart or arrive late.
-2. The planned charge never falls below the reserve.
+2. The planned charge never falls below the reserve. Only `--level` may already be below it, and then
+   the ferry charges before it leaves.
 3. Sailing, loading and waiting are whole seconds that exactly fill the day.
 4. A plan never counts on a speed outside the power curve, or on more charge than the charger can
    give and the battery can take in the time at the quay.
 5. A day is refused only if no plan works, and then the first failing leg is named.
-6. No other workable plan is noticeably cheaper.
+6. No other workable plan that keeps the card's margin is noticeably cheaper.
 7. A crew that sails the card's times, and charges at each charging stop until "Up to" is reached or
    the stop's time for charging runs out, never goes below the reserve, and ends the day with at least
-   the level asked for. The same goes for a crew that charges for the printed times.
+   the level asked for. The same goes for a crew that charges for the printed times. This is for usual
+   crossings.
 8. A day file gets the same answer whichever line ends it uses.
+9. A crew that leaves with at least the planned level, sails the card's time, and uses at most the card's
+   margin extra, arrives with at least the reserve, and can still finish the day with every later
+   crossing heavy.
+10. Leaving with the printed "Least", the day can be finished with every crossing heavy. With 0.1% less,
+    it can't.
 
 ## Other rules
 - Departures are exactly on time, so a day that only a delay could save has no plan.
@@ -25,10 +32,18 @@ None.
 - The ferry charges while it loads and waits, so charging isn't a fourth part of the day.
 - A leg has to arrive by its own time, and early enough to load for the next departure. If it can't,
   it's the failing leg, and not the one after it. Time to spare is counted to the earlier of the two.
-- Starting below the reserve fails the first leg, even at a charger. Missing the level asked for at
-  the day's end fails the last leg.
-- Charges of under 10 seconds are dropped if the day can do without them for at most 0.1% more. That
-  may mean charging elsewhere, or for long enough that the card shows 0:10.
+- A `start` below the reserve fails the first leg, even at a charger, unless the day is planned again.
+  Missing the level asked for at the day's end fails the last leg.
+- A heavy crossing uses its usual joules plus the margin's share of them, rounded up to a joule.
+- A plan keeps the margin if each leg, sailed heavy from its planned level in its planned time, arrives
+  with at least the reserve, and the next stop could still reach the next least level, or the day's end
+  level. That stop needn't charge on the card.
+- A margin may be cut all the way to 0.0%. A refusal's leg and figures are for usual crossings.
+- `--leg 1` has no departure before it, so its `--at` may be earlier than the file's `start`.
+- A missing or malformed option is reported before a mistake in the file, and a leg or a time that
+  doesn't fit the file after one.
+- Charges of under 10 seconds are dropped if the day can do without them for at most 0.1% more, and
+  keep its margin. That may mean charging elsewhere, or for long enough that the card shows 0:10.
 - The 0.1% is for the whole day. If it doesn't pay for dropping them all, they're tried one at a time
   from the shortest. A day of over 50 stops gets only 2,500 / stops such tries, since each is a search,
   and so it may keep short charges that it could afford to drop.
@@ -39,7 +54,7 @@ None.
 - The power drops at the moment that the battery reaches a taper, even partway through a second. The
   charge that's still to come is then rounded down to a joule.
 - A taper holds all the way to full, so a later taper with a higher power changes nothing.
-- "Up to" is the planned level rounded up to a tenth of a percent, and is never over 100.0%. Every
+- "Up to" and "Least" are rounded up to a tenth of a percent, and are never over 100.0%. Every
   other level is rounded down, on the card and in a refusal.
 - Every card says when to unplug, directly under the `end` row of STOPS, even if it has no charging.
 - The card rounds charging times up. Each stop's cost is rounded to the øre, and the total is their sum.
