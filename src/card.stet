@@ -2,6 +2,7 @@
 import printf
 import unicode
 import ./day { Call, Day }
+import ./feasibility { Band, are_workable }
 import ./gauge
 import ./plan { Plan, Stop, is_sound, takes_time }
 import ./show
@@ -66,9 +67,12 @@ fn heading(day: Day) -> Text {
     """
 }
 
-fn crossings_table(day: Day, plan: Plan) -> Text {
+fn crossings_table(day: Day, bands: [Band], plan: Plan) -> Text {
   var rows: List<List<Text>> = [
-    ["Leg", "From", "To", "Departs", "Battery", "STW", "SOG", "Sailing", "Arrives", "Battery"],
+    [
+      "Leg", "From", "To", "Departs", "Battery", "Least", "STW", "SOG", "Sailing", "Arrives",
+      "Battery",
+    ],
   ]
   for i, crossing in plan.crossings {
     passage = day.legs[i].passage
@@ -78,6 +82,7 @@ fn crossings_table(day: Day, plan: Plan) -> Text {
       day.calls[i + 1].quay,
       show.clock(crossing.start.time),
       percent(day, crossing.start.level),
+      "{gauge.least(day, bands[i])}%",
       show.knots(passage.through_water(crossing.sailing), crossing.sailing),
       show.knots(passage.over_ground(), crossing.sailing),
       show.minutes(crossing.sailing),
@@ -86,7 +91,9 @@ fn crossings_table(day: Day, plan: Plan) -> Text {
     ])
   }
 
-  "CROSSINGS (knots through the water, STW, and over the ground, SOG)\n" + aligned(rows, names: 2)
+  "CROSSINGS (knots through the water, STW, and over the ground, SOG)\n"
+    + aligned(rows, names: 2)
+    + "\"Least\" is the lowest level, rounded up, to leave with and still finish the day.\n"
 }
 
 fn stops_table(day: Day, plan: Plan) -> Text {
@@ -158,14 +165,14 @@ fn totals(day: Day, plan: Plan) -> Text {
     """
 }
 
-pub fn render(day: Day, plan: Plan) -> Text {
+pub fn render(day: Day, bands: [Band], plan: Plan) -> Text {
   // No card can be made for a plan that breaks a rule.
-  proved require is_sound(day, plan)
+  proved require is_sound(day, plan), are_workable(day, bands)
   claim never panics
 
   [
     heading(day),
-    crossings_table(day, plan),
+    crossings_table(day, bands, plan),
     stops_table(day, plan),
     tightest_lines(day, plan),
     totals(day, plan),

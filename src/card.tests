@@ -2,7 +2,11 @@ import ./plan { Proposal, follow }
 import ./samples { kwh, round_trip }
 
 fn card(day: Day, proposal: Proposal) -> Text {
-  render(day, follow(day, proposal) else panic("the proposal keeps the rules"))
+  render(
+    day,
+    feasibility.bands(day),
+    follow(day, proposal) else panic("the proposal keeps the rules"),
+  )
 }
 
 test "the card shows each crossing and each stop" {
@@ -14,9 +18,10 @@ test "the card shows each crossing and each stop" {
     Battery 500.0 kWh, reserve 20.0%
 
     CROSSINGS (knots through the water, STW, and over the ground, SOG)
-    Leg  From  To    Departs  Battery   STW    SOG  Sailing   Arrives  Battery
-      1  Vik   Øy   06:00:00    40.0%  6.00   6.00    30:00  06:30:00    30.0%
-      2  Øy    Vik  06:40:00    36.0%  8.00  10.00    18:00  06:58:00    21.0%
+    Leg  From  To    Departs  Battery  Least   STW    SOG  Sailing   Arrives  Battery
+      1  Vik   Øy   06:00:00    40.0%  30.0%  6.00   6.00    30:00  06:30:00    30.0%
+      2  Øy    Vik  06:40:00    36.0%  27.5%  8.00  10.00    18:00  06:58:00    21.0%
+    "Least" is the lowest level, rounded up, to leave with and still finish the day.
 
     STOPS (before each leg; charging overlaps loading and waiting)
     Leg  Quay    Begins  Loading  Waiting  Charging  Up to   kWh     kr

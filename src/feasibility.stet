@@ -306,8 +306,20 @@ pub spec fn are_workable(day: Day, found: [Band]) -> Bool {
 
 // Returns a band for each call, or fails with the first obstacle.
 pub fn bands(day: Day) -> List<Band> {
-  claim if succeeds { are_workable(day, result) }
+  // Every day gets an answer, and so by the claims below, a workable one gets its bands.
   claim never panics
+  claim terminates
+  claim if succeeds { are_workable(day, result) }
+
+  // No plan gets through a leg that's blamed, and some plan gets through all those before it.
+  claim if fails Obstacle { leg: blamed, .. } {
+    every rival: Plan { not gets_through(day, rival, blamed) }
+  }
+
+  claim if fails Obstacle { leg: blamed, .. } {
+    blamed < day.legs.size
+      and (blamed == 0 or any rival: Plan { gets_through(day, rival, blamed - 1) })
+  }
 
   highs = fullest_levels(day)
   var found = highs.map(high => Band { low: high, high })

@@ -1,21 +1,28 @@
-// The level at which the crew unplugs, and why a crew that goes by the card is safe.
+// The levels that the crew compares with the gauge, and why a crew that goes by the card is safe.
 import ./battery { fuller_stays_ahead }
 import ./day { Call, Day }
+import ./feasibility { Band }
 import ./plan { Plan, Stop, is_sound, is_sound_stop }
 import ./units { Joules }
 
 type Percent = Decimal(1)
 
-// The stop's "Up to" on the card. Unlike the other levels it's an order to the crew, so it's
-// rounded up.
+fn rounded_up(day: Day, level: Joules) -> Percent {
+  Percent.units((level * 1000).ceil_div(day.battery.capacity))
+}
+
+// The stop's "Up to" on the card. It's an order to the crew, so it's rounded up.
 pub fn up_to(day: Day, stop: Stop) -> Percent {
   spec capacity = day.battery.capacity
   claim (result.units - 1) * capacity < stop.end.level * 1000 <= result.units * capacity
   claim if stop.end.level <= capacity { result <= 100 }
   claim never panics
 
-  Percent.units((stop.end.level * 1000).ceil_div(day.battery.capacity))
+  rounded_up(day, stop.end.level)
 }
+
+// The "Least" on the card, for the leg that leaves from this band's call.
+pub fn least(day: Day, band: Band) -> Percent { rounded_up(day, band.low) }
 
 // A crew that arrives with `from` has done as the card says, if it leaves with `level`. At a stop
 // with charging, it goes on until the gauge shows "Up to", or the stop's time for charging runs

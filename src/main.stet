@@ -6,6 +6,7 @@ import io
 import system
 import ./card
 import ./day_file
+import ./feasibility
 import ./optimizer
 import ./refusal
 
@@ -38,12 +39,13 @@ fn main() -> u8 {
     return report(exit_bad_input, "{place}{mistake.message}")
   }
 
-  plan = optimizer.cheapest_plan(day) catch obstacle {
+  bands = feasibility.bands(day) catch obstacle {
     io.print_error(refusal.explain(day, obstacle))
     return exit_no_plan
   }
 
-  io.write_stdout(card.render(day, plan)) catch e {
+  plan = optimizer.cheapest_plan(day, bands)
+  io.write_stdout(card.render(day, bands, plan)) catch e {
     return report(exit_output_lost, "the card is incomplete: {e}")
   }
 

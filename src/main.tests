@@ -120,8 +120,9 @@ const morning_card = """
   Battery 1000.0 kWh, reserve 20.0%
 
   CROSSINGS (knots through the water, STW, and over the ground, SOG)
-  Leg  From   To        Departs  Battery   STW   SOG  Sailing   Arrives  Battery
-    1  Lavik  Oppedal  06:00:00    30.9%  7.44  7.44    25:00  06:25:00    20.0%
+  Leg  From   To        Departs  Battery  Least   STW   SOG  Sailing   Arrives  Battery
+    1  Lavik  Oppedal  06:00:00    30.9%  31.0%  7.44  7.44    25:00  06:25:00    20.0%
+  "Least" is the lowest level, rounded up, to leave with and still finish the day.
 
   STOPS (before each leg; charging overlaps loading and waiting)
   Leg  Quay       Begins  Loading  Waiting  Charging  Up to   kWh     kr
@@ -165,8 +166,9 @@ test "an Up to level that's exactly on a tenth stays as it is" with scenarios {
         Battery 1000.0 kWh, reserve 20.0%
 
         CROSSINGS (knots through the water, STW, and over the ground, SOG)
-        Leg  From   To        Departs  Battery   STW   SOG  Sailing   Arrives  Battery
-          1  Lavik  Oppedal  06:00:00    35.0%  8.00  8.00    30:00  06:30:00    20.0%
+        Leg  From   To        Departs  Battery  Least   STW   SOG  Sailing   Arrives  Battery
+          1  Lavik  Oppedal  06:00:00    35.0%  35.0%  8.00  8.00    30:00  06:30:00    20.0%
+        "Least" is the lowest level, rounded up, to leave with and still finish the day.
 
         STOPS (before each leg; charging overlaps loading and waiting)
         Leg  Quay       Begins  Loading  Waiting  Charging   Up to    kWh      kr
@@ -206,8 +208,9 @@ test "a stop that charges for all of its time may end short of its Up to level" 
         Battery 1000.0 kWh, reserve 20.0%
 
         CROSSINGS (knots through the water, STW, and over the ground, SOG)
-        Leg  From   To        Departs  Battery   STW   SOG  Sailing   Arrives  Battery
-          1  Lavik  Oppedal  06:00:00    40.4%  7.44  7.44    25:00  06:25:00    29.4%
+        Leg  From   To        Departs  Battery  Least   STW   SOG  Sailing   Arrives  Battery
+          1  Lavik  Oppedal  06:00:00    40.4%  31.0%  7.44  7.44    25:00  06:25:00    29.4%
+        "Least" is the lowest level, rounded up, to leave with and still finish the day.
 
         STOPS (before each leg; charging overlaps loading and waiting)
         Leg  Quay       Begins  Loading  Waiting  Charging  Up to    kWh      kr
@@ -246,8 +249,9 @@ test "an Up to level that's just under full is shown as 100.0%" with scenarios {
         Battery 137.4 kWh, reserve 20.0%
 
         CROSSINGS (knots through the water, STW, and over the ground, SOG)
-        Leg  From   To        Departs  Battery   STW   SOG  Sailing   Arrives  Battery
-          1  Lavik  Oppedal  06:00:00    99.9%  7.44  7.44    25:00  06:25:00    20.0%
+        Leg  From   To        Departs  Battery   Least   STW   SOG  Sailing   Arrives  Battery
+          1  Lavik  Oppedal  06:00:00    99.9%  100.0%  7.44  7.44    25:00  06:25:00    20.0%
+        "Least" is the lowest level, rounded up, to leave with and still finish the day.
 
         STOPS (before each leg; charging overlaps loading and waiting)
         Leg  Quay       Begins  Loading  Waiting  Charging   Up to   kWh     kr
@@ -314,9 +318,10 @@ test "one file may mix the line ends of pasted text" with scenarios {
         Battery 1000.0 kWh, reserve 20.0%
 
         CROSSINGS (knots through the water, STW, and over the ground, SOG)
-        Leg  From     To        Departs  Battery   STW   SOG  Sailing   Arrives  Battery
-          1  Lavik    Oppedal  06:00:00    70.0%  7.44  7.44    25:00  06:25:00    59.0%
-          2  Oppedal  Lavik    06:30:00    59.0%  7.44  7.44    25:00  06:55:00    48.0%
+        Leg  From     To        Departs  Battery  Least   STW   SOG  Sailing   Arrives  Battery
+          1  Lavik    Oppedal  06:00:00    70.0%  42.0%  7.44  7.44    25:00  06:25:00    59.0%
+          2  Oppedal  Lavik    06:30:00    59.0%  31.0%  7.44  7.44    25:00  06:55:00    48.0%
+        "Least" is the lowest level, rounded up, to leave with and still finish the day.
 
         STOPS (before each leg; charging overlaps loading and waiting)
         Leg  Quay       Begins  Loading  Waiting  Charging  Up to  kWh  kr

@@ -5,7 +5,7 @@
 // cheapest. Only the costs are estimates: every move stays inside the workable bands, so no plan is
 // ever missed.
 import ./day { Day }
-import ./feasibility { Band, Obstacle, are_workable }
+import ./feasibility { Band, are_workable }
 import ./outlook { Outlook, Sample, are_rising, levels_to_sample }
 import ./plan { Plan, Proposal, is_sound }
 import ./stage {
@@ -287,26 +287,17 @@ fn without_tokens(day: Day, bands: [Band], cheapest: Plan) -> Plan {
   best
 }
 
-// Returns the cheapest plan that the search finds, or fails with the day's first obstacle.
+// Returns the cheapest plan that the search finds.
 //
 // Sailing times are whole seconds, so the very cheapest plan often plugs in for a second to save a
 // few øre. No crew would do that, and so such charges are dropped if that costs at most 0.1% more.
-pub fn cheapest_plan(day: Day, steps: GridSteps = default_grid_steps) -> Plan {
-  // Every day gets an answer, and so by the claims below, a workable one gets a plan.
+pub fn cheapest_plan(day: Day, bands: [Band], steps: GridSteps = default_grid_steps) -> Plan {
+  proved require are_workable(day, bands)
+
+  // A workable day gets a plan.
   claim never panics
   claim terminates
-  claim if succeeds { is_sound(day, result) }
+  claim is_sound(day, result)
 
-  // No plan gets through a leg that's blamed, and some plan gets through all those before it.
-  claim if fails Obstacle { leg: blamed, .. } {
-    every rival: Plan { not feasibility.gets_through(day, rival, blamed) }
-  }
-
-  claim if fails Obstacle { leg: blamed, .. } {
-    blamed < day.legs.size
-      and (blamed == 0 or any rival: Plan { feasibility.gets_through(day, rival, blamed - 1) })
-  }
-
-  bands = feasibility.bands(day)
   without_tokens(day, bands, least_cost_plan(day, bands, steps))
 }

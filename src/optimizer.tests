@@ -2,6 +2,7 @@ import random
 import ./day { Call, Charger, Leg }
 import ./day_file
 import ./exact
+import ./feasibility { Obstacle }
 import ./model
 import ./power_curve { Passage }
 import ./samples { at, kwh, round_trip, tiny_day }
@@ -15,8 +16,12 @@ fn cost(day: Day, found: Plan) -> Int {
   total
 }
 
+fn plan_for(day: Day, steps: GridSteps = default_grid_steps) -> Plan {
+  cheapest_plan(day, feasibility.bands(day), steps)
+}
+
 fn choices(day: Day) -> Proposal {
-  found = cheapest_plan(day)
+  found = plan_for(day)
   Proposal {
     sailings: found.crossings.map(crossing => crossing.sailing),
     levels: found.stops.map(stop => stop.end.level),
@@ -64,16 +69,16 @@ test "at one price it charges early, and free power isn't wasted" {
 fn just_short() -> Day { Day { ..round_trip(), end_level: kwh(220) + 36_000 } }
 
 test "it sails a second faster to avoid a token charge" {
-  found = cheapest_plan(just_short())
+  found = plan_for(just_short())
   expect found.stops[1].charging == 0 and found.crossings[1].sailing == 1799
 }
 
 test "a token charge stays if the day needs it" {
-  expect cheapest_plan(Day { ..just_short(), reserve: kwh(120) }).stops[1].charging == 1
+  expect plan_for(Day { ..just_short(), reserve: kwh(120) }).stops[1].charging == 1
 }
 
 test "a token charge stays if it saves more than 0.1%" {
-  expect cheapest_plan(Day { ..round_trip(), end_level: kwh(221) }).stops[1].charging == 6
+  expect plan_for(Day { ..round_trip(), end_level: kwh(221) }).stops[1].charging == 6
 }
 
 test "a token charge that the day needs is made long enough to be useful" {
@@ -92,7 +97,7 @@ test "a token charge that the day needs is made long enough to be useful" {
     leg A 07:00 B 07:22 3.1 nm current -0.1 kn loading 5 min price 1.06 kr/kWh
     end 07:22
     """)
-  expect cheapest_plan(day).stops.map(stop => stop.charging) == [537, 0, 10, 0]
+  expect plan_for(day).stops.map(stop => stop.charging) == [537, 0, 10, 0]
 }
 
 fn short_charges(found: Plan) -> List<Size> {
@@ -125,7 +130,7 @@ test "on tiny days, no token charge stays that could be dropped" {
   var kept = 0
   for seed in 0..1500 {
     day = tiny_day(u64(seed))
-    found = cheapest_plan(day) catch _ { continue }
+    found = plan_for(day) catch _ { continue }
     kept += check_short_charges(day, found, step: 1)
   }
 
@@ -138,7 +143,7 @@ test "if it can't afford to drop every token charge, it drops those that it can"
   for seed in 0..40 {
     day = exact.just_short_shuttle(u64(seed), 12)
     before = short_charges(least_cost_plan(day, feasibility.bands(day), default_grid_steps)).size
-    if 0 < check_short_charges(day, cheapest_plan(day)) < before { partly_dropped += 1 }
+    if 0 < check_short_charges(day, plan_for(day)) < before { partly_dropped += 1 }
   }
 
   expect partly_dropped >= 5
@@ -149,7 +154,7 @@ test "at full size, no token charge stays that could be dropped" {
   first = each(0, 200, 400)
   for seed in first..first + 200 {
     day = exact.round_day(u64(seed), 3)
-    found = cheapest_plan(day) catch _ { continue }
+    found = plan_for(day) catch _ { continue }
 
     // The exact planner is slow, and has nothing to look for in a plan with no short charge.
     if not short_charges(found).is_empty() { _ = check_short_charges(day, found) }
@@ -161,9 +166,9 @@ test "the cost is the least that trying every plan finds" {
   for seed in 0..3000 {
     day = tiny_day(u64(seed))
     match model.solve(day) {
-      :fails_on(leg) => expect cheapest_plan(day) fails Obstacle { leg, .. }
+      :fails_on(leg) => expect plan_for(day) fails Obstacle { leg, .. }
       :cheapest(least) => {
-        expect cost(day, cheapest_plan(day)) == least
+        expect cost(day, plan_for(day)) == least
         workable += 1
       }
     }
@@ -188,7 +193,7 @@ test "of plans that cost the same, it uses the least energy, and then charges so
 
 test "even the coarsest grid finds a plan if there is one" (seed: u64) {
   day = tiny_day(seed)
-  if model.solve(day) is :cheapest(least) { expect cost(day, cheapest_plan(day, 1)) >= least }
+  if model.solve(day) is :cheapest(least) { expect cost(day, plan_for(day, 1)) >= least }
 }
 
 // Twelve legs at full size, with varied currents, chargers and prices.
@@ -207,8 +212,8 @@ fn varied_day(seed: u64) -> Day {
 test "at full size, a grid that's ten times finer saves less than 0.05%" {
   set_time_limit(120s)
   day = varied_day(u64(each(0..8)))
-  fine = cost(day, cheapest_plan(day, 10 * default_grid_steps))
-  expect (cost(day, cheapest_plan(day)) - fine) * 2000 < fine
+  fine = cost(day, plan_for(day, 10 * default_grid_steps))
+  expect (cost(day, plan_for(day)) - fine) * 2000 < fine
 }
 
 test "at full size, the search comes within 0.01% of the exact planner" {

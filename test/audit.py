@@ -11,6 +11,7 @@ from math import ceil, floor
 
 KWH = 3_600_000
 HALF = Fraction(1, 2)
+LEAST = '"Least" is the lowest level, rounded up, to leave with and still finish the day.'
 UNPLUG = 'Unplug at the "Up to" level, or sooner if the ferry has to leave.'
 
 Charger = namedtuple("Charger", "power price plugging")
@@ -171,7 +172,7 @@ class Voyage:
 
     def cross(self, index, row):
         day, leg, ahead = self.day, self.day.legs[index], self.day.calls[index + 1]
-        *names, departs, before, through_water, over_ground, sailing, arrives, after = row
+        *names, departs, before, least, through_water, over_ground, sailing, arrives, after = row
         assert names == [str(index + 1), day.calls[index].quay, ahead.quay]
         assert seconds(departs) == self.now
         self.now += seconds(sailing)
@@ -182,6 +183,7 @@ class Voyage:
         assert Fraction(through_water) == to_hundredths(knots - leg.current)
 
         used = ceil(day.power_at(knots - leg.current) * seconds(sailing))
+        self.level = self.level.within(Range(day.shown_level(least, rounded_up).low, day.capacity))
         self.level = self.level.within(day.shown_level(before)).shifted(-used)
         self.level = self.level.within(day.shown_level(after))
         self.level_by_clock -= used
@@ -218,7 +220,7 @@ class Voyage:
             text,
         ).groups()
         assert (seconds(start), seconds(end)) == (day.start, day.calls[-1].ends)
-        for part, (rows, column) in zip(parts, [(crossings, 7), (stops, 3), (stops, 4)]):
+        for part, (rows, column) in zip(parts, [(crossings, 8), (stops, 3), (stops, 4)]):
             assert seconds(part) == sum(seconds(row[column]) for row in rows)
         assert sum(map(seconds, parts)) == seconds(whole) == seconds(end) - seconds(start)
 
@@ -235,7 +237,7 @@ def audit(day_file, card):
     assert (Fraction(capacity) * KWH, day.shown_level(reserve).low) == (day.capacity, day.reserve)
 
     crossings, stops = ([row.split() for row in table.splitlines()[2:]] for table in tables)
-    assert stops.pop() == UNPLUG.split()
+    assert (crossings.pop(), stops.pop()) == (LEAST.split(), UNPLUG.split())
     assert (len(crossings), len(stops)) == (len(day.legs), len(day.calls))
 
     voyage = Voyage(day)
