@@ -25,10 +25,11 @@ fn cost(call: Call, stop: Stop) -> Kroner {
 
 fn percent(day: Day, level: Joules) -> Text { show.percent(level, day.battery.capacity) }
 
-// Names a leg as the crew counts them, from 1.
 pub fn leg_name(day: Day, leg: Size) -> Text {
   (from, to) = (day.calls[leg], day.calls[leg + 1])
-  printf.replace_control_chars("leg {leg + 1}, {from.quay} {show.clock(from.ends)} to {to.quay}")
+  printf.replace_control_chars(
+    "leg {day.leg_number(leg)}, {from.quay} {show.clock(from.ends)} to {to.quay}"
+  )
 }
 
 fn time_to_spare(day: Day, plan: Plan, leg: Size) -> Int {
@@ -77,7 +78,7 @@ fn crossings_table(day: Day, bands: [Band], plan: Plan) -> Text {
   for i, crossing in plan.crossings {
     passage = day.legs[i].passage
     rows.push([
-      "{i + 1}",
+      "{day.leg_number(i)}",
       day.calls[i].quay,
       day.calls[i + 1].quay,
       show.clock(crossing.start.time),
@@ -103,7 +104,7 @@ fn stops_table(day: Day, plan: Plan) -> Text {
   for i, stop in plan.stops {
     call = day.calls[i]
     var row: List<Text> = [
-      if i < day.legs.size { "{i + 1}" } else { "end" },
+      if i < day.legs.size { "{day.leg_number(i)}" } else { "end" },
       call.quay,
       show.clock(stop.start.time),
       show.minutes(stop.loading),

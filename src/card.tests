@@ -1,5 +1,5 @@
 import ./plan { Proposal, follow }
-import ./samples { kwh, round_trip }
+import ./samples { at, kwh, round_trip }
 
 fn card(day: Day, proposal: Proposal) -> Text {
   render(
@@ -53,4 +53,12 @@ test "a name can't send commands to the terminal" {
   day.calls[1].quay = "\u{1b}[2J"
   proposal = Proposal { sailings: [1800, 1800], levels: [kwh(150), kwh(150), kwh(100)] }
   expect not card(day, proposal).contains("\u{1b}")
+}
+
+test "the rest of a day keeps the file's leg numbers" {
+  day = round_trip().rest_from(1, at(6, 30), kwh(90))
+  printed = card(day, Proposal { sailings: [1800], levels: [kwh(150), kwh(100)] })
+  expect printed.contains("\n  2  Øy    Vik  06:40:00")
+    and printed.contains("\n  2  Øy    06:30:00")
+  expect printed.contains("TIGHTEST CROSSING: leg 2,")
 }

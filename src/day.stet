@@ -23,7 +23,31 @@ pub data Day {
   end_level: Joules,  // the least that the day may end with
   calls: List<Call>,
   legs: List<Leg>,
+  earlier_legs: Size? = none,  // if it's planned again, how many of the file's legs are left out
 } where legs.size >= 1 and calls.size == legs.size + 1 and start_level <= battery.capacity
+
+// What's left of the day, for a ferry that reached the leg's quay at `time` with `level`.
+pub fn Day.rest_from(self, leg: Size, time: Seconds, level: Joules) -> Day {
+  require @earlier_legs is none, leg < @legs.size, level <= @battery.capacity
+
+  Day {
+    ..self,
+    start: time,
+    start_level: level,
+    calls: @calls[leg..],
+    legs: @legs[leg..],
+    earlier_legs: leg,
+  }
+}
+
+// The crew counts the file's legs, from 1.
+pub fn Day.leg_number(self, leg: Size) -> Int { (@earlier_legs else 0) + leg + 1 }
+
+// The least that the ferry may reach a call with. When the day is planned again, its first arrival
+// has already happened.
+pub fn Day.least_arrival(self, call: Int) -> Joules {
+  if call == 0 and @earlier_legs is not none { 0 } else { @reserve }
+}
 
 // The latest arrival that both keeps the timetable and leaves time to load for the next leg. It's
 // negative if that loading would have to begin before midnight.
@@ -120,23 +144,23 @@ pub fn Call.fullest(self, battery: Battery, from: Joules, stay: Seconds) -> Joul
 }
 
 // The highest level that the call can end with, for a ferry that sets out for it with `level` at
-// this pace. It's -1 if the ferry would arrive below the reserve.
-pub spec fn Day.reach(self, call: Call, level: Int, pace: Pace) -> Int {
+// this pace. It's -1 if the ferry would arrive with too little.
+pub spec fn Day.reach(self, call: Int, level: Int, pace: Pace) -> Int {
   arrival = level - pace.energy
-  if @reserve <= arrival <= @battery.capacity {
-    call.fullest(@battery, arrival, pace.stay)
+  if 0 <= call < @calls.size and @least_arrival(call) <= arrival <= @battery.capacity {
+    @calls[call].fullest(@battery, arrival, pace.stay)
   } else {
     -1
   }
 }
 
 // A ferry that arrives with no less, and no later, can leave with no less.
-pub proof fn reaches_no_less(day: Day, call: Call, low: Int, worse: Pace, high: Int, better: Pace) {
+pub proof fn reaches_no_less(day: Day, call: Int, low: Int, worse: Pace, high: Int, better: Pace) {
   require low - worse.energy <= high - better.energy <= day.battery.capacity,
     worse.stay <= better.stay
   claim day.reach(call, low, worse) <= day.reach(call, high, better)
 
-  if call.charger is some(charger) {
+  if day.calls.get(call)?.charger is some(charger) {
     fuller_stays_ahead(
       day.battery.capacity,
       day.battery.tapers,

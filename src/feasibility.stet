@@ -12,6 +12,7 @@ pub const max_calls = 48 * seconds_per_hour
 pub type Reason =
   | starts_below_reserve
   | no_time_to_load  // before the day's first departure
+  | leaves_below_reserve(fullest: Joules)
   | no_headway
   | too_slow(shortest: Int)
   | no_whole_second  // the curve is so narrow that its speeds fall between two sailing times
@@ -114,7 +115,7 @@ proof fn reaches_next(day: Day, leg: Size, level: Joules, target: Joules) {
 // A ferry that sets out on the leg with `level` can leave the next quay with `goal` or more.
 pub spec fn can_reach(day: Day, leg: Int, level: Int, goal: Int) -> Bool {
   any pace: Pace {
-    day.is_pace(leg, pace) and day.reach(day.calls[leg + 1], level, pace) >= goal
+    day.is_pace(leg, pace) and day.reach(leg + 1, level, pace) >= goal
   }
 }
 
@@ -154,7 +155,7 @@ fn fullest_by(day: Day, leg: Size, level: Joules, sailing: Seconds) -> Joules? {
   claim if result is some(most) { can_reach(day, leg, level, most) }
   claim every pace: Pace {
     if day.is_pace(leg, pace) and pace.sailing == sailing {
-      day.reach(day.calls[leg + 1], level, pace) == (result else -1)
+      day.reach(leg + 1, level, pace) == (result else -1)
     }
   }
 
@@ -167,7 +168,7 @@ fn fullest_by(day: Day, leg: Size, level: Joules, sailing: Seconds) -> Joules? {
   used = try day.curve.energy(day.legs[leg].passage, sailing)
   if sailing > day.longest_sailing(leg) or level - used < day.reserve { return none }
   spec pace = Pace { sailing, energy: used, stay: day.stay_after(leg, sailing) }
-  prove day.is_pace(leg, pace) and day.reach(day.calls[leg + 1], level, pace) >= 0
+  prove day.is_pace(leg, pace) and day.reach(leg + 1, level, pace) >= 0
   fullest_at(day, leg + 1, level - used, day.stay_after(leg, sailing))
 }
 
@@ -191,7 +192,7 @@ fn fullest_after(day: Day, leg: Size, level: Joules) -> Joules? {
   for sailing in 0..day.longest_sailing(leg) + 1 {
     invariant every pace: Pace {
       if day.is_pace(leg, pace) and pace.sailing < sailing {
-        day.reach(day.calls[leg + 1], level, pace) <= (best else -1)
+        day.reach(leg + 1, level, pace) <= (best else -1)
       }
     }
 
@@ -221,7 +222,7 @@ fn diagnose(day: Day, leg: Size, level: Joules) -> Reason {
 spec fn are_fullest(day: Day, levels: [Joules]) -> Bool {
   first = day.calls[0]
   levels.size == day.calls.size <= max_calls
-    and day.start_level >= day.reserve
+    and day.start_level >= day.least_arrival(0)
     and day.start + first.loading <= first.ends
     and levels[0] == first.fullest(day.battery, day.start_level, first.ends - day.start)
     and levels[day.legs.size] >= max(day.end_level, day.reserve)
@@ -250,10 +251,17 @@ fn fullest_levels(day: Day) -> List<Joules> {
   claim never panics
 
   first = day.calls[0]
-  if day.start_level < day.reserve { fail Obstacle { leg: 0, reason: :starts_below_reserve } }
+  if day.start_level < day.least_arrival(0) {
+    fail Obstacle { leg: 0, reason: :starts_below_reserve }
+  }
+
   if day.start + first.loading > first.ends { fail Obstacle { leg: 0, reason: :no_time_to_load } }
 
   var level = fullest_at(day, 0, day.start_level, first.ends - day.start)
+  if level < day.reserve {
+    fail Obstacle { leg: 0, reason: :leaves_below_reserve(level) }
+  }
+
   var levels: List<Joules> = [level]
   proof reaches_first(day, level)
   for leg in 0..day.legs.size {
@@ -296,7 +304,7 @@ pub spec fn leads_into(day: Day, leg: Int, from: Band, to: Band) -> Bool {
 pub spec fn are_workable(day: Day, found: [Band]) -> Bool {
   first = day.calls[0]
   found.size == day.calls.size <= max_calls
-    and day.start_level >= day.reserve
+    and day.start_level >= day.least_arrival(0)
     and day.start + first.loading <= first.ends
     and found[0].high == first.fullest(day.battery, day.start_level, first.ends - day.start)
     and found[day.legs.size].low >= day.end_level

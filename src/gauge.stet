@@ -59,7 +59,7 @@ spec fn keeps_to_card(day: Day, plan: Plan, levels: [Joules]) -> Bool {
 pub proof fn card_is_safe(day: Day, plan: Plan, levels: [Joules]) {
   require is_sound(day, plan), keeps_to_card(day, plan, levels)
   claim every call, level in levels {
-    day.reserve <= arrives_with(day, plan, levels, call) <= level
+    day.least_arrival(call) <= arrives_with(day, plan, levels, call) <= level
   } by {
     stays_ahead(day, plan, levels, call)
   }

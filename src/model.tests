@@ -47,7 +47,7 @@ fn stay(
   weights: Weights,
   edit costs: Map<Int, Int>,
 ) {
-  if level < day.reserve or arrival + call.loading > call.ends { return }
+  if arrival + call.loading > call.ends { return }
   var most = level, price = 0
   if call.charger is some(charger) {
     price = charger.price
@@ -63,6 +63,7 @@ fn stay(
 }
 
 pub fn solve(day: Day, weights: Weights = Weights {}) -> Verdict {
+  if day.start_level < day.reserve and day.earlier_legs is none { return :fails_on(0) }
   var costs = Map<Int, Int>()
   stay(day, day.calls[0], day.start, day.start_level, 0, weights, edit costs)
   for i, leg in day.legs {
@@ -71,6 +72,7 @@ pub fn solve(day: Day, weights: Weights = Weights {}) -> Verdict {
     for arrival in departure + 1..=leg.due {
       used = energy(day, leg, arrival - departure) else continue
       for level, spent in costs {
+        if level - used < day.reserve { continue }
         stay(
           day,
           day.calls[i + 1],

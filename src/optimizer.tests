@@ -5,7 +5,7 @@ import ./exact
 import ./feasibility { Obstacle }
 import ./model
 import ./power_curve { Passage }
-import ./samples { at, kwh, round_trip, tiny_day }
+import ./samples { at, kwh, round_trip, tiny_day, tiny_rest }
 
 fn cost(day: Day, found: Plan) -> Int {
   var total = 0
@@ -175,6 +175,26 @@ test "the cost is the least that trying every plan finds" {
   }
 
   expect workable > 1000
+}
+
+test "planning again finds the least cost too, even from below the reserve" {
+  var rescued = 0, stranded = 0
+  for seed in 0..3000 {
+    day = tiny_rest(u64(seed))
+    is_low = day.start_level < day.reserve
+    match model.solve(day) {
+      :fails_on(failing) => {
+        expect plan_for(day) fails Obstacle { leg, .. } and leg == failing
+        if is_low { stranded += 1 }
+      }
+      :cheapest(least) => {
+        expect cost(day, plan_for(day)) == least
+        if is_low { rescued += 1 }
+      }
+    }
+  }
+
+  expect rescued > 100 and stranded > 100
 }
 
 test "of plans that cost the same, it uses the least energy, and then charges soonest" {

@@ -23,7 +23,7 @@ pub spec fn is_sound_stop(day: Day, index: Int, stop: Stop) -> Bool {
   stop.end.time == call.ends
     and stop.loading == call.loading
     and stop.start.time + stop.loading + stop.waiting == stop.end.time
-    and day.reserve <= stop.start.level <= stop.end.level <= day.battery.capacity
+    and day.least_arrival(index) <= stop.start.level <= stop.end.level <= day.battery.capacity
     and (index < day.legs.size or stop.end.level >= day.end_level)
     and if call.charger is some(charger) {
       (stop.charging == 0 or stop.charging + charger.plugging <= stop.loading + stop.waiting)
@@ -72,7 +72,7 @@ pub proof fn takes_time(day: Day, plan: Plan, index: Int) {
 pub spec fn can_stop(day: Day, call: Int, level: Int, stay: Int, target: Int) -> Bool {
   0 <= call < day.calls.size
     and day.calls[call].loading <= stay <= day.calls[call].ends
-    and day.reserve <= level <= target <= day.battery.capacity
+    and day.least_arrival(call) <= level <= target <= day.battery.capacity
     and target <= day.calls[call].fullest(day.battery, level, stay)
 }
 
@@ -98,7 +98,7 @@ fn make_stop(day: Day, index: Size, start: State, target: Joules) -> Stop? {
   call = day.calls[index]
   stay = call.ends - start.time
   if stay < call.loading { return none }
-  if not (day.reserve <= start.level <= target <= day.battery.capacity) { return none }
+  if not (day.least_arrival(index) <= start.level <= target <= day.battery.capacity) { return none }
   if index == day.legs.size and target < day.end_level { return none }
 
   var charging: Seconds = 0

@@ -24,6 +24,10 @@ fn reason_text(day: Day, obstacle: Obstacle) -> Text {
       "Loading takes {show.minutes(call.loading)}, "
         + "but the day starts only {show.minutes(call.ends - day.start)} before the departure."
     }
+    :leaves_below_reserve(fullest) => {
+      "The ferry can set out with at most {show.percent(fullest, capacity)}, "
+        + "which is below the reserve of {show.percent(day.reserve, capacity)}."
+    }
     :no_headway => "Even at top speed, the ferry makes no headway against the current."
     :too_slow(shortest) => {
       "It has to arrive {deadline_phrase(day, leg)}.\n"

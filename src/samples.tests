@@ -90,6 +90,14 @@ pub fn tiny_day(seed: u64) -> Day {
   }
 }
 
+// What's left of a tiny day, often from below the reserve.
+pub fn tiny_rest(seed: u64) -> Day {
+  day = tiny_day(seed)
+  var rng = random.new(~seed)
+  leg = rng.below(day.legs.size)
+  day.rest_from(leg, max(day.calls[leg].ends - rng.below(15), 0), rng.below(30))
+}
+
 // The same day as `round_trip`, as a crew would write it.
 pub const round_trip_file = """
   battery 500 kWh

@@ -21,7 +21,7 @@ pub type CostPart = i128 where -max_part <= it <= max_part
 
 // A call, the ways to get there, and the levels that it may end with. If it may waste energy, the
 // search also tries reaching a target by paces that use more than they need to.
-pub data Stage { paces: List<Pace>, call: Call, band: Band, may_waste: Bool }
+pub data Stage { index: Size, paces: List<Pace>, call: Call, band: Band, may_waste: Bool }
 
 // A stage buys the difference between its target and the level on arrival. So its cost splits into
 // a part that depends only on the target, and one that depends only on the way there.
@@ -92,7 +92,7 @@ fn ways_to(day: Day, call: Size, may_waste: Bool) -> List<Pace> {
 // There's a stage for each call of a workable day.
 pub spec fn are_stages(day: Day, stages: [Stage]) -> Bool {
   are_workable(day, stages.map(stage => stage.band)) and every i, stage in stages {
-    stage.call == day.calls[i] and are_ways_to(day, i, stage.paces)
+    stage.index == i and stage.call == day.calls[i] and are_ways_to(day, i, stage.paces)
   }
 }
 
@@ -105,7 +105,13 @@ pub fn stages_of(day: Day, bands: [Band], may_waste: Bool) -> List<Stage> {
   for i, band in bands {
     invariant stages.map(stage => stage.band) == bands[..i]
 
-    stages.push(Stage { paces: ways_to(day, i, may_waste), call: day.calls[i], band, may_waste })
+    stages.push(Stage {
+      index: i,
+      paces: ways_to(day, i, may_waste),
+      call: day.calls[i],
+      band,
+      may_waste,
+    })
   }
 
   stages
@@ -114,21 +120,23 @@ pub fn stages_of(day: Day, bands: [Band], may_waste: Bool) -> List<Stage> {
 // From `level`, some pace gets into the stage's band, and none gets above it.
 pub spec fn Stage.admits(self, day: Day, level: Int) -> Bool {
   level <= day.battery.capacity
+    and @index < day.calls.size
+    and @call == day.calls[@index]
     and is_thriftiest_first(@paces)
     and every pace in @paces {
-      pace.energy >= 0 and day.reach(@call, level, pace) <= @band.high
+      pace.energy >= 0 and day.reach(@index, level, pace) <= @band.high
     }
-    and any pace in @paces { day.reach(@call, level, pace) >= @band.low }
+    and any pace in @paces { day.reach(@index, level, pace) >= @band.low }
 }
 
 // The move takes one of the stage's paces from `level`, and charges into the band.
 pub spec fn Stage.allows(self, day: Day, level: Int, move: Move) -> Bool {
   @band.low <= move.target <= @band.high
-    and day.reserve <= move.arrival <= move.target <= day.battery.capacity
+    and day.least_arrival(@index) <= move.arrival <= move.target <= day.battery.capacity
     and any pace in @paces {
       pace.sailing == move.sailing
         and move.arrival == level - pace.energy
-        and move.target <= day.reach(@call, level, pace)
+        and move.target <= day.reach(@index, level, pace)
     }
 }
 
@@ -146,19 +154,19 @@ pub proof fn admits_band(day: Day, stages: [Stage], leg: Size, level: Int) {
   claim stages[leg + 1].admits(day, level)
 
   (from, next) = (stages[leg].band, stages[leg + 1])
-  prove next.call == day.calls[leg + 1] and are_ways_to(day, leg + 1, next.paces)
-  prove every pace in next.paces { day.reach(next.call, level, pace) <= next.band.high } by {
-    reaches_no_less(day, next.call, level, pace, from.high, pace)
+  prove next.index == leg + 1 and are_ways_to(day, leg + 1, next.paces)
+  prove every pace in next.paces { day.reach(next.index, level, pace) <= next.band.high } by {
+    reaches_no_less(day, next.index, level, pace, from.high, pace)
   }
 
   prove every other: Pace {
     every pace in next.paces {
       if pace.energy <= other.energy and pace.stay >= other.stay {
-        day.reach(next.call, from.low, other) <= day.reach(next.call, level, pace)
+        day.reach(next.index, from.low, other) <= day.reach(next.index, level, pace)
       }
     }
   } by {
-    reaches_no_less(day, next.call, from.low, other, level, pace)
+    reaches_no_less(day, next.index, from.low, other, level, pace)
   }
 }
 
@@ -209,6 +217,7 @@ fn cheapest_move(
 
   claim never panics
 
+  least_arrival = day.least_arrival(stage.index)
   var best: Move? = none
 
   // The cheapest way to a target is the thriftiest pace that can reach it. So each pace only needs
@@ -218,12 +227,12 @@ fn cheapest_move(
     invariant untried >= stage.band.low
     invariant if best is none and charging is :any_time {
       untried == stage.band.low and every tried in stage.paces[..at] {
-        day.reach(stage.call, level, tried) < stage.band.low
+        day.reach(stage.index, level, tried) < stage.band.low
       }
     }
 
     arrival = level - pace.energy
-    if arrival < day.reserve or untried > stage.band.high { break }
+    if arrival < least_arrival or untried > stage.band.high { break }
 
     // Each pace costs more than the one before, so once one is hopeless the rest are too.
     getting_there = stage.cost_of_arrival(pace.energy, arrival)
