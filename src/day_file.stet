@@ -6,10 +6,7 @@ import ./day { Call, Charger, Day, Leg }
 import ./line { Line, Mistake }
 import ./power_curve { Passage, Point, PowerCurve }
 import ./show
-import ./units { Joules, Price, Seconds, Speed, Watts, joules_per_kwh }
-
-// A battery level in tenths of a percent.
-type Permille = Int where 0 <= it <= 1000
+import ./units { Joules, Permille, Price, Seconds, Speed, Watts, joules_per_kwh, share }
 
 // The day's start or its end.
 type Boundary { line: Int, time: Seconds, level: Permille }
@@ -141,9 +138,6 @@ const midnight_hint = "(after midnight, write 00:10 as 24:10)"
 fn missing(what: Str, example: Str) -> Mistake {
   Mistake { line: none, message: "the day needs {what}, as in \"{example}\"" }
 }
-
-// This is exact, since a capacity is a whole number of tenths of a kWh.
-fn share(capacity: Joules, level: Permille) -> Joules { capacity * level / 1000 }
 
 fn Draft.battery(self) -> Battery {
   capacity = @capacity else fail missing("a battery", "battery 1000 kWh")

@@ -1,7 +1,7 @@
 // Reads the names, times and quantities on one line of a day file, and checks their ranges.
 import ./units { Seconds, seconds_per_hour }
 
-// A mistake in a day file. It has no line number if it's about the file as a whole.
+// A mistake in the input. It has no line number if it's about an option, or the file as a whole.
 pub data Mistake { line: Int?, message: Text }
 
 // A quantity is read as a whole number of its last decimal place, which `low` and `high` are in
@@ -20,6 +20,9 @@ pub table Quantity | unit: Str | places: Int | low: Int | high: Int  | wanted: S
 pub type Line { pub readonly number: Int, unread: Str }
 
 pub fn Line.new(number: Int, text: Str) -> Line { Line { number, unread: text.cut('#').0.trim() } }
+
+// An option's value is written as in the file, but has no comment.
+pub fn Line.of_option(value: Str) -> Line { Line { number: 1, unread: value.trim() } }
 
 const number_chars = ascii_set("0123456789+-.,:")
 
@@ -93,6 +96,12 @@ pub fn Line.quantity(edit self, kind: Quantity) -> Int {
   }
 
   fail @expected("{kind.wanted} with at most {kind.places.with_noun("decimal", "decimals")}")
+}
+
+pub fn Line.leg_number(edit self) -> Int {
+  number = @peek().to_int() else fail @expected("a leg's number")
+  @advance()
+  number
 }
 
 fn parse_sixtieths(digits: Str) -> Int? {

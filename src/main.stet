@@ -1,4 +1,4 @@
-// ferryplan FILE
+// ferryplan FILE [--leg N --at TIME --level LEVEL]
 //
 // Reads a day file, and prints its bridge card or names the first leg that can't be sailed.
 import cli
@@ -7,8 +7,10 @@ import system
 import ./card
 import ./day_file
 import ./feasibility
+import ./line { Mistake }
 import ./optimizer
 import ./refusal
+import ./replan
 
 const exit_no_plan: u8 = 1
 const exit_bad_input: u8 = 2
@@ -18,25 +20,41 @@ const exit_output_lost: u8 = 3
 // energy cost, and prints a bridge card.
 data Options {
   file: cli.FileOrDash,  // the day file, or - for standard input
+  leg: Text?,            // plan again from the quay that this leg leaves from
+  at: Text?,             // when the ferry reached that quay, such as 06:31
+  level: Text?,          // the battery's level then, such as 36%
 }
 
-Options is cli.Cli { file as "FILE" }
+Options is cli.Cli {
+  file as "FILE", leg as "--leg N", at as "--at TIME", level as "--level LEVEL"
+}
 
 // Prints the message on standard error, with any control characters escaped, and returns the code.
 fn report(exit_code: u8, message: Str) -> u8 {
   io.report(exit_code, "ferryplan: {system.unquoted_line(message)}")
 }
 
+fn report_mistake(mistake: Mistake) -> u8 {
+  place = if mistake.line is some(number) { "line {number}: " } else { "" }
+  report(exit_bad_input, "{place}{mistake.message}")
+}
+
 fn main() -> u8 {
   options = cli.read<Options>("ferryplan") catch e { return cli.report(e) }
+  position = replan.read_position(options.leg, options.at, options.level) catch mistake {
+    return report_mistake(mistake)
+  }
+
   input = (io.reader_or_stdin(options.file.path()).read_all()) catch e {
     return report(exit_bad_input, "{e}")
   }
 
   text = input.utf8() else return report(exit_bad_input, "the day file has to be saved as UTF-8")
-  day = day_file.parse(text) catch mistake {
-    place = if mistake.line is some(number) { "line {number}: " } else { "" }
-    return report(exit_bad_input, "{place}{mistake.message}")
+  whole_day = day_file.parse(text) catch mistake { return report_mistake(mistake) }
+  day = if position is some(reached) {
+    replan.rest_of(whole_day, reached) catch mistake { return report_mistake(mistake) }
+  } else {
+    whole_day
   }
 
   bands = feasibility.bands(day) catch obstacle {

@@ -350,6 +350,142 @@ test "each line end counts once in a mistake's line number" with scenarios {
   })
 }
 
+// Each crossing usually takes 150 kWh, and only Lavik has a charger.
+const shuttle = """
+  battery 1000 kWh
+  reserve 20%
+  taper above 80% 600 kW
+  speed 6 kn 170 kW
+  speed 8 kn 300 kW
+  charger Lavik 1200 kW 1 kr/kWh
+  start 05:30 30%
+  leg Lavik 06:00 Oppedal 06:30 4 nm loading 5 min price 2 kr/kWh
+  leg Oppedal 06:40 Lavik 07:10 4 nm loading 5 min
+  leg Lavik 07:20 Oppedal 07:50 4 nm loading 5 min
+  end 08:00
+  """
+
+fn run_shuttle(options: Str) -> CommandResult { run_command("- {options}", input: shuttle) }
+
+const second_leg = "leg 2, Oppedal 06:40:00 to Lavik"
+
+test "planning again needs neither the earlier legs nor their charger" with scenarios {
+  with_tool(() => {
+    day = """
+      battery 1000 kWh
+      reserve 20%
+      taper above 80% 600 kW
+      speed 6 kn 170 kW
+      speed 8 kn 300 kW
+      charger Lavik 1200 kW 1 kr/kWh
+      start 05:30 30%
+      leg Lavik 06:00 Oppedal 06:20 4 nm loading 5 min
+      leg Oppedal 06:40 Vadheim 07:05 3.1 nm loading 5 min
+      end 07:10
+      """
+    expect run_command("- --level 41,5% --leg 2 --at 06:30:20", input: day) == CommandResult {
+      stdout: """
+        BRIDGE CARD
+        Battery 1000.0 kWh, reserve 20.0%
+
+        CROSSINGS (knots through the water, STW, and over the ground, SOG)
+        Leg  From     To        Departs  Battery  Least   STW   SOG  Sailing   Arrives  Battery
+          2  Oppedal  Vadheim  06:40:00    41.5%  31.0%  7.44  7.44    25:00  07:05:00    30.5%
+        "Least" is the lowest level, rounded up, to leave with and still finish the day.
+
+        STOPS (before each leg; charging overlaps loading and waiting)
+        Leg  Quay       Begins  Loading  Waiting  Charging  Up to  kWh  kr
+          2  Oppedal  06:30:20     5:00     4:40         -
+        end  Vadheim  07:05:00     0:00     5:00         -
+        Unplug at the "Up to" level, or sooner if the ferry has to leave.
+
+        TIGHTEST CROSSING: leg 2, Oppedal 06:40:00 to Vadheim
+        Arrives with 30.5%, 105.1 kWh above the reserve, and 0:00 to spare.
+
+        THE DAY: 06:30:20 to 07:10:00
+        Sailing 25:00 + loading 5:00 + waiting 9:40 = 39:40 (min:s)
+        Charging 0.0 kWh for 0.00 kr
+
+        """,
+    }
+  })
+}
+
+test "a refusal to plan again has the file's leg number" with scenarios {
+  with_tool(() => {
+    expect run_shuttle("--leg 2 --at 06:31 --level 34.9%") == no_plan(
+      second_leg,
+      "It takes at least 150.0 kWh to arrive by 07:10:00.\n"
+        + "The ferry can set out with at most 149.0 kWh above the reserve.",
+    )
+    expect run_shuttle("--leg 2 --at 06:40 --level 50%") == no_plan(
+      second_leg,
+      "Loading takes 5:00, but the day starts only 0:00 before the departure.",
+    )
+    expect run_shuttle("--leg 3 --at 07:15 --level 9.9%") == no_plan(
+      "leg 3, Lavik 07:20:00 to Oppedal",
+      "The ferry can set out with at most 19.9%, which is below the reserve of 20.0%.",
+    )
+  })
+}
+
+test "planning again from leg 1 takes the place of the file's start" with scenarios {
+  with_tool(() => {
+    day = morning.replace("start 05:40 25%", "start 05:59 5%")
+    expect run_command("- --leg 1 --at 05:40 --level 25%", input: day)
+      == CommandResult { stdout: morning_card }
+  })
+}
+
+test "a missing or malformed option is named" with scenarios {
+  with_tool(() => {
+    missing = "it's missing (--leg, --at and --level come together)"
+    level = "expected a battery level from 0 to 100% with at most 1 decimal"
+    mistakes: List<(Text, Text)> = [
+      ("--at 06:31 --level 36%", "--leg: {missing}"),
+      ("--leg 2 --level 36%", "--at: {missing}"),
+      ("--leg 2 --at 06:31", "--level: {missing}"),
+      ("--leg 2.0 --at 06:31 --level 36%", `--leg: expected a leg's number, but found "2.0"`),
+      ("--leg 2#3 --at 06:31 --level 36%", `--leg: expected nothing more, but found "#3"`),
+      (
+        "--leg 2 --at 6.31 --level 36%",
+        `--at: expected a time from 00:00 to 47:59:59, but found "6.31"`,
+      ),
+      ("--leg 2 --at 6:31pm --level 36%", `--at: expected nothing more, but found "pm"`),
+      ("--leg 2 --at 06:31 --level 36", `--level: expected "%", but the line ends`),
+      ("--leg 2 --at 06:31 --level -1%", "--level: {level}, but found \"-1\""),
+      ("--leg 2 --at 06:31 --level 100.1%", "--level: {level}, but found \"100.1\""),
+    ]
+    for (options, message) in mistakes { expect run_shuttle(options) == bad_input(message) }
+  })
+}
+
+test "the leg and the time have to fit the file" with scenarios {
+  with_tool(() => {
+    for leg in [0, 4] {
+      expect run_shuttle("--leg {leg} --at 07:50 --level 50%")
+        == bad_input("--leg: the file has no leg {leg}, and its last is leg 3")
+    }
+
+    for time in ["06:40:01", "06:41"] {
+      expect run_shuttle("--leg 2 --at {time} --level 50%")
+        == bad_input("--at: it can't be after leg 2's departure, at 06:40:00")
+    }
+
+    expect run_shuttle("--leg 2 --at 06:00 --level 50%")
+      == bad_input("--at: it has to be after leg 1's departure, at 06:00:00")
+    expect run_shuttle("--leg 2 --at 06:00:01 --level 50%").exit_code == 0
+  })
+}
+
+test "planning again still checks the whole file" with scenarios {
+  with_tool(() => {
+    day = shuttle.replace("start 05:30", "start 06:01")
+    expect run_command("- --leg 3 --at 07:10 --level 50%", input: day)
+      == bad_input("line 7: the day starts after its first departure, at 06:00:00")
+  })
+}
+
 test "input that can't be read exits with 2" with scenarios {
   with_tool(() => {
     expect run_command("x") == bad_input(`"x": no such file or folder`)

@@ -22,3 +22,9 @@ pub type Current = Int where -100_000 <= it <= 100_000
 
 // In ten-thousandths of a krone for each kWh.
 pub type Price = Int where 0 <= it <= 10_000_000
+
+// In tenths of a percent.
+pub type Permille = Int where 0 <= it <= 1000
+
+// This is exact for a day file's capacity, which is a whole number of tenths of a kWh.
+pub fn share(capacity: Joules, level: Permille) -> Joules { capacity * level / 1000 }
