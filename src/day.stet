@@ -1,7 +1,7 @@
 // A day's service as the crew entered it: the ferry, its timetable and the chargers.
 import ./battery { Battery, fuller_stays_ahead }
 import ./power_curve { Passage, PowerCurve }
-import ./units { Joules, Price, Seconds, Watts }
+import ./units { Joules, Permille, Price, Seconds, Watts }
 
 // `plugging` is the part of each stop that goes to connecting and disconnecting.
 pub data Charger { power: Watts, price: Price, plugging: Seconds = 0 }
@@ -23,6 +23,8 @@ pub data Day {
   end_level: Joules,  // the least that the day may end with
   calls: List<Call>,
   legs: List<Leg>,
+  margin: Permille? = none,  // as the file asks for it
+  weather: Permille = 0,  // what every crossing uses extra, which is nothing in a day as it's read
   earlier_legs: Size? = none,  // if it's planned again, how many of the file's legs are left out
 } where legs.size >= 1 and calls.size == legs.size + 1 and start_level <= battery.capacity
 
@@ -47,6 +49,21 @@ pub fn Day.leg_number(self, leg: Size) -> Int { (@earlier_legs else 0) + leg + 1
 // has already happened.
 pub fn Day.least_arrival(self, call: Int) -> Joules {
   if call == 0 and @earlier_legs is not none { 0 } else { @reserve }
+}
+
+// The same day with every crossing heavy.
+pub fn Day.heavy(self, margin: Permille) -> Day { Day { ..self, weather: margin } }
+
+// What a heavy crossing uses on top of its usual joules.
+pub fn extra(usual: Int, margin: Permille) -> Int { (usual * margin).ceil_div(1000) }
+
+// The joules that the leg takes, or none if sailing it in that time needs a speed outside the
+// curve.
+pub fn Day.energy(self, leg: Size, sailing: Seconds) -> Int? {
+  require leg < @legs.size
+
+  usual = try @curve.energy(@legs[leg].passage, sailing)
+  usual + extra(usual, @weather)
 }
 
 // The latest arrival that both keeps the timetable and leaves time to load for the next leg. It's
@@ -79,7 +96,7 @@ pub data Pace { sailing: Seconds, energy: Int, stay: Seconds }
 pub spec fn Day.is_pace(self, leg: Int, pace: Pace) -> Bool {
   0 <= leg < @legs.size
     and pace.sailing <= @longest_sailing(leg)
-    and @curve.energy(@legs[leg].passage, pace.sailing) == pace.energy
+    and @energy(leg, pace.sailing) == pace.energy
     and pace.stay == @stay_after(leg, pace.sailing)
 }
 
@@ -106,7 +123,7 @@ pub fn Day.paces(self, leg: Size) -> List<Pace> {
       if @is_pace(leg, pace) and pace.sailing < sailing { found.has(pace) }
     }
 
-    energy = @curve.energy(@legs[leg].passage, sailing) else continue
+    energy = @energy(leg, sailing) else continue
     found.push(Pace { sailing, energy, stay: @stay_after(leg, sailing) })
   }
 

@@ -72,7 +72,7 @@ spec fn extended(
   }
 
   start = plan.stops[leg].end
-  used = day.curve.energy(day.legs[leg].passage, sailing) else 0
+  used = day.energy(leg, sailing) else 0
   end = State { time: start.time + sailing, level: level - used }
   Plan {
     stops: plan.stops + [longest_stop(day, leg + 1, end, target)],
@@ -165,7 +165,7 @@ fn fullest_by(day: Day, leg: Size, level: Joules, sailing: Seconds) -> Joules? {
     }
   }
 
-  used = try day.curve.energy(day.legs[leg].passage, sailing)
+  used = try day.energy(leg, sailing)
   if sailing > day.longest_sailing(leg) or level - used < day.reserve { return none }
   spec pace = Pace { sailing, energy: used, stay: day.stay_after(leg, sailing) }
   prove day.is_pace(leg, pace) and day.reach(leg + 1, level, pace) >= 0
@@ -235,7 +235,7 @@ spec fn is_most(day: Day, leg: Int, level: Int, most: Int) -> Bool {
 }
 
 // Returns the highest level that each call can end with, or fails with the first obstacle.
-fn fullest_levels(day: Day) -> List<Joules> {
+pub fn fullest_levels(day: Day) -> List<Joules> {
   // A leg is never blamed if any plan at all could get through it.
   claim if fails Obstacle { leg: blamed, .. } {
     every rival: Plan { not gets_through(day, rival, blamed) }

@@ -43,7 +43,7 @@ spec fn keeps_to_stop(day: Day, call: Call, stop: Stop, from: Joules, level: Jou
 spec fn arrives_with(day: Day, plan: Plan, levels: [Joules], call: Int) -> Int {
   if call == 0 { return day.start_level }
   leg = call - 1
-  levels[leg] - (day.curve.energy(day.legs[leg].passage, plan.crossings[leg].sailing) else 0)
+  levels[leg] - (day.energy(leg, plan.crossings[leg].sailing) else 0)
 }
 
 // Nothing is assumed of a stop that's reached with a flat battery.

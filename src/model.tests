@@ -8,6 +8,8 @@ pub type Verdict = cheapest(Int) | fails_on(Int)
 // What a cost counts: the bill, each joule that's used, and each joule that a call ends with.
 pub data Weights { bill: Int = 1, used: Int = 0, kept: Int = 0 }
 
+pub fn heavy(usual: Int, margin: Int) -> Int { (usual * (1000 + margin) + 999) / 1000 }
+
 pub fn energy(day: Day, leg: Leg, seconds: Int) -> Int? {
   speed = F64(leg.passage.distance * 3600) / F64(seconds) - F64(leg.passage.current)
   for i in 1..day.curve.points.size {
@@ -17,7 +19,7 @@ pub fn energy(day: Day, leg: Leg, seconds: Int) -> Int? {
       power = F64(a.power) + slope * (speed - F64(a.speed))
 
       // The allowance is above a float's error at full size, and below the least true fraction.
-      return (power * F64(seconds) - 1e-5).ceil().to_int()
+      return heavy(try (power * F64(seconds) - 1e-5).ceil().to_int(), day.weather)
     }
   }
 
@@ -37,6 +39,43 @@ pub fn one_second_later(day: Day, charger: Int, level: Int) -> Int {
   min(next, day.battery.capacity)
 }
 
+fn fullest(day: Day, call: Call, arrival: Int, level: Int) -> Int {
+  charger = call.charger else return level
+  var most = level
+  for _ in arrival + charger.plugging..call.ends {
+    most = one_second_later(day, charger.power, most)
+  }
+
+  most
+}
+
+// Whether a ferry that leaves on the leg with `level`, and arrives at `arrival` after a heavy
+// crossing, has the reserve then, and could leave the next quay with `goal`.
+pub fn passes_heavy(day: Day, margin: Int, leg: Size, level: Int, arrival: Int, goal: Int) -> Bool {
+  next = day.calls[leg + 1]
+  usual = energy(day, day.legs[leg], arrival - day.calls[leg].ends) else return false
+  left = level - heavy(usual, margin)
+  left >= day.reserve
+    and arrival + next.loading <= next.ends
+    and fullest(day, next, arrival, left) >= goal
+}
+
+// The lowest level to end each call with, if every later crossing is heavy. It's above the capacity
+// if no level will do.
+pub fn least_levels(day: Day, margin: Int) -> List<Int> {
+  var least = List.filled(day.calls.size, Int(max(day.end_level, day.reserve)))
+  for leg in reverse 0..day.legs.size {
+    least[leg] = day.battery.capacity + 1
+    for arrival in day.calls[leg].ends + 1..=day.legs[leg].due {
+      while passes_heavy(day, margin, leg, least[leg] - 1, arrival, least[leg + 1]) {
+        least[leg] -= 1
+      }
+    }
+  }
+
+  least
+}
+
 // Records the cost of each level that the ferry can leave with, unless a cheaper way is known.
 fn stay(
   day: Day,
@@ -48,15 +87,8 @@ fn stay(
   edit costs: Map<Int, Int>,
 ) {
   if arrival + call.loading > call.ends { return }
-  var most = level, price = 0
-  if call.charger is some(charger) {
-    price = charger.price
-    for _ in arrival + charger.plugging..call.ends {
-      most = one_second_later(day, charger.power, most)
-    }
-  }
-
-  for target in level..=most {
+  price = call.charger?.price else 0
+  for target in level..=fullest(day, call, arrival, level) {
     cost = spent + (target - level) * price * weights.bill + target * weights.kept
     costs[target] = min(cost, costs.get(target) else cost)
   }

@@ -35,7 +35,7 @@ pub spec fn is_sound_stop(day: Day, index: Int, stop: Stop) -> Bool {
 
 pub spec fn is_sound_crossing(day: Day, index: Int, crossing: Crossing) -> Bool {
   leg = day.legs.get(index) else return false
-  used = day.curve.energy(leg.passage, crossing.sailing) else return false
+  used = day.energy(index, crossing.sailing) else return false
   crossing.start.time + crossing.sailing == crossing.end.time
     and crossing.end.time <= leg.due
     and crossing.start.level - used == crossing.end.level
@@ -81,7 +81,7 @@ pub spec fn can_stop(day: Day, call: Int, level: Int, stay: Int, target: Int) ->
 pub spec fn can_sail(day: Day, leg: Int, level: Int, sailing: Seconds, target: Int) -> Bool {
   0 <= leg < day.legs.size
     and sailing <= day.longest_sailing(leg)
-    and day.curve.energy(day.legs[leg].passage, sailing) is some(used)
+    and day.energy(leg, sailing) is some(used)
     and can_stop(day, leg + 1, level - used, day.stay_after(leg, sailing), target)
 }
 
@@ -119,7 +119,7 @@ fn make_crossing(day: Day, index: Size, start: State, sailing: Seconds) -> Cross
   }
 
   leg = day.legs[index]
-  used = try day.curve.energy(leg.passage, sailing)
+  used = try day.energy(index, sailing)
   if start.time + sailing > leg.due or start.level - used < day.reserve { return none }
   Crossing { start, sailing, end: State { time: start.time + sailing, level: start.level - used } }
 }
