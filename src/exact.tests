@@ -116,9 +116,35 @@ fn ways_to(day: Day, call: Size, step: Int) -> List<Int?> {
   })
 }
 
+// By the seconds that it leaves at the next call, the fewest joules to leave with for the leg to
+// pass when it's sailed heavy. That's above the capacity if no level will do.
+fn needs_of(day: Day, margin: Int, leg: Size, goal: Int) -> List<Int> {
+  ends = day.calls[leg + 1].ends
+  List.filled_by(ends - day.calls[leg].ends, stay => {
+    var low = 0, high = day.battery.capacity + 1
+    while low < high and ends - stay <= day.legs[leg].due {
+      middle = (low + high) / 2
+      if model.passes_heavy(day, margin, leg, middle, ends - stay, goal) {
+        high = middle
+      } else {
+        low = middle + 1
+      }
+    }
+
+    high
+  })
+}
+
 // What the day costs from each level before the way to a call, given what it costs from each level
 // after the call. `after_short` applies instead after a charge of under 10 seconds.
-fn costs_before(day: Day, call: Size, step: Int, after: [Int], after_short: [Int]) -> List<Int> {
+fn costs_before(
+  day: Day,
+  call: Size,
+  step: Int,
+  needs: [Int],
+  after: [Int],
+  after_short: [Int],
+) -> List<Int> {
   ways = ways_to(day, call, step)
   longest_stay = ways.find_last_where(way => way is not none) else 0
   charger = day.calls[call].charger else Charger { power: 1, price: 0, plugging: longest_stay }
@@ -130,7 +156,8 @@ fn costs_before(day: Day, call: Size, step: Int, after: [Int], after_short: [Int
   ending_short = cheapest_within_a_second(next, charger.price, after_short)
 
   var before = List.filled(after.size, impossible)
-  for arrival in day.reserve / step..after.size {
+  lowest = if call == 0 and day.earlier_legs is not none { 0 } else { day.reserve }
+  for arrival in lowest / step..after.size {
     var level = arrival, least = after[arrival]
     for stay in 0..=longest_stay {
       if stay > charger.plugging {
@@ -139,7 +166,9 @@ fn costs_before(day: Day, call: Size, step: Int, after: [Int], after_short: [Int
         level = next[level]
       }
 
-      if ways[stay] is some(used) and arrival + used < before.size {
+      if ways[stay] is some(used)
+          and arrival + used < before.size
+          and (needs.is_empty() or (arrival + used) * step >= needs[stay]) {
         before[arrival + used] = min(before[arrival + used], least)
       }
     }
@@ -159,15 +188,30 @@ fn cheapest_within_a_second(next: [Int], price: Int, after: [Int]) -> List<Int> 
 }
 
 // The least cost in joules times price. If `short_at` is given, only those calls may have a charge
-// of under 10 seconds.
-pub fn least_cost(day: Day, short_at: [Size]? = none, step: Int = unit) -> Int? {
+// of under 10 seconds. What a margin needs isn't whole units. It's rounded up, so the cost may be
+// over the least, unless `is_lenient` rounds it down, and then no plan can cost less.
+pub fn least_cost(
+  day: Day,
+  short_at: [Size]? = none,
+  step: Int = unit,
+  margin: Int = 0,
+  is_lenient: Bool = false,
+) -> Int? {
   level_count = day.battery.capacity / step + 1
   ruled_out = List.filled(level_count, impossible)
   var costs =
     List.filled_by(level_count, level => if level * step < day.end_level { impossible } else { 0 })
+  var goal: Int = max(day.end_level, day.reserve)
   for call in reverse 0..day.calls.size {
+    var needs = List<Int>()
+    if margin > 0 and call > 0 {
+      needs = needs_of(day, margin, call - 1, goal)
+      goal = try needs.min()
+      if is_lenient { needs = needs.map(joules => joules / step * step) }
+    }
+
     after_short = if short_at is some(calls) and not calls.has(call) { ruled_out } else { costs }
-    costs = costs_before(day, call, step, costs, after_short)
+    costs = costs_before(day, call, step, needs, costs, after_short)
   }
 
   least = costs[day.start_level / step]

@@ -6,8 +6,8 @@ import io
 import system
 import ./card
 import ./day_file
-import ./feasibility
 import ./line { Mistake }
+import ./margin
 import ./optimizer
 import ./refusal
 import ./replan
@@ -57,13 +57,13 @@ fn main() -> u8 {
     whole_day
   }
 
-  bands = feasibility.bands(day) catch obstacle {
+  limits = margin.limits_of(day) catch obstacle {
     io.print_error(refusal.explain(day, obstacle))
     return exit_no_plan
   }
 
-  plan = optimizer.cheapest_plan(day, bands)
-  io.write_stdout(card.render(day, bands, plan)) catch e {
+  plan = optimizer.cheapest_plan(day, limits)
+  io.write_stdout(card.render(day, limits.bands, plan)) catch e {
     return report(exit_output_lost, "the card is incomplete: {e}")
   }
 

@@ -94,8 +94,10 @@ fn stay(
   }
 }
 
-pub fn solve(day: Day, weights: Weights = Weights {}) -> Verdict {
+// With a margin, it only tries the legs that pass when they're sailed heavy.
+pub fn solve(day: Day, weights: Weights = Weights {}, margin: Int = 0) -> Verdict {
   if day.start_level < day.reserve and day.earlier_legs is none { return :fails_on(0) }
+  least: List<Int> = if margin > 0 { least_levels(day, margin) } else { [] }
   var costs = Map<Int, Int>()
   stay(day, day.calls[0], day.start, day.start_level, 0, weights, edit costs)
   for i, leg in day.legs {
@@ -105,6 +107,10 @@ pub fn solve(day: Day, weights: Weights = Weights {}) -> Verdict {
       used = energy(day, leg, arrival - departure) else continue
       for level, spent in costs {
         if level - used < day.reserve { continue }
+        if margin > 0 and not passes_heavy(day, margin, i, level, arrival, least[i + 1]) {
+          continue
+        }
+
         stay(
           day,
           day.calls[i + 1],

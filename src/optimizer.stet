@@ -6,6 +6,7 @@
 // ever missed.
 import ./day { Day }
 import ./feasibility { Band, are_workable }
+import ./margin { Limits }
 import ./outlook { Outlook, Sample, are_rising, levels_to_sample }
 import ./plan { Plan, Proposal, is_sound }
 import ./stage {
@@ -183,12 +184,12 @@ fn plan_of(day: Day, stages: [Stage], moves: [Move]) -> Plan {
 }
 
 // The very cheapest plan that the search finds, which may have token charges.
-fn least_cost_plan(day: Day, bands: [Band], steps: GridSteps) -> Plan {
-  proved require are_workable(day, bands)
+fn least_cost_plan(day: Day, limits: Limits, steps: GridSteps) -> Plan {
+  proved require are_workable(day, limits.bands)
   claim is_sound(day, result)
   claim never panics
 
-  stages = stages_of(day, bands, may_waste: false)
+  stages = stages_of(day, limits, may_waste: false)
   best_plan(day, stages, List.filled(stages.size, CostPart(0)), Grid { steps })
 }
 
@@ -258,8 +259,8 @@ fn allowance(day: Day, cheapest: Plan) -> i128 {
 
 // Drops all the token charges that the day can do without. If that's more than the allowance pays
 // for, it drops them one at a time, from the shortest.
-fn without_tokens(day: Day, bands: [Band], cheapest: Plan) -> Plan {
-  proved require are_workable(day, bands), is_sound(day, cheapest)
+fn without_tokens(day: Day, limits: Limits, cheapest: Plan) -> Plan {
+  proved require are_workable(day, limits.bands), is_sound(day, cheapest)
   claim is_sound(day, result)
 
   // It never adds more than 0.1% to the bill, and only changes the plan to get fewer token charges.
@@ -270,7 +271,7 @@ fn without_tokens(day: Day, bands: [Band], cheapest: Plan) -> Plan {
   tokens = token_calls(cheapest).sorted_by(call => cheapest.stops[call].charging)
   if tokens.is_empty() { return cheapest }
 
-  stages = stages_of(day, bands, may_waste: can_arrive_nearly_full(day, bands))
+  stages = stages_of(day, limits, may_waste: can_arrive_nearly_full(day, limits.bands))
   budget = bill(day, cheapest) + allowance(day, cheapest)
   tidiest = penalized_plan(day, stages, cheapest, excused: [])
   if token_calls(tidiest).size >= tokens.size { return cheapest }
@@ -291,13 +292,13 @@ fn without_tokens(day: Day, bands: [Band], cheapest: Plan) -> Plan {
 //
 // Sailing times are whole seconds, so the very cheapest plan often plugs in for a second to save a
 // few øre. No crew would do that, and so such charges are dropped if that costs at most 0.1% more.
-pub fn cheapest_plan(day: Day, bands: [Band], steps: GridSteps = default_grid_steps) -> Plan {
-  proved require are_workable(day, bands)
+pub fn cheapest_plan(day: Day, limits: Limits, steps: GridSteps = default_grid_steps) -> Plan {
+  proved require are_workable(day, limits.bands)
 
   // A workable day gets a plan.
   claim never panics
   claim terminates
   claim is_sound(day, result)
 
-  without_tokens(day, bands, least_cost_plan(day, bands, steps))
+  without_tokens(day, limits, least_cost_plan(day, limits, steps))
 }

@@ -3,9 +3,10 @@ import ./day { Call, Charger, Leg }
 import ./day_file
 import ./exact
 import ./feasibility { Obstacle }
+import ./margin { limits_of }
 import ./model
 import ./power_curve { Passage }
-import ./samples { at, kwh, round_trip, tiny_day, tiny_rest }
+import ./samples { at, kwh, round_trip, tiny_day, tiny_day_with_margin, tiny_rest }
 
 fn cost(day: Day, found: Plan) -> Int {
   var total = 0
@@ -17,7 +18,7 @@ fn cost(day: Day, found: Plan) -> Int {
 }
 
 fn plan_for(day: Day, steps: GridSteps = default_grid_steps) -> Plan {
-  cheapest_plan(day, feasibility.bands(day), steps)
+  cheapest_plan(day, limits_of(day), steps)
 }
 
 fn choices(day: Day) -> Proposal {
@@ -112,13 +113,14 @@ fn short_charges(found: Plan) -> List<Size> {
 // Expects that the plan costs at most 0.1% over the least, and that the exact planner can't do
 // without any of its short charges for that. Returns how many it has.
 fn check_short_charges(day: Day, found: Plan, step: Int = exact.unit) -> Int {
-  least = exact.least_cost(day, step: step) else panic("the day has a plan")
+  margin = limits_of(day).margin
+  least = exact.least_cost(day, step: step, margin: margin) else panic("the day has a plan")
   budget = least + least / 1000
   expect least <= cost(day, found) <= budget
 
   kept = short_charges(found)
   for call in kept {
-    without = exact.least_cost(day, kept.filter(other => other != call), step)
+    without = exact.least_cost(day, kept.filter(other => other != call), step, margin)
     expect not (without is some(total) and total <= budget)
   }
 
@@ -142,7 +144,7 @@ test "if it can't afford to drop every token charge, it drops those that it can"
   var partly_dropped = 0
   for seed in 0..40 {
     day = exact.just_short_shuttle(u64(seed), 12)
-    before = short_charges(least_cost_plan(day, feasibility.bands(day), default_grid_steps)).size
+    before = short_charges(least_cost_plan(day, limits_of(day), default_grid_steps)).size
     if 0 < check_short_charges(day, plan_for(day)) < before { partly_dropped += 1 }
   }
 
@@ -197,6 +199,27 @@ test "planning again finds the least cost too, even from below the reserve" {
   expect rescued > 100 and stranded > 100
 }
 
+test "with a margin, every leg passes when it's sailed heavy, at the least cost" {
+  var dearer = 0
+  for seed in 0..2000 {
+    day = tiny_day_with_margin(u64(seed))
+    limits = limits_of(day) catch _ { continue }
+    found = cheapest_plan(day, limits)
+    least = model.least_levels(day, limits.margin)
+    for leg, crossing in found.crossings {
+      (level, arrival) = (crossing.start.level, crossing.end.time)
+      expect model.passes_heavy(day, limits.margin, leg, level, arrival, least[leg + 1])
+    }
+
+    paid = cost(day, least_cost_plan(day, limits, default_grid_steps))
+    expect model.solve(day, margin: limits.margin) == :cheapest(paid)
+    if model.solve(day) != :cheapest(paid) { dearer += 1 }
+    _ = check_short_charges(day, found, step: 1)
+  }
+
+  expect dearer > 100
+}
+
 test "of plans that cost the same, it uses the least energy, and then charges soonest" {
   // A tiny day uses and keeps under 10,000 joules, so each weight only settles the ties of the
   // last.
@@ -204,7 +227,7 @@ test "of plans that cost the same, it uses the least energy, and then charges so
   for seed in 0..1500 {
     day = tiny_day(u64(seed))
     :cheapest(least) = model.solve(day, weights) else continue
-    found = least_cost_plan(day, feasibility.bands(day), default_grid_steps)
+    found = least_cost_plan(day, limits_of(day), default_grid_steps)
     used = found.crossings.sum(crossing => crossing.start.level - crossing.end.level)
     kept = found.stops.sum(stop => stop.end.level)
     expect cost(day, found) * weights.bill + used * weights.used + kept * weights.kept == least
@@ -242,6 +265,19 @@ test "at full size, the search comes within 0.01% of the exact planner" {
   day = exact.round_day(u64(seed), if seed == 0 { 34 } else { 3 + seed % 4 })
   least = exact.least_cost(day) else panic("these days are workable")
   expect least
-    <= cost(day, least_cost_plan(day, feasibility.bands(day), default_grid_steps))
+    <= cost(day, least_cost_plan(day, limits_of(day), default_grid_steps))
     <= least + least / 10_000
+}
+
+test "at full size and with a margin, the search comes within 0.01% of the exact planner" {
+  set_time_limit(120s)
+  seed = each(0..12)
+  day = Day { ..exact.round_day(u64(seed), 3 + seed % 4), margin: [100, 250, 1000][seed % 3] }
+  limits = limits_of(day)
+  floor = exact.least_cost(day, margin: limits.margin, is_lenient: true)
+    else panic("these days are workable")
+  paid = cost(day, least_cost_plan(day, limits, default_grid_steps))
+  in_whole_units =
+    exact.least_cost(day, margin: limits.margin) else panic("these days are workable")
+  expect floor <= paid <= in_whole_units + in_whole_units / 10_000
 }

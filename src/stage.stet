@@ -1,10 +1,11 @@
 // One step of the search: sailing to a call, and charging there.
 import ./battery { Battery }
-import ./day { Call, Day, Pace, is_thriftiest_first, reaches_no_less, without_waste }
+import ./day { Call, Day, Pace, extra, is_thriftiest_first, reaches_no_less, without_waste }
 import ./feasibility { Band, are_workable }
+import ./margin { Limits }
 import ./outlook { Outlook, max_cost }
 import ./plan { can_sail, can_stop }
-import ./units { Joules, Seconds }
+import ./units { Joules, Permille, Seconds }
 
 // A shorter charge than this is a token charge.
 pub const shortest_useful_charge: Seconds = 10
@@ -21,7 +22,14 @@ pub type CostPart = i128 where -max_part <= it <= max_part
 
 // A call, the ways to get there, and the levels that it may end with. If it may waste energy, the
 // search also tries reaching a target by paces that use more than they need to.
-pub data Stage { index: Size, paces: List<Pace>, call: Call, band: Band, may_waste: Bool }
+pub data Stage {
+  index: Size,
+  paces: List<Pace>,
+  call: Call,
+  band: Band,
+  margin: Permille,
+  may_waste: Bool,
+}
 
 // A stage buys the difference between its target and the level on arrival. So its cost splits into
 // a part that depends only on the target, and one that depends only on the way there.
@@ -96,20 +104,21 @@ pub spec fn are_stages(day: Day, stages: [Stage]) -> Bool {
   }
 }
 
-pub fn stages_of(day: Day, bands: [Band], may_waste: Bool) -> List<Stage> {
-  proved require are_workable(day, bands)
+pub fn stages_of(day: Day, limits: Limits, may_waste: Bool) -> List<Stage> {
+  proved require are_workable(day, limits.bands)
   claim are_stages(day, result)
   claim never panics
 
   var stages = List<Stage>()
-  for i, band in bands {
-    invariant stages.map(stage => stage.band) == bands[..i]
+  for i, band in limits.bands {
+    invariant stages.map(stage => stage.band) == limits.bands[..i]
 
     stages.push(Stage {
       index: i,
       paces: ways_to(day, i, may_waste),
       call: day.calls[i],
       band,
+      margin: limits.margin,
       may_waste,
     })
   }
@@ -198,6 +207,13 @@ pub fn can_arrive_nearly_full(day: Day, bands: [Band]) -> Bool {
   false
 }
 
+// Sailed heavy, the pace still arrives with the reserve, and in time to charge to the least level.
+fn Stage.passes_heavy(self, day: Day, level: Joules, pace: Pace) -> Bool {
+  arrival = level - pace.energy - extra(pace.energy, @margin)
+  arrival >= day.least_arrival(@index)
+    and @call.fullest(day.battery, arrival, pace.stay) >= @band.low
+}
+
 // The cheapest way through a stage, for a ferry that sets out with `level`. The outlook has the
 // cost of each target plus the rest of the day.
 fn cheapest_move(
@@ -252,6 +268,9 @@ fn cheapest_move(
     }
 
     if fullest < emptiest { continue }
+
+    // With no margin, a pace that has come this far passes, so the time to ask is saved.
+    if stage.margin > 0 and not stage.passes_heavy(day, level, pace) { continue }
 
     target = outlook.cheapest(max(emptiest, untried), fullest)
     if not stage.may_waste { untried = fullest + 1 }
