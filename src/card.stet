@@ -4,6 +4,7 @@ import unicode
 import ./day { Call, Day }
 import ./feasibility { Band, are_workable }
 import ./gauge
+import ./margin { Limits }
 import ./plan { Plan, Stop, is_sound, takes_time }
 import ./show
 import ./units { Joules, joules_per_kwh }
@@ -59,13 +60,21 @@ fn tightest(day: Day, plan: Plan) -> Size {
   best
 }
 
-fn heading(day: Day) -> Text {
+fn heading(day: Day, limits: Limits) -> Text {
   ferry = if day.ferry is some(name) { ": {printf.replace_control_chars(name)}" } else { "" }
+  margin = margin_text(day, limits)
   """
     BRIDGE CARD{ferry}
-    Battery {show.kwh(day.battery.capacity)} kWh, reserve {percent(day, day.reserve)}
+    Battery {show.kwh(day.battery.capacity)} kWh, reserve {percent(day, day.reserve)}{margin}
 
     """
+}
+
+fn margin_text(day: Day, limits: Limits) -> Text {
+  asked = day.margin else return ""
+  used = ", margin {show.percent(limits.margin, 1000)}"
+  leg = limits.cut_at else return used
+  "{used}\nMARGIN CUT from {show.percent(asked, 1000)}, which fails on {leg_name(day, leg)}."
 }
 
 fn crossings_table(day: Day, bands: [Band], plan: Plan) -> Text {
@@ -166,14 +175,14 @@ fn totals(day: Day, plan: Plan) -> Text {
     """
 }
 
-pub fn render(day: Day, bands: [Band], plan: Plan) -> Text {
+pub fn render(day: Day, limits: Limits, plan: Plan) -> Text {
   // No card can be made for a plan that breaks a rule.
-  proved require is_sound(day, plan), are_workable(day, bands)
+  proved require is_sound(day, plan), are_workable(day, limits.bands)
   claim never panics
 
   [
-    heading(day),
-    crossings_table(day, bands, plan),
+    heading(day, limits),
+    crossings_table(day, limits.bands, plan),
     stops_table(day, plan),
     tightest_lines(day, plan),
     totals(day, plan),

@@ -1,12 +1,9 @@
+import ./margin { limits_of }
 import ./plan { Proposal, follow }
 import ./samples { at, kwh, round_trip }
 
 fn card(day: Day, proposal: Proposal) -> Text {
-  render(
-    day,
-    feasibility.bands(day),
-    follow(day, proposal) else panic("the proposal keeps the rules"),
-  )
+  render(day, limits_of(day), follow(day, proposal) else panic("the proposal keeps the rules"))
 }
 
 test "the card shows each crossing and each stop" {

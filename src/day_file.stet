@@ -27,6 +27,7 @@ type Draft {
   ferry: Text? = none,
   capacity: Joules? = none,
   reserve: Permille? = none,
+  margin: Permille? = none,
   start: Boundary? = none,
   end: Boundary? = none,
   tapers: Map<Permille, Watts> = Map(),
@@ -52,6 +53,9 @@ fn Draft.read_line(edit self, take line: Line) {
   } else if line.accept("reserve") {
     reserve: Permille = line.quantity(:level)
     set_once(edit @reserve, reserve, line, "reserve")
+  } else if line.accept("margin") {
+    margin: Permille = line.quantity(:margin)
+    set_once(edit @margin, margin, line, "margin")
   } else if line.accept("start") {
     start = Boundary { line: line.number, time: line.time(), level: line.quantity(:level) }
     set_once(edit @start, start, line, "start")
@@ -68,7 +72,7 @@ fn Draft.read_line(edit self, take line: Line) {
   } else if line.accept("leg") {
     @read_leg(edit line)
   } else if not line.is_finished() {
-    fail line.expected("ferry, battery, reserve, taper, speed, charger, start, leg or end")
+    fail line.expected("ferry, battery, reserve, margin, taper, speed, charger, start, leg or end")
   }
 
   line.finish()
@@ -223,6 +227,7 @@ pub fn parse(text: Str) -> Day {
     ferry: draft.ferry,
     curve: draft.curve(),
     reserve: share(battery.capacity, reserve),
+    margin: draft.margin,
     start: start.time,
     start_level: share(battery.capacity, start.level),
     end_level: share(battery.capacity, end.level),

@@ -62,7 +62,7 @@ test "a file gets the same answer whichever line ends it uses" (seed: u64) {
   lines.insert(wrong, "anchor")
   mistake = Mistake {
     line: wrong + 1,
-    message: "expected ferry, battery, reserve, taper, speed, charger, start, leg or end, "
+    message: "expected ferry, battery, reserve, margin, taper, speed, charger, start, leg or end, "
       + `but found "anchor"`,
   }
 
@@ -82,6 +82,17 @@ test "the optional parts are read" {
   expect changed("end 07:20", "end 07:20 50%").end_level == kwh(250)
   expect changed("3 nm", "3 nm current -0.5 kn").legs[0].passage.current == -500
   expect changed("2 kr/kWh", "2 kr/kWh plugging 1 min").calls[1].charger?.plugging == 60
+}
+
+test "a margin takes the values that the reserve does, and is given once" {
+  expect changed("20%", "20%\nmargin 0%").margin == 0
+  expect changed("20%", "20%\nMARGIN 7,5 %").margin == 75
+  expect changed("20%", "20%\nmargin 100%").margin == 1000
+  expect complaint("20%", "20%\nmargin 5%\nmargin 5%") == `4: "margin" is given twice`
+  for value in ["-1%", "100.1%", "7.25%", ""] {
+    expect complaint("20%", "20%\nmargin {value}")
+      .starts_with("3: expected a margin from 0 to 100%")
+  }
 }
 
 test "a leg's price applies only to the stop before it" {

@@ -9,6 +9,7 @@ pub data Mistake { line: Int?, message: Text }
 pub table Quantity | unit: Str | places: Int | low: Int | high: Int  | wanted: Str {
   capacity         | "kWh"     | 1           | 1        | 10_000_000 | "a capacity from 0.1 to 1000000 kWh"
   level            | "%"       | 1           | 0        | 1000       | "a battery level from 0 to 100%"
+  margin           | "%"       | 1           | 0        | 1000       | "a margin from 0 to 100%"
   power            | "kW"      | 1           | 1        | 1_000_000  | "a power from 0.1 to 100000 kW"
   speed            | "kn"      | 3           | 0        | 100_000    | "a speed from 0 to 100 kn"
   current          | "kn"      | 3           | -100_000 | 100_000    | "a current from -100 to 100 kn"

@@ -63,7 +63,7 @@ fn main() -> u8 {
   }
 
   plan = optimizer.cheapest_plan(day, limits)
-  io.write_stdout(card.render(day, limits.bands, plan)) catch e {
+  io.write_stdout(card.render(day, limits, plan)) catch e {
     return report(exit_output_lost, "the card is incomplete: {e}")
   }
 
