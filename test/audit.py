@@ -5,6 +5,7 @@ levels, so the audit carries the range of joules that agrees with all that it ha
 card is wrong if that range is ever empty. Quay names have to be single words.
 """
 import re
+from bisect import bisect_left
 from collections import namedtuple
 from fractions import Fraction
 from math import ceil, floor
@@ -103,6 +104,17 @@ class Day:
             self.calls.append(Call(quay, charger, loading, time_of_day(departs)))
             self.legs.append(Leg(Fraction(miles), number_after(rest, "current"), time_of_day(due)))
         self.calls.append(Call(to, chargers.get(to), 0, time_of_day(end[0])))
+        self.margin = Fraction(lines["margin"][0][0][:-1]) / 100 if "margin" in lines else None
+        self.first_leg = 1
+
+    def plan_again(self, leg, at, level):
+        self.first_leg = int(leg)
+        self.start, self.start_level = time_of_day(at), self.shown_level(level).low
+        del self.calls[: self.first_leg - 1], self.legs[: self.first_leg - 1]
+
+    def leg_name(self, index):
+        call, ahead = self.calls[index], self.calls[index + 1]
+        return f"leg {self.first_leg + index}, {call.quay} {clock(call.ends)} to {ahead.quay}"
 
     def shown_level(self, text, rounding=rounded_down):
         assert text.endswith("%")
@@ -122,12 +134,62 @@ class Day:
             left = Fraction(floor((left - spent) * power), power)  # a whole number of joules
         return min(int(level + power * left), self.capacity)
 
+    def fullest(self, call, arrives, level):
+        if not call.charger:
+            return level
+        window = max(call.ends - arrives - call.charger.plugging, 0)
+        return self.charged(level, call.charger, window)
+
+    def ways(self, index):
+        """Each second at which the leg can arrive, from the latest, with its usual joules."""
+        leg, departs, ahead = self.legs[index], self.calls[index].ends, self.calls[index + 1]
+        for arrives in range(int(min(leg.due, ahead.ends - ahead.loading)), departs, -1):
+            knots = leg.miles * 3600 / (arrives - departs) - leg.current
+            if knots > self.curve[-1][0]:
+                return
+            if knots >= self.curve[0][0]:
+                yield arrives, ceil(self.power_at(knots) * (arrives - departs))
+
+
+class HeavyDay:
+    """A day on which every crossing uses the margin's share more."""
+
+    def __init__(self, day, margin):
+        self.day, self.factor = day, 1 + margin
+
+    def reach(self, index, level, arrives, usual):
+        """The most to leave the next quay with, or -1 if the leg arrives below the reserve."""
+        day, left = self.day, level - ceil(usual * self.factor)
+        return day.fullest(day.calls[index + 1], arrives, left) if left >= day.reserve else -1
+
+    def failing_leg(self):
+        day = self.day
+        level = day.fullest(day.calls[0], day.start, day.start_level)
+        for index in range(len(day.legs)):
+            level = max(self.reach(index, level, *way) for way in day.ways(index))
+            if level < 0:
+                return index
+        return None if level >= day.end_level else index
+
+    def least_levels(self):
+        day = self.day
+        levels = [max(day.end_level, day.reserve)]
+        for index in reversed(range(len(day.legs))):
+            goal, least = levels[0], day.capacity + 1
+            for way in day.ways(index):
+                if self.reach(index, least - 1, *way) >= goal:
+                    least = bisect_left(range(least), goal, key=lambda x: self.reach(index, x, *way))
+            levels.insert(0, least)
+        return levels
+
 
 class Voyage:
     """Follows the card's rows through the day."""
 
-    def __init__(self, day):
+    def __init__(self, day, margin):
         self.day, self.now = day, day.start
+        self.heavy = HeavyDay(day, margin)
+        self.least = self.heavy.least_levels()
         self.level = Range(day.start_level, day.start_level)
         self.used = self.paid = 0
         self.arrivals = []
@@ -139,7 +201,8 @@ class Voyage:
     def stop(self, index, row):
         day, call = self.day, self.day.calls[index]
         number, quay, begins, loading, waiting, charging, *purchase = row
-        assert (number, quay) == (str(index + 1) if index < len(day.legs) else "end", call.quay)
+        assert number == (str(day.first_leg + index) if index < len(day.legs) else "end")
+        assert quay == call.quay
         assert seconds(begins) == self.now and seconds(loading) == call.loading
         assert self.now + call.loading + seconds(waiting) == call.ends
         if charging == "-":
@@ -173,7 +236,7 @@ class Voyage:
     def cross(self, index, row):
         day, leg, ahead = self.day, self.day.legs[index], self.day.calls[index + 1]
         *names, departs, before, least, through_water, over_ground, sailing, arrives, after = row
-        assert names == [str(index + 1), day.calls[index].quay, ahead.quay]
+        assert names == [str(day.first_leg + index), day.calls[index].quay, ahead.quay]
         assert seconds(departs) == self.now
         self.now += seconds(sailing)
         assert seconds(arrives) == self.now <= leg.due
@@ -183,9 +246,12 @@ class Voyage:
         assert Fraction(through_water) == to_hundredths(knots - leg.current)
 
         used = ceil(day.power_at(knots - leg.current) * seconds(sailing))
-        self.level = self.level.within(Range(day.shown_level(least, rounded_up).low, day.capacity))
+        day.shown_level(least, rounded_up).within(Range(self.least[index], self.least[index]))
+        self.level = self.level.within(Range(self.least[index], day.capacity))
         self.level = self.level.within(day.shown_level(before)).shifted(-used)
         self.level = self.level.within(day.shown_level(after))
+        reached = self.heavy.reach(index, self.level.high + used, self.now, used)
+        assert reached >= self.least[index + 1]
         self.level_by_clock -= used
         self.level_by_gauge -= used
         assert self.level_by_clock >= day.shown_level(after).low >= day.reserve
@@ -200,7 +266,7 @@ class Voyage:
             r"Arrives with (\S+), (\S+) kWh above the reserve, and (\S+) to spare\.",
             text,
         ).groups()
-        index = int(number) - 1
+        index = int(number) - day.first_leg
         call = day.calls[index]
         assert (quay, seconds(departs), to) == (call.quay, call.ends, day.calls[index + 1].quay)
 
@@ -230,17 +296,38 @@ class Voyage:
         assert Fraction(kroner) == self.paid
 
 
-def audit(day_file, card):
-    day = Day(day_file)
-    heading, *tables, tightest, totals = card.split("\n\n")
-    capacity, reserve = re.search(r"\nBattery (\S+) kWh, reserve (\S+)$", heading).groups()
+def check_heading(day, heading):
+    """Returns the card's margin."""
+    capacity, reserve, used, asked, failing = re.search(
+        r"\nBattery (\S+) kWh, reserve (\S+%)(?:, margin (\S+)%)?"
+        r"(?:\nMARGIN CUT from (\S+)%, which fails on (.*)\.)?$",
+        heading,
+    ).groups()
     assert (Fraction(capacity) * KWH, day.shown_level(reserve).low) == (day.capacity, day.reserve)
+
+    margin = used and Fraction(used) / 100
+    if asked:
+        assert margin < Fraction(asked) / 100 == day.margin
+        assert failing == day.leg_name(HeavyDay(day, day.margin).failing_leg())
+        assert HeavyDay(day, margin + Fraction(1, 1000)).failing_leg() is not None
+    else:
+        assert margin == day.margin
+    return margin or 0
+
+
+def audit(day_file, card, position=()):
+    """`position` has the values of --leg, --at and --level, if they were given."""
+    day = Day(day_file)
+    if position:
+        day.plan_again(*position)
+    heading, *tables, tightest, totals = card.split("\n\n")
+    margin = check_heading(day, heading)
 
     crossings, stops = ([row.split() for row in table.splitlines()[2:]] for table in tables)
     assert (crossings.pop(), stops.pop()) == (LEAST.split(), UNPLUG.split())
     assert (len(crossings), len(stops)) == (len(day.legs), len(day.calls))
 
-    voyage = Voyage(day)
+    voyage = Voyage(day, margin)
     voyage.stop(0, stops[0])
     for index, row in enumerate(crossings):
         voyage.cross(index, row)
