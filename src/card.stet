@@ -2,9 +2,9 @@
 import printf
 import unicode
 import ./day { Call, Day }
-import ./feasibility { Band, are_workable }
+import ./feasibility { Band }
 import ./gauge
-import ./margin { Limits }
+import ./margin { Limits, are_limits, keeps_margin }
 import ./plan { Plan, Stop, is_sound, takes_time }
 import ./show
 import ./units { Joules, joules_per_kwh }
@@ -177,7 +177,7 @@ fn totals(day: Day, plan: Plan) -> Text {
 
 pub fn render(day: Day, limits: Limits, plan: Plan) -> Text {
   // No card can be made for a plan that breaks a rule.
-  proved require is_sound(day, plan), are_workable(day, limits.bands)
+  proved require is_sound(day, plan), are_limits(day, limits), keeps_margin(day, limits, plan)
   claim never panics
 
   [

@@ -1,7 +1,7 @@
 // A day's service as the crew entered it: the ferry, its timetable and the chargers.
 import ./battery { Battery, fuller_stays_ahead }
 import ./power_curve { Passage, PowerCurve }
-import ./units { Joules, Permille, Price, Seconds, Watts }
+import ./units { Joules, Permille, Price, Seconds, Watts, max_crossing }
 
 // `plugging` is the part of each stop that goes to connecting and disconnecting.
 pub data Charger { power: Watts, price: Price, plugging: Seconds = 0 }
@@ -55,12 +55,40 @@ pub fn Day.least_arrival(self, call: Int) -> Joules {
 pub fn Day.heavy(self, margin: Permille) -> Day { Day { ..self, weather: margin } }
 
 // What a heavy crossing uses on top of its usual joules.
-pub fn extra(usual: Int, margin: Permille) -> Int { (usual * margin).ceil_div(1000) }
+pub fn extra(usual: Int, margin: Permille) -> Int {
+  require 0 <= usual <= max_crossing
+  claim result == exact_extra(usual, margin)
+
+  (usual * margin).ceil_div(1000)
+}
+
+// The same for claims, whose numbers have no limit.
+pub spec fn exact_extra(usual: Int, margin: Permille) -> Int {
+  opaque
+
+  claim if usual >= 0 { 0 <= result <= usual }
+  claim if margin == 0 { result == 0 }
+
+  (usual * margin).ceil_div(1000)
+}
+
+pub proof fn extra_grows(less: Int, lighter: Permille, more: Int, heavier: Permille) {
+  require 0 <= less <= more, lighter <= heavier
+  claim exact_extra(less, lighter) <= exact_extra(more, heavier)
+}
 
 // The joules that the leg takes, or none if sailing it in that time needs a speed outside the
 // curve.
 pub fn Day.energy(self, leg: Size, sailing: Seconds) -> Int? {
   require leg < @legs.size
+  claim never panics
+
+  // It's the usual joules plus the weather's share of them, rounded up to a joule.
+  claim if @curve.energy(@legs[leg].passage, sailing) is some(usual) {
+    result is some(used) and (used - 1) * 1000 < usual * (1000 + @weather) <= used * 1000
+  } else {
+    result is none
+  }
 
   usual = try @curve.energy(@legs[leg].passage, sailing)
   usual + extra(usual, @weather)

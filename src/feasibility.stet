@@ -3,7 +3,9 @@
 // enough to follow the ferry that leaves each quay as full as it can.
 import ./battery { fuller_stays_ahead }
 import ./day { Day, Pace }
-import ./plan { Crossing, Plan, State, Stop, can_sail, can_stop, is_sound_so_far, is_sound_stop }
+import ./plan {
+  Crossing, Plan, State, Stop, can_sail, can_stop, is_sound, is_sound_so_far, is_sound_stop,
+}
 import ./units { Joules, Seconds, seconds_per_hour }
 
 // A workable day has no more, since each leg takes at least a second.
@@ -25,6 +27,10 @@ pub data Obstacle { leg: Size, reason: Reason }
 // The rival plan gets through the leg and the stop after it without breaking a rule.
 pub spec fn gets_through(day: Day, rival: Plan, leg: Size) -> Bool {
   is_sound_so_far(day, rival) and leg < rival.crossings.size
+}
+
+pub spec fn is_workable(day: Day) -> Bool {
+  any plan: Plan { is_sound(day, plan) }
 }
 
 spec fn sets_out_behind(day: Day, rival: Plan, leg: Size, level: Joules) -> Bool {
@@ -219,7 +225,7 @@ fn diagnose(day: Day, leg: Size, level: Joules) -> Reason {
 }
 
 // The day can begin and end, and no call can end with more than its level here.
-spec fn are_fullest(day: Day, levels: [Joules]) -> Bool {
+pub spec fn are_fullest(day: Day, levels: [Joules]) -> Bool {
   first = day.calls[0]
   levels.size == day.calls.size <= max_calls
     and day.start_level >= day.least_arrival(0)
@@ -248,6 +254,7 @@ pub fn fullest_levels(day: Day) -> List<Joules> {
   }
 
   claim if succeeds { are_fullest(day, result) }
+  claim succeeds == is_workable(day)
   claim never panics
 
   first = day.calls[0]
@@ -312,28 +319,31 @@ pub spec fn are_workable(day: Day, found: [Band]) -> Bool {
     and every leg in 0..day.legs.size { leads_into(day, leg, found[leg], found[leg + 1]) }
 }
 
+// The bottom of each band is just enough to get into the next.
+pub spec fn are_least(day: Day, found: [Band]) -> Bool {
+  found.size == day.calls.size
+    and found[day.legs.size].low == max(day.end_level, day.reserve)
+    and every band in found { band.low <= day.battery.capacity }
+    and every leg in 0..day.legs.size { is_least(day, leg, found[leg].low, found[leg + 1].low) }
+}
+
+spec fn is_least(day: Day, leg: Int, level: Int, goal: Int) -> Bool {
+  can_reach(day, leg, level, goal) and not can_reach(day, leg, level - 1, goal)
+}
+
 // Returns a band for each call, or fails with the first obstacle.
 pub fn bands(day: Day) -> List<Band> {
-  // Every day gets an answer, and so by the claims below, a workable one gets its bands.
+  claim succeeds == is_workable(day)
+  claim if succeeds { are_workable(day, result) and are_least(day, result) }
   claim never panics
-  claim terminates
-  claim if succeeds { are_workable(day, result) }
-
-  // No plan gets through a leg that's blamed, and some plan gets through all those before it.
-  claim if fails Obstacle { leg: blamed, .. } {
-    every rival: Plan { not gets_through(day, rival, blamed) }
-  }
-
-  claim if fails Obstacle { leg: blamed, .. } {
-    blamed < day.legs.size
-      and (blamed == 0 or any rival: Plan { gets_through(day, rival, blamed - 1) })
-  }
 
   highs = fullest_levels(day)
   var found = highs.map(high => Band { low: high, high })
   found[day.legs.size].low = max(day.end_level, day.reserve)
   for leg in reverse 0..day.legs.size {
-    invariant found.size == highs.size and found[day.legs.size].low >= day.end_level
+    invariant found.size == highs.size
+    invariant found[day.legs.size].low == max(day.end_level, day.reserve)
+    invariant every i in leg..day.legs.size { is_least(day, i, found[i].low, found[i + 1].low) }
     invariant every i in leg..day.legs.size { leads_into(day, i, found[i], found[i + 1]) }
 
     found[leg].low = least_to_reach(day, leg, found[leg + 1].low, highs[leg])
@@ -347,11 +357,13 @@ pub fn bands(day: Day) -> List<Band> {
 fn least_to_reach(day: Day, leg: Size, goal: Joules, plenty: Joules) -> Joules {
   require leg < day.legs.size, plenty <= day.battery.capacity
   proved require can_reach(day, leg, plenty, goal)
-  claim result <= plenty and can_reach(day, leg, result, goal)
+  claim result <= plenty and is_least(day, leg, result, goal)
   claim never panics
 
   var low: Joules = 0, high = plenty
   while low < high {
+    invariant low <= high and not can_reach(day, leg, low - 1, goal)
+
     middle = (low + high) / 2
     if fullest_after(day, leg, middle) is some(reached) and reached >= goal {
       high = middle

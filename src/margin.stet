@@ -1,23 +1,106 @@
 // The weather margin that a day can have, and the levels that it asks for.
-import ./day { Day }
-import ./feasibility { Band, Obstacle }
-import ./units { Permille }
+import ./day { Day, Pace, exact_extra, reaches_no_less }
+import ./feasibility {
+  Band, Obstacle, are_fullest, are_least, are_workable, can_reach, gets_through, is_workable,
+}
+import ./plan { Plan, can_sail }
+import ./units { Joules, Permille, Seconds }
 
 // What a plan has to keep to. The bottom of each band is the call's least level, for heavy
 // crossings, and the top is the most that usual ones can leave with. If the margin is less than was
 // asked for, `cut_at` is the first leg that fails with all of it.
 pub data Limits { margin: Permille, cut_at: Size?, bands: List<Band> }
 
+pub spec fn are_limits(day: Day, limits: Limits) -> Bool {
+  day.weather == 0
+    and (limits.cut_at else 0) < day.legs.size
+    and are_workable(day, limits.bands)
+    and are_least(day.heavy(limits.margin), limits.bands)
+}
+
+// A ferry that sets out on the leg with `level`, and sails it in `sailing`, arrives with at least
+// the reserve, and could leave the next quay with `goal` or more.
+pub spec fn passes(day: Day, leg: Int, level: Int, sailing: Seconds, goal: Int) -> Bool {
+  0 <= leg < day.legs.size
+    and day.energy(leg, sailing) is some(used)
+    and can_sail(day, leg, level, sailing, max(goal, level - used))
+}
+
+// Every leg of the plan passes when it's sailed heavy.
+pub spec fn keeps_margin(day: Day, limits: Limits, plan: Plan) -> Bool {
+  plan.crossings.size < limits.bands.size and every leg, crossing in plan.crossings {
+    goal = limits.bands[leg + 1].low
+    passes(day.heavy(limits.margin), leg, crossing.start.level, crossing.sailing, goal)
+  }
+}
+
+// This is `can_reach` for a heavy crossing, in terms of the usual paces that the search tries.
+pub spec fn can_reach_heavy(day: Day, margin: Permille, leg: Int, level: Int, goal: Int) -> Bool {
+  any pace: Pace {
+    day.is_pace(leg, pace)
+      and day.reach(leg + 1, level - exact_extra(pace.energy, margin), pace) >= goal
+  }
+}
+
+// What a heavy crossing can reach, a usual one can too, from that level or a higher one.
+pub proof fn has_usual_pace(
+  day: Day,
+  margin: Permille,
+  leg: Size,
+  level: Int,
+  higher: Int,
+  goal: Int,
+) {
+  require day.weather == 0, level <= higher <= day.battery.capacity
+  require can_reach(day.heavy(margin), leg, level, goal)
+  claim can_reach_heavy(day, margin, leg, level, goal) and can_reach(day, leg, higher, goal)
+
+  heavy = day.heavy(margin)
+  prove every pace: Pace {
+    if heavy.is_pace(leg, pace) and heavy.reach(leg + 1, level, pace) >= goal {
+      can_reach_heavy(day, margin, leg, level, goal) and can_reach(day, leg, higher, goal)
+    }
+  } by {
+    usual = Pace { ..pace, energy: day.energy(leg, pace.sailing) else 0 }
+    prove day.is_pace(leg, usual)
+    reaches_no_less(day, leg + 1, level - exact_extra(usual.energy, margin), usual, higher, usual)
+  }
+}
+
+// Usual crossings can reach each least level.
+proof fn reaches_least(day: Day, margin: Permille, bands: [Band], highs: [Joules], call: Int) {
+  require day.weather == 0, are_fullest(day, highs), are_workable(day.heavy(margin), bands)
+  require 0 <= call < highs.size
+  claim bands[call].low <= highs[call]
+
+  if call > 0 {
+    reaches_least(day, margin, bands, highs, call - 1)
+    has_usual_pace(day, margin, call - 1, bands[call - 1].low, highs[call - 1], bands[call].low)
+  }
+}
+
 // The first leg that fails if every crossing is this heavy.
 fn failing_leg(day: Day, margin: Permille) -> Size? {
+  claim (result is none) == is_workable(day.heavy(margin))
+  claim if result is some(leg) { leg < day.legs.size }
+  claim never panics
+
   _ = feasibility.fullest_levels(day.heavy(margin)) catch obstacle { return obstacle.leg }
   none
 }
 
 // The largest margin that works, for a day that works with none, but not with `too_large`.
 fn largest_below(day: Day, too_large: Permille) -> Permille {
+  proved require is_workable(day.heavy(0)), not is_workable(day.heavy(too_large))
+  claim result < too_large
+  claim is_workable(day.heavy(result)) and not is_workable(day.heavy(result + 1))
+  claim never panics
+
   var low: Permille = 0, high = too_large
   while low + 1 < high {
+    invariant low < high <= too_large
+    invariant is_workable(day.heavy(low)) and not is_workable(day.heavy(high))
+
     middle = (low + high) / 2
     if failing_leg(day, middle) is none { low = middle } else { high = middle }
   }
@@ -27,11 +110,39 @@ fn largest_below(day: Day, too_large: Permille) -> Permille {
 
 // Fails with the first obstacle if the day doesn't work even with no margin.
 pub fn limits_of(day: Day) -> Limits {
+  require day.weather == 0
+
+  // Every day gets an answer, and so by the claims below, a workable one gets its limits.
+  claim never panics
+  claim terminates
+  claim if succeeds { are_limits(day, result) }
+
+  // No plan gets through a leg that's blamed, and some plan gets through all those before it.
+  claim if fails Obstacle { leg: blamed, .. } {
+    every rival: Plan { not gets_through(day, rival, blamed) }
+  }
+
+  claim if fails Obstacle { leg: blamed, .. } {
+    blamed < day.legs.size
+      and (blamed == 0 or any rival: Plan { gets_through(day, rival, blamed - 1) })
+  }
+
   highs = feasibility.fullest_levels(day)
+  prove day.heavy(0) == day
   asked = day.margin else 0
   cut_at = failing_leg(day, asked)
   margin = if cut_at is none { asked } else { largest_below(day, asked) }
-  heavy_bands = feasibility.bands(day.heavy(margin))
+  heavy_bands = feasibility.bands(day.heavy(margin)) catch _ { never }
+  prove every call, high in highs { heavy_bands[call].low <= high } by {
+    reaches_least(day, margin, heavy_bands, highs, call)
+  }
+
   bands = List.filled_by(highs.size, call => Band { low: heavy_bands[call].low, high: highs[call] })
+  prove every leg in 0..day.legs.size {
+    can_reach(day, leg, bands[leg].low, bands[leg + 1].low)
+  } by {
+    has_usual_pace(day, margin, leg, bands[leg].low, bands[leg].low, bands[leg + 1].low)
+  }
+
   Limits { margin, cut_at, bands }
 }

@@ -5,8 +5,8 @@
 // cheapest. Only the costs are estimates: every move stays inside the workable bands, so no plan is
 // ever missed.
 import ./day { Day }
-import ./feasibility { Band, are_workable }
-import ./margin { Limits }
+import ./feasibility { Band }
+import ./margin { Limits, are_limits, keeps_margin, passes }
 import ./outlook { Outlook, Sample, are_rising, levels_to_sample }
 import ./plan { Plan, Proposal, is_sound }
 import ./stage {
@@ -149,11 +149,19 @@ fn total_cost(moves: [Move]) -> i128 {
   total
 }
 
+// This is `keeps_margin`, in terms of the stages.
+spec fn passes_stages(day: Day, stages: [Stage], found: Plan) -> Bool {
+  found.crossings.size < stages.size and every leg, crossing in found.crossings {
+    next = stages[leg + 1]
+    passes(day.heavy(next.margin), leg, crossing.start.level, crossing.sailing, next.band.low)
+  }
+}
+
 // The search on `grid` finds the shape of the plan, but leaves slivers of charge to be bought at
 // the wrong quay. Searching again around the plan, for as long as that helps, gets rid of those.
 fn best_plan(day: Day, stages: [Stage], penalties: [CostPart], grid: Grid) -> Plan {
   proved require are_stages(day, stages), penalties.size == stages.size
-  claim is_sound(day, result)
+  claim is_sound(day, result) and passes_stages(day, stages, result)
   claim never panics
 
   var moves = search(day, stages, penalties, grid)
@@ -168,7 +176,7 @@ fn best_plan(day: Day, stages: [Stage], penalties: [CostPart], grid: Grid) -> Pl
 
 fn plan_of(day: Day, stages: [Stage], moves: [Move]) -> Plan {
   proved require are_stages(day, stages), moves.size == stages.size, are_moves(day, stages, moves)
-  claim is_sound(day, result)
+  claim is_sound(day, result) and passes_stages(day, stages, result)
   claim never panics
 
   proposal = Proposal {
@@ -177,6 +185,13 @@ fn plan_of(day: Day, stages: [Stage], moves: [Move]) -> Plan {
   }
 
   proof is_accepted(day, stages, 0, day.start_level, moves[0])
+  prove every leg, sailing in proposal.sailings {
+    next = stages[leg + 1]
+    passes(day.heavy(next.margin), leg, proposal.levels[leg], sailing, next.band.low)
+      and plan.can_sail(day, leg, proposal.levels[leg], sailing, proposal.levels[leg + 1])
+  } by {
+    is_accepted(day, stages, leg + 1, moves[leg].target, moves[leg + 1])
+  }
 
   // So the check can't refuse the proposal.
   prove plan.can_follow(day, proposal)
@@ -185,8 +200,8 @@ fn plan_of(day: Day, stages: [Stage], moves: [Move]) -> Plan {
 
 // The very cheapest plan that the search finds, which may have token charges.
 fn least_cost_plan(day: Day, limits: Limits, steps: GridSteps) -> Plan {
-  proved require are_workable(day, limits.bands)
-  claim is_sound(day, result)
+  proved require are_limits(day, limits)
+  claim is_sound(day, result) and keeps_margin(day, limits, result)
   claim never panics
 
   stages = stages_of(day, limits, may_waste: false)
@@ -198,7 +213,7 @@ fn least_cost_plan(day: Day, limits: Limits, steps: GridSteps) -> Plan {
 // plan that has them.
 fn penalized_plan(day: Day, stages: [Stage], cheapest: Plan, excused: [Size]) -> Plan {
   proved require are_stages(day, stages), is_sound(day, cheapest)
-  claim is_sound(day, result)
+  claim is_sound(day, result) and passes_stages(day, stages, result)
   claim never panics
 
   penalty: CostPart = (2 * allowance(day, cheapest) + one_ore) * weight_of_money
@@ -260,8 +275,10 @@ fn allowance(day: Day, cheapest: Plan) -> i128 {
 // Drops all the token charges that the day can do without. If that's more than the allowance pays
 // for, it drops them one at a time, from the shortest.
 fn without_tokens(day: Day, limits: Limits, cheapest: Plan) -> Plan {
-  proved require are_workable(day, limits.bands), is_sound(day, cheapest)
-  claim is_sound(day, result)
+  proved require are_limits(day, limits),
+    is_sound(day, cheapest),
+    keeps_margin(day, limits, cheapest)
+  claim is_sound(day, result) and keeps_margin(day, limits, result)
 
   // It never adds more than 0.1% to the bill, and only changes the plan to get fewer token charges.
   claim bill(day, result) * 1000 <= bill(day, cheapest) * 1001
@@ -293,12 +310,12 @@ fn without_tokens(day: Day, limits: Limits, cheapest: Plan) -> Plan {
 // Sailing times are whole seconds, so the very cheapest plan often plugs in for a second to save a
 // few øre. No crew would do that, and so such charges are dropped if that costs at most 0.1% more.
 pub fn cheapest_plan(day: Day, limits: Limits, steps: GridSteps = default_grid_steps) -> Plan {
-  proved require are_workable(day, limits.bands)
+  proved require are_limits(day, limits)
 
   // A workable day gets a plan.
   claim never panics
   claim terminates
-  claim is_sound(day, result)
+  claim is_sound(day, result) and keeps_margin(day, limits, result)
 
   without_tokens(day, limits, least_cost_plan(day, limits, steps))
 }

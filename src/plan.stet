@@ -134,11 +134,18 @@ pub spec fn can_follow(day: Day, proposal: Proposal) -> Bool {
     and every leg, sailing in sailings { can_sail(day, leg, levels[leg], sailing, levels[leg + 1]) }
 }
 
+pub spec fn is_as_proposed(plan: Plan, proposal: Proposal) -> Bool {
+  every i, crossing in plan.crossings {
+    proposal.sailings.get(i) == crossing.sailing and proposal.levels.get(i) == crossing.start.level
+  }
+}
+
 // Follows a proposal through the day. Returns none if it breaks a rule.
 pub fn follow(day: Day, proposal: Proposal) -> Plan? {
   require proposal.sailings.size == day.legs.size, proposal.levels.size == day.calls.size
   claim if result is some(plan) { is_sound(day, plan) }
   claim if can_follow(day, proposal) { result is not none }
+  claim if result is some(plan) { is_as_proposed(plan, proposal) }
   claim never panics
 
   // Nobody is left on the quay by an early departure, or adrift by a flat battery.
@@ -160,7 +167,7 @@ pub fn follow(day: Day, proposal: Proposal) -> Plan? {
   var plan = Plan { stops: [try make_stop(day, 0, morning, proposal.levels[0])], crossings: [] }
   for i in 0..day.legs.size {
     invariant plan.crossings.size == i and is_sound_so_far(day, plan)
-    invariant plan.stops[i].end.level == proposal.levels[i]
+    invariant plan.stops[i].end.level == proposal.levels[i] and is_as_proposed(plan, proposal)
     invariant plan.crossings.sum(crossing => crossing.sailing)
         + plan.stops.sum(stop => stop.loading + stop.waiting)
       == plan.stops[i].end.time - day.start

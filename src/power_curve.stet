@@ -1,5 +1,5 @@
 // How much energy it takes to sail a stretch of water in a given time.
-import ./units { Current, Distance, Seconds, Speed, Watts, seconds_per_hour }
+import ./units { Current, Distance, Seconds, Speed, Watts, max_crossing, seconds_per_hour }
 
 // The power that the ferry draws from its battery at one speed through the water.
 pub data Point { speed: Speed, power: Watts }
@@ -77,6 +77,7 @@ fn energy_between(slower: Point, faster: Point, passage: Passage, sailing: Secon
 // speed outside the curve.
 pub fn PowerCurve.energy(self, passage: Passage, sailing: Seconds) -> Int? {
   claim never panics
+  claim if result is some(joules) { joules <= max_crossing }
 
   // Every speed from the curve's slowest to its fastest can be sailed, and no other.
   claim (result is not none)

@@ -1,8 +1,11 @@
 // One step of the search: sailing to a call, and charging there.
 import ./battery { Battery }
-import ./day { Call, Day, Pace, extra, is_thriftiest_first, reaches_no_less, without_waste }
+import ./day {
+  Call, Day, Pace, exact_extra, extra, extra_grows, is_thriftiest_first, reaches_no_less,
+  without_waste,
+}
 import ./feasibility { Band, are_workable }
-import ./margin { Limits }
+import ./margin { Limits, are_limits, can_reach_heavy, has_usual_pace, passes }
 import ./outlook { Outlook, max_cost }
 import ./plan { can_sail, can_stop }
 import ./units { Joules, Permille, Seconds }
@@ -99,15 +102,32 @@ fn ways_to(day: Day, call: Size, may_waste: Bool) -> List<Pace> {
 
 // There's a stage for each call of a workable day.
 pub spec fn are_stages(day: Day, stages: [Stage]) -> Bool {
-  are_workable(day, stages.map(stage => stage.band)) and every i, stage in stages {
-    stage.index == i and stage.call == day.calls[i] and are_ways_to(day, i, stage.paces)
-  }
+  day.weather == 0
+    and are_workable(day, stages.map(stage => stage.band))
+    and every i, stage in stages {
+      stage.index == i
+        and stage.call == day.calls[i]
+        and are_ways_to(day, i, stage.paces)
+        and (i == 0
+          or can_reach_heavy(day, stage.margin, i - 1, stages[i - 1].band.low, stage.band.low))
+    }
 }
 
 pub fn stages_of(day: Day, limits: Limits, may_waste: Bool) -> List<Stage> {
-  proved require are_workable(day, limits.bands)
+  proved require are_limits(day, limits)
   claim are_stages(day, result)
+  claim every i, stage in result {
+    stage.band == limits.bands[i] and stage.margin == limits.margin
+  }
+
   claim never panics
+
+  spec bands = limits.bands
+  prove every i in 1..bands.size {
+    can_reach_heavy(day, limits.margin, i - 1, bands[i - 1].low, bands[i].low)
+  } by {
+    has_usual_pace(day, limits.margin, i - 1, bands[i - 1].low, bands[i - 1].low, bands[i].low)
+  }
 
   var stages = List<Stage>()
   for i, band in limits.bands {
@@ -126,7 +146,12 @@ pub fn stages_of(day: Day, limits: Limits, may_waste: Bool) -> List<Stage> {
   stages
 }
 
-// From `level`, some pace gets into the stage's band, and none gets above it.
+// The highest level that the stage can end with, if the pace is sailed heavy.
+pub spec fn Stage.heavy_reach(self, day: Day, level: Int, pace: Pace) -> Int {
+  day.reach(@index, level - exact_extra(pace.energy, @margin), pace)
+}
+
+// From `level`, some pace gets into the stage's band, heavy or not, and none gets above it.
 pub spec fn Stage.admits(self, day: Day, level: Int) -> Bool {
   level <= day.battery.capacity
     and @index < day.calls.size
@@ -135,10 +160,13 @@ pub spec fn Stage.admits(self, day: Day, level: Int) -> Bool {
     and every pace in @paces {
       pace.energy >= 0 and day.reach(@index, level, pace) <= @band.high
     }
-    and any pace in @paces { day.reach(@index, level, pace) >= @band.low }
+    and any pace in @paces {
+      day.reach(@index, level, pace) >= @heavy_reach(day, level, pace) >= @band.low
+    }
 }
 
-// The move takes one of the stage's paces from `level`, and charges into the band.
+// The move takes one of the stage's paces from `level`, and charges into the band. It could get
+// there after a heavy crossing too.
 pub spec fn Stage.allows(self, day: Day, level: Int, move: Move) -> Bool {
   @band.low <= move.target <= @band.high
     and day.least_arrival(@index) <= move.arrival <= move.target <= day.battery.capacity
@@ -146,6 +174,7 @@ pub spec fn Stage.allows(self, day: Day, level: Int, move: Move) -> Bool {
       pace.sailing == move.sailing
         and move.arrival == level - pace.energy
         and move.target <= day.reach(@index, level, pace)
+        and @band.low <= @heavy_reach(day, level, pace)
     }
 }
 
@@ -171,11 +200,16 @@ pub proof fn admits_band(day: Day, stages: [Stage], leg: Size, level: Int) {
   prove every other: Pace {
     every pace in next.paces {
       if pace.energy <= other.energy and pace.stay >= other.stay {
-        day.reach(next.index, from.low, other) <= day.reach(next.index, level, pace)
+        next.heavy_reach(day, from.low, other)
+          <= next.heavy_reach(day, level, pace)
+          <= day.reach(next.index, level, pace)
       }
     }
   } by {
-    reaches_no_less(day, next.index, from.low, other, level, pace)
+    (less, more) = (exact_extra(pace.energy, next.margin), exact_extra(other.energy, next.margin))
+    extra_grows(pace.energy, next.margin, other.energy, next.margin)
+    reaches_no_less(day, next.index, from.low - more, other, level - less, pace)
+    reaches_no_less(day, next.index, level - less, pace, level, pace)
   }
 }
 
@@ -186,6 +220,11 @@ pub proof fn is_accepted(day: Day, stages: [Stage], index: Size, level: Int, mov
     can_stop(day, 0, level, day.calls[0].ends - day.start, move.target)
   } else {
     can_sail(day, index - 1, level, move.sailing, move.target)
+  }
+
+  spec stage = stages[index]
+  claim if index > 0 {
+    passes(day.heavy(stage.margin), index - 1, level, move.sailing, stage.band.low)
   }
 }
 
@@ -209,6 +248,11 @@ pub fn can_arrive_nearly_full(day: Day, bands: [Band]) -> Bool {
 
 // Sailed heavy, the pace still arrives with the reserve, and in time to charge to the least level.
 fn Stage.passes_heavy(self, day: Day, level: Joules, pace: Pace) -> Bool {
+  require 0 <= pace.energy <= level <= day.battery.capacity
+  proved require @index < day.calls.size, @call == day.calls[@index]
+  claim result == (@heavy_reach(day, level, pace) >= @band.low)
+  claim never panics
+
   arrival = level - pace.energy - extra(pace.energy, @margin)
   arrival >= day.least_arrival(@index)
     and @call.fullest(day.battery, arrival, pace.stay) >= @band.low
@@ -243,7 +287,8 @@ fn cheapest_move(
     invariant untried >= stage.band.low
     invariant if best is none and charging is :any_time {
       untried == stage.band.low and every tried in stage.paces[..at] {
-        day.reach(stage.index, level, tried) < stage.band.low
+        min(day.reach(stage.index, level, tried), stage.heavy_reach(day, level, tried))
+          < stage.band.low
       }
     }
 

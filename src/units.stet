@@ -11,6 +11,9 @@ pub type Seconds = Int where 0 <= it < 48 * seconds_per_hour
 pub type Joules = Int where 0 <= it <= 1_000_000 * joules_per_kwh
 pub type Watts = Int where 1 <= it <= 100_000_000
 
+// No usual crossing takes more joules than the highest power for the longest time.
+pub const max_crossing = 100_000_000 * 48 * seconds_per_hour
+
 // In thousandths of a nautical mile.
 pub type Distance = Int where 1 <= it <= 1_000_000
 
