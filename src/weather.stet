@@ -1,0 +1,118 @@
+// Why a crew that meets heavy weather can rely on the card's margin, and on its "Least".
+import ./day { Day, Pace, reaches_no_less }
+import ./feasibility { Band, are_least, can_reach }
+import ./gauge
+import ./margin { Limits, are_limits, keeps_margin }
+import ./plan { Plan, can_sail, can_stop, is_sound }
+import ./units { Joules, Seconds }
+
+// A ferry that ends this call with `level` can finish the day, at some speeds and at any cost.
+spec fn can_finish(day: Day, call: Int, level: Int) -> Bool {
+  decreases day.legs.size - call
+
+  if call >= day.legs.size { return level >= max(day.end_level, day.reserve) }
+  any sailing: Seconds {
+    any target: Joules {
+      can_sail(day, call, level, sailing, target) and can_finish(day, call + 1, target)
+    }
+  }
+}
+
+// Leaving with the printed "Least", or more, the day can be finished with every crossing heavy.
+// With 0.1% less, or less still, it can't.
+pub proof fn least_is_exact(day: Day, limits: Limits, leg: Size, level: Joules) {
+  require are_limits(day, limits), leg < day.legs.size, level <= day.battery.capacity
+
+  spec heavy = day.heavy(limits.margin)
+  spec printed = gauge.least(day, limits.bands[leg]).units
+  claim printed <= 1000
+  claim if level * 1000 >= printed * day.battery.capacity { can_finish(heavy, leg, level) }
+  claim if level * 1000 <= (printed - 1) * day.battery.capacity {
+    not can_finish(heavy, leg, level)
+  }
+
+  if level >= limits.bands[leg].low {
+    finishes_from_least(heavy, limits.bands, leg, level)
+  } else {
+    fails_below_least(heavy, limits.bands, leg, level)
+  }
+}
+
+// A crew that leaves with at least the planned level, sails the card's time, and uses at most the
+// card's margin extra, arrives with at least the reserve, and can still finish the day with every
+// later crossing heavy.
+pub proof fn margin_is_safe(
+  day: Day,
+  limits: Limits,
+  plan: Plan,
+  leg: Size,
+  level: Joules,
+  used: Size,
+) {
+  require are_limits(day, limits), is_sound(day, plan), keeps_margin(day, limits, plan)
+  require leg < day.legs.size, plan.crossings[leg].start.level <= level <= day.battery.capacity
+  require day.curve.energy(day.legs[leg].passage, plan.crossings[leg].sailing) is some(usual)
+    and (used - 1) * 1000 < usual * (1000 + limits.margin)
+
+  spec heavy = day.heavy(limits.margin)
+  spec stay = day.calls[leg + 1].ends - plan.crossings[leg].end.time
+  claim level - used >= day.reserve
+  claim any target: Joules {
+    can_stop(day, leg + 1, level - used, stay, target) and can_finish(heavy, leg + 1, target)
+  }
+
+  crossing = plan.crossings[leg]
+  worst = Pace {
+    sailing: crossing.sailing,
+    energy: heavy.energy(leg, crossing.sailing) else 0,
+    stay,
+  }
+
+  prove used <= worst.energy
+  reaches_no_less(day, leg + 1, crossing.start.level, worst, level, Pace { ..worst, energy: used })
+  fullest = day.calls[leg + 1].fullest(day.battery, level - used, stay)
+  finishes_from_least(heavy, limits.bands, leg + 1, fullest)
+  prove can_stop(day, leg + 1, level - used, stay, fullest)
+}
+
+proof fn finishes_from_least(day: Day, bands: [Band], call: Size, level: Joules) {
+  require are_least(day, bands), call < bands.size, bands[call].low <= level <= day.battery.capacity
+  claim can_finish(day, call, level)
+  decreases day.legs.size - call
+
+  if call == day.legs.size { return }
+  least = bands[call].low
+  prove every pace: Pace {
+    if day.is_pace(call, pace) and day.reach(call + 1, least, pace) >= bands[call + 1].low {
+      can_finish(day, call, level)
+    }
+  } by {
+    reaches_no_less(day, call + 1, least, pace, level, pace)
+    fullest = day.reach(call + 1, level, pace)
+    finishes_from_least(day, bands, call + 1, fullest)
+    prove can_sail(day, call, level, pace.sailing, fullest)
+  }
+}
+
+proof fn fails_below_least(day: Day, bands: [Band], call: Size, level: Joules) {
+  require are_least(day, bands), call < bands.size, level < bands[call].low
+  claim not can_finish(day, call, level)
+  decreases day.legs.size - call
+
+  if call == day.legs.size { return }
+  prove every sailing: Seconds {
+    every target: Joules {
+      if can_sail(day, call, level, sailing, target) { not can_finish(day, call + 1, target) }
+    }
+  } by {
+    pace = Pace {
+      sailing,
+      energy: day.energy(call, sailing) else 0,
+      stay: day.stay_after(call, sailing),
+    }
+
+    reaches_no_less(day, call + 1, level, pace, bands[call].low - 1, pace)
+    prove day.is_pace(call, pace) and target < bands[call + 1].low
+    fails_below_least(day, bands, call + 1, target)
+  }
+}
