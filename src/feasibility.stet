@@ -2,11 +2,11 @@
 // leg hands to the next is the battery's level, and a fuller battery is never worse. It's therefore
 // enough to follow the ferry that leaves each quay as full as it can.
 import ./battery { fuller_stays_ahead }
-import ./day { Day, Pace }
+import ./day { Day, Pace, extra_grows }
 import ./plan {
   Crossing, Plan, State, Stop, can_sail, can_stop, is_sound, is_sound_so_far, is_sound_stop,
 }
-import ./units { Joules, Seconds, seconds_per_hour }
+import ./units { Joules, Permille, Seconds, seconds_per_hour }
 
 // A workable day has no more, since each leg takes at least a second.
 pub const max_calls = 48 * seconds_per_hour
@@ -27,6 +27,13 @@ pub data Obstacle { leg: Size, reason: Reason }
 // The rival plan gets through the leg and the stop after it without breaking a rule.
 pub spec fn gets_through(day: Day, rival: Plan, leg: Size) -> Bool {
   is_sound_so_far(day, rival) and leg < rival.crossings.size
+}
+
+// No plan gets through this leg, and some plan gets through all those before it.
+pub spec fn fails_first_on(day: Day, leg: Size) -> Bool {
+  leg < day.legs.size
+    and every rival: Plan { not gets_through(day, rival, leg) }
+    and (leg == 0 or any rival: Plan { gets_through(day, rival, leg - 1) })
 }
 
 pub spec fn is_workable(day: Day) -> Bool {
@@ -116,6 +123,49 @@ proof fn reaches_next(day: Day, leg: Size, level: Joules, target: Joules) {
       leads_to(day, extended(day, plan, leg, level, sailing, target), leg + 1, target)
     }
   }
+}
+
+// A day that works with one margin works with any smaller one.
+pub proof fn works_lighter(day: Day, lighter: Permille, heavier: Permille) {
+  require lighter <= heavier
+  claim if is_workable(day.heavy(heavier)) { is_workable(day.heavy(lighter)) }
+
+  prove every plan: Plan {
+    if is_sound(day.heavy(heavier), plan) { is_workable(day.heavy(lighter)) }
+  } by {
+    (light, first) = (day.heavy(lighter), plan.stops[0])
+    prove is_sound_stop(light, 0, first)
+    level = fullest_at(light, 0, day.start_level, first.loading + first.waiting)
+    reaches_first(light, level)
+    stays_ahead_of(day, lighter, heavier, plan, 0, level)
+  }
+}
+
+// In lighter weather, a ferry that sails the plan's times and charges all it can gets to the end.
+proof fn stays_ahead_of(
+  day: Day,
+  lighter: Permille,
+  heavier: Permille,
+  plan: Plan,
+  leg: Size,
+  level: Joules,
+) {
+  require lighter <= heavier, is_sound(day.heavy(heavier), plan), leg <= day.legs.size
+  require is_reached(day.heavy(lighter), leg, level)
+  require plan.stops[leg].end.level <= level <= day.battery.capacity
+  claim is_workable(day.heavy(lighter))
+  decreases day.legs.size - leg
+
+  if leg == day.legs.size { return }
+  (light, sailing, stop) = (day.heavy(lighter), plan.crossings[leg].sailing, plan.stops[leg + 1])
+  usual = day.curve.energy(day.legs[leg].passage, sailing) else 0
+  extra_grows(usual, lighter, usual, heavier)
+  arrival = level - (light.energy(leg, sailing) else 0)
+  prove is_sound_stop(light, leg + 1, stop) and stop.start.level <= arrival
+  next = fullest_at(light, leg + 1, arrival, stop.loading + stop.waiting)
+  prove can_sail(light, leg, level, sailing, next)
+  reaches_next(light, leg, level, next)
+  stays_ahead_of(day, lighter, heavier, plan, leg + 1, next)
 }
 
 // A ferry that sets out on the leg with `level` can leave the next quay with `goal` or more.

@@ -1,7 +1,8 @@
 // The weather margin that a day can have, and the levels that it asks for.
 import ./day { Day, Pace, exact_extra, reaches_no_less }
 import ./feasibility {
-  Band, Obstacle, are_fullest, are_least, are_workable, can_reach, gets_through, is_workable,
+  Band, Obstacle, are_fullest, are_least, are_workable, can_reach, fails_first_on, is_workable,
+  works_lighter,
 }
 import ./plan { Plan, can_sail }
 import ./units { Joules, Permille, Seconds }
@@ -82,7 +83,7 @@ proof fn reaches_least(day: Day, margin: Permille, bands: [Band], highs: [Joules
 // The first leg that fails if every crossing is this heavy.
 fn failing_leg(day: Day, margin: Permille) -> Size? {
   claim (result is none) == is_workable(day.heavy(margin))
-  claim if result is some(leg) { leg < day.legs.size }
+  claim if result is some(leg) { fails_first_on(day.heavy(margin), leg) }
   claim never panics
 
   _ = feasibility.fullest_levels(day.heavy(margin)) catch obstacle { return obstacle.leg }
@@ -116,15 +117,25 @@ pub fn limits_of(day: Day) -> Limits {
   claim never panics
   claim terminates
   claim if succeeds { are_limits(day, result) }
+  claim if fails Obstacle { leg: blamed, .. } { fails_first_on(day, blamed) }
 
-  // No plan gets through a leg that's blamed, and some plan gets through all those before it.
-  claim if fails Obstacle { leg: blamed, .. } {
-    every rival: Plan { not gets_through(day, rival, blamed) }
+  // The margin is the largest that works, up to the one asked for.
+  spec wanted = day.margin else 0
+  claim if succeeds {
+    result.margin <= wanted and is_workable(day.heavy(result.margin))
   }
 
-  claim if fails Obstacle { leg: blamed, .. } {
-    blamed < day.legs.size
-      and (blamed == 0 or any rival: Plan { gets_through(day, rival, blamed - 1) })
+  claim if succeeds {
+    every larger in result.margin + 1..wanted + 1 { not is_workable(day.heavy(larger)) }
+  }
+
+  // A cut is never silent.
+  claim if succeeds {
+    if result.cut_at is some(leg) {
+      fails_first_on(day.heavy(wanted), leg)
+    } else {
+      result.margin == wanted
+    }
   }
 
   highs = feasibility.fullest_levels(day)
@@ -132,6 +143,10 @@ pub fn limits_of(day: Day) -> Limits {
   asked = day.margin else 0
   cut_at = failing_leg(day, asked)
   margin = if cut_at is none { asked } else { largest_below(day, asked) }
+  prove every larger in margin + 1..asked + 1 { not is_workable(day.heavy(larger)) } by {
+    works_lighter(day, margin + 1, larger)
+  }
+
   heavy_bands = feasibility.bands(day.heavy(margin)) catch _ { never }
   prove every call, high in highs { heavy_bands[call].low <= high } by {
     reaches_least(day, margin, heavy_bands, highs, call)
