@@ -24,13 +24,14 @@ def day_file(timetable, loading):
     return "\n".join(lines)
 
 
-def check(leg_count):
+def check(leg_count, margin=""):
     gap = DAY // (leg_count + 1)
     loading = gap // 8
     timetable = [(i * gap, i * gap + gap * 5 // 6) for i in range(1, leg_count + 1)]
-    text = day_file(timetable, loading)
+    text = day_file(timetable, loading) + "\n" + margin
     audit(text, subprocess.check_output([os.environ["PROGRAM"], "-"], input=text, text=True))
 
 
 check(96)
+check(96, "margin 100%")
 check(2000)
