@@ -55,11 +55,15 @@ spec fn keeps_to_card(day: Day, plan: Plan, levels: [Joules]) -> Bool {
 }
 
 // A crew that keeps to the card never goes below the reserve, and ends the day with the level asked
-// for. It may go by the gauge at some stops, and by the clock at others.
+// for. It may go by the gauge at some stops, and by the clock at others. Only the arrival that a
+// day is planned again from may be below the reserve.
 pub proof fn card_is_safe(day: Day, plan: Plan, levels: [Joules]) {
   require is_sound(day, plan), keeps_to_card(day, plan, levels)
   claim every call, level in levels {
-    day.least_arrival(call) <= arrives_with(day, plan, levels, call) <= level
+    arrival = arrives_with(day, plan, levels, call)
+    day.reserve <= level
+      and arrival <= level
+      and (arrival >= day.reserve or (call == 0 and day.earlier_legs is not none))
   } by {
     stays_ahead(day, plan, levels, call)
   }
