@@ -41,7 +41,7 @@ None.
 - A margin may be cut all the way to 0.0%. A refusal's leg and figures are for usual crossings.
 - `--leg 1` has no departure before it, so its `--at` may be earlier than the file's `start`.
 - A missing or malformed option is reported before a mistake in the file, and a leg or a time that
-  doesn't fit the file after one.
+  doesn't fit the file after one. If an option is repeated, the last one counts.
 - Charges of under 10 seconds are dropped if the day can do without them for at most 0.1% more, and
   keep its margin. That may mean charging elsewhere, or for long enough that the card shows 0:10.
 - The 0.1% is for the whole day. If it doesn't pay for dropping them all, they're tried one at a time

@@ -13,14 +13,15 @@ That prints a bridge card:
     Battery 1000.0 kWh, reserve 20.0%
 
     CROSSINGS (knots through the water, STW, and over the ground, SOG)
-    Leg  From     To        Departs  Battery   STW   SOG  Sailing   Arrives  Battery
-      1  Lavik    Oppedal  06:00:00    92.1%  7.04  7.44    25:00  06:25:00    82.2%
-      2  Oppedal  Lavik    06:30:00    82.2%  8.04  7.44    25:00  06:55:00    69.6%
-      3  Lavik    Måren    07:00:00    80.0%  9.03  8.23    35:00  07:35:00    56.5%
-      4  Måren    Oppedal  07:40:00    56.5%  7.60  8.50    24:00  08:04:00    45.5%
-      5  Oppedal  Lavik    08:10:00    45.5%  8.54  7.44    25:00  08:35:00    30.8%
-      6  Lavik    Oppedal  08:40:00    40.0%  6.74  7.44    25:00  09:05:00    30.9%
-      7  Oppedal  Lavik    09:10:00    30.9%  7.44  7.44    25:00  09:35:00    20.0%
+    Leg  From     To        Departs  Battery  Least   STW   SOG  Sailing   Arrives  Battery
+      1  Lavik    Oppedal  06:00:00    92.1%  47.9%  7.04  7.44    25:00  06:25:00    82.2%
+      2  Oppedal  Lavik    06:30:00    82.2%  50.7%  8.04  7.44    25:00  06:55:00    69.6%
+      3  Lavik    Måren    07:00:00    80.0%  57.7%  9.03  8.23    35:00  07:35:00    56.5%
+      4  Måren    Oppedal  07:40:00    56.5%  34.1%  7.60  8.50    24:00  08:04:00    45.5%
+      5  Oppedal  Lavik    08:10:00    45.5%  34.8%  8.54  7.44    25:00  08:35:00    30.8%
+      6  Lavik    Oppedal  08:40:00    40.0%  30.2%  6.74  7.44    25:00  09:05:00    30.9%
+      7  Oppedal  Lavik    09:10:00    30.9%  31.0%  7.44  7.44    25:00  09:35:00    20.0%
+    "Least" is the lowest level, rounded up, to leave with and still finish the day.
 
     STOPS (before each leg; charging overlaps loading and waiting)
     Leg  Quay       Begins  Loading  Waiting  Charging  Up to    kWh      kr
@@ -51,14 +52,49 @@ If no plan works, it names the first failing leg and says why. Here `-` reads st
 It exits with 0 for a card, 1 for no workable plan, 2 for a mistake in the input, and 3 if the card
 couldn't be written. Most days take under a second, and some take several.
 
-**The cheapest plan often arrives exactly on the reserve and exactly on time.** Put your margins for
-weather and traffic into the reserve and the arrival times. Go by the card's sailing times, since its
-speeds are rounded.
+**The cheapest plan often arrives exactly on the reserve and exactly on time.** Allow for weather with
+a `margin` line, and for traffic in the arrival times. Go by the card's sailing times, since its speeds
+are rounded.
 
 **Charge by the gauge or by the clock: either way works.** Unplug at the "Up to" level, or after the
-printed charging time. "Up to" is rounded up and the other levels down, so it's often 0.1% above the
+printed charging time. "Up to" is rounded up and "Battery" down, so it's often 0.1% above the
 same departure's level under CROSSINGS. A stop that charges for all of its time may end just short of
 it, so don't wait for it when the ferry has to leave.
+
+## Heavy weather
+
+Add `margin 10%` to the day file, and the plan allows for *heavy* crossings, which use 10% more energy
+than usual. If you leave with at least the planned level, sail the card's time, and use no more than
+that, you arrive with at least the reserve. You can then still finish the day, even if every later
+crossing is heavy too. The card's figures are for usual crossings, apart from "Least".
+
+**Leave with "Least" or more.** It's the lowest level from which the day can be finished with
+every crossing heavy, or with usual ones if there's no margin. It's rounded up, so it may show 0.1% above
+the "Battery" of a plan that's just enough.
+
+**After a heavy crossing, go by the gauge and not the clock.** If you can't get back to the planned level,
+plan again. Finishing from "Least" may take faster crossings than the card's, and charging where it shows none.
+
+If the day doesn't work with all of the margin, it's planned with the most that does work, in tenths of
+a percent, and the exit code is still 0. The heading gives the margin that you have, and the first leg that
+fails with the one that you asked for:
+
+    Battery 1000.0 kWh, reserve 20.0%, margin 5.4%
+    MARGIN CUT from 10.0%, which fails on leg 7, Oppedal 09:10:00 to Lavik.
+
+## Planning again from a quay
+
+    tmp/ferryplan examples/fjord.day --leg 4 --at 07:36 --level 38%
+
+That says that the ferry reached the quay that leg 4 leaves from at 07:36, with 38%. The new card, its
+totals and its margin cover the day from then on, and legs keep the file's numbers.
+
+- Give all three options, in any order, and write the time and the level as in the file. The time has to be
+  after the previous leg's departure, and no later than this one's.
+- Give the time and the level of your arrival, since that stop's loading and plugging count in full. With
+  too little time to load, there's no plan.
+- The level may be below the reserve. The ferry then has to charge enough before it leaves, or there's no plan.
+- The whole file is still checked for mistakes, but the earlier legs needn't be workable.
 
 ## The day file
 
@@ -74,6 +110,7 @@ does its comment. One file may mix them.
 | `[ferry MF Fjordlys]` | The name on the card. |
 | `battery 1000 kWh` | The battery's capacity. |
 | `reserve 20%` | The level that the plan never goes below. |
+| `[margin 10%]` | What a heavy crossing uses extra, from 0 to 100%. Without this line, it's zero. |
 | `taper above 80% 600 kW` | From this level up, the battery takes at most this power. Give one or more. |
 | `speed 10 kn 540 kW` | A point on the power curve: a speed through the water, and all that the ferry draws at it. Give two or more. Straight lines join them, and the plan stays between the slowest and the fastest. |
 | `[charger Lavik 1500 kW 0.90 kr/kWh [plugging 45 s]]` | A quay's charger. Plugging is the time that each stop loses to connecting and disconnecting. |
@@ -83,12 +120,14 @@ does its comment. One file may mix them.
 
 ## What's proved, and what isn't
 
-The proofs begin with the day as it was read, and end with the plan that the card is made from. They
-assume that memory doesn't run out, and that Stet's libraries do what they say.
+The proofs begin with the day as it was read, or the rest of it if it's planned again, and end with the
+plan that the card is made from. They assume that memory doesn't run out, and that Stet's
+libraries do what they say.
 
 **Proved of every plan.** (It's also checked on every run, and no card is made without that check.)
 - Each departure is exactly on time, after the full loading time, and no arrival is late.
 - The charge is never below the reserve or above the capacity, and the day ends with the level asked for.
+  Only a `--level` may be below the reserve, and the ferry doesn't leave like that.
 - Sailing, loading and waiting are whole seconds that add up to exactly the day.
 - Each speed is within the power curve. A crossing uses the curve's power at its speed through the
   water, times its time, rounded up to a joule.
@@ -104,10 +143,16 @@ assume that memory doesn't run out, and that Stet's libraries do what they say.
 - The tightest crossing arrives with the least charge, and ties are settled as NOTES.md says. The
   time to spare, which they go by, is only tested.
 - "Up to" is the planned level rounded up to a tenth of a percent, and is at most 100.0%.
-- A crew that sails the card's times never goes below the reserve, and ends the day with at least the
-  level asked for, if at each charging stop it goes on until "Up to", for the printed time, or until
-  the stop's time for charging runs out. That takes the chargers and the power curve to be as the day
-  file says. That the card prints those figures is only tested.
+- With usual crossings, a crew that sails the card's times never goes below the reserve, and ends the
+  day with at least the level asked for, if at each charging stop it goes on until "Up to", for the
+  printed time, or until the stop's time for charging runs out. That takes the chargers and the power
+  curve to be as the day file says. That the card prints those figures is only tested.
+- A crew that leaves with at least the planned level, sails the card's time, and uses at most the card's
+  margin extra, arrives with at least the reserve, and can still finish the day with every later
+  crossing heavy. That's the exact planned level, which the card rounds down.
+- Leaving with "Least", the day can be finished with every crossing heavy. With 0.1% less, it can't.
+- The margin is the largest that works, up to the one asked for. If it's less, a leg is named, and that's
+  the first to fail with all of it. That the card prints the margin, that leg and "Least" is only tested.
 - A stop's cost is its energy times its price, to the nearest øre.
 - Dropping charges of under 10 seconds adds at most 0.1% to the cheapest bill that the search found.
 
@@ -116,20 +161,26 @@ assume that memory doesn't run out, and that Stet's libraries do what they say.
   matches a planner that tries everything on thousands of tiny days, and so does its choice between
   plans of equal cost. On 16 full-size days of 3 to 34 legs, with figures round enough for an exact
   planner, it comes within 0.01% of a cost that no plan can beat, before short charges are dropped.
+  With a margin, it matches on hundreds of tiny days, and comes within 0.01% of the exact planner on 12
+  full-size days, though that planner then rounds the levels that the margin needs up to 100 kJ.
 - That no charge of under 10 seconds stays which the day could afford to drop. The exact planner finds
-  none, on hundreds of tiny and full-size days of up to 12 legs. This search samples levels too, so it
-  could miss a way that costs very nearly the whole 0.1%. On a day of over 50 stops it gives up early,
-  and may keep many.
+  none, on hundreds of tiny and full-size days of up to 12 legs, or on tiny ones with a margin.
+  This search samples levels too, so it could miss a way that costs very nearly the whole 0.1%. On a
+  day of over 50 stops it gives up early, and may keep many.
 - That a second which passes a taper is split exactly between the two powers, to within a joule.
 - The text of the card. test/audit.py works every figure out again from the day file, as closely as
-  the card's rounding allows, on 43 days of up to 2,000 legs. It also sails each day by the printed
+  the card's rounding allows, on 68 cards of up to 2,000 legs. It also sails each day by the printed
   times, charging once by the clock and once by the gauge, and neither arrives below a printed level.
+  25 of the cards have a margin, and 12 of those are planned again.
+- Reading the three options, and taking the rest of the day from them.
 - Reading the day file, and that its line ends make no difference. That's tried on drawn mixes of them.
 - The reason that's given for a failing leg, and the exit codes.
 
 ## The code
 
-src/day_file.stet reads a day, src/feasibility.stet finds the first failing leg, src/optimizer.stet
-searches, a step of src/stage.stet at a time, src/plan.stet checks the answer, and src/card.stet lays
-it out. src/gauge.stet has the "Up to" level, and the proof that a crew can go by the card.
+src/day_file.stet reads a day, and src/replan.stet the options. src/feasibility.stet finds the first
+failing leg, src/margin.stet the margin and the least levels, and src/optimizer.stet searches, a step of
+src/stage.stet at a time. src/plan.stet checks the answer, and src/card.stet lays it out. src/gauge.stet
+rounds "Up to" and "Least", and proves that a crew can go by the card. src/weather.stet proves what it can
+rely on in heavy weather.
 [NOTES.md](NOTES.md) has the rules that must always hold, and the finer ones.
