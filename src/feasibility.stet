@@ -159,6 +159,8 @@ proof fn stays_ahead_of(
   if leg == day.legs.size { return }
   (light, sailing, stop) = (day.heavy(lighter), plan.crossings[leg].sailing, plan.stops[leg + 1])
   usual = day.curve.energy(day.legs[leg].passage, sailing) else 0
+
+  // The lighter crossing uses no more.
   extra_grows(usual, lighter, usual, heavier)
   arrival = level - (light.energy(leg, sailing) else 0)
   prove is_sound_stop(light, leg + 1, stop) and stop.start.level <= arrival

@@ -207,6 +207,8 @@ pub proof fn admits_band(day: Day, stages: [Stage], leg: Size, level: Int) {
     }
   } by {
     (less, more) = (exact_extra(pace.energy, next.margin), exact_extra(other.energy, next.margin))
+
+    // The thriftier pace is also the thriftier one when both are sailed heavy.
     extra_grows(pace.energy, next.margin, other.energy, next.margin)
     reaches_no_less(day, next.index, from.low - more, other, level - less, pace)
     reaches_no_less(day, next.index, level - less, pace, level, pace)

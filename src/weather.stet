@@ -112,6 +112,8 @@ proof fn fails_below_least(day: Day, bands: [Band], call: Size, level: Joules) {
     }
 
     reaches_no_less(day, call + 1, level, pace, bands[call].low - 1, pace)
+
+    // Whatever the ferry does, it leaves the next quay below the least level too.
     prove day.is_pace(call, pace) and target < bands[call + 1].low
     fails_below_least(day, bands, call + 1, target)
   }
