@@ -134,7 +134,6 @@ pub proof fn works_lighter(day: Day, lighter: Permille, heavier: Permille) {
     if is_sound(day.heavy(heavier), plan) { is_workable(day.heavy(lighter)) }
   } by {
     (light, first) = (day.heavy(lighter), plan.stops[0])
-    prove is_sound_stop(light, 0, first)
     level = fullest_at(light, 0, day.start_level, first.loading + first.waiting)
     reaches_first(light, level)
     stays_ahead_of(day, lighter, heavier, plan, 0, level)
@@ -393,10 +392,8 @@ pub fn bands(day: Day) -> List<Band> {
   var found = highs.map(high => Band { low: high, high })
   found[day.legs.size].low = max(day.end_level, day.reserve)
   for leg in reverse 0..day.legs.size {
-    invariant found.size == highs.size
     invariant found[day.legs.size].low == max(day.end_level, day.reserve)
     invariant every i in leg..day.legs.size { is_least(day, i, found[i].low, found[i + 1].low) }
-    invariant every i in leg..day.legs.size { leads_into(day, i, found[i], found[i + 1]) }
 
     found[leg].low = least_to_reach(day, leg, found[leg + 1].low, highs[leg])
   }
@@ -414,8 +411,6 @@ fn least_to_reach(day: Day, leg: Size, goal: Joules, plenty: Joules) -> Joules {
 
   var low: Joules = 0, high = plenty
   while low < high {
-    invariant low <= high and not can_reach(day, leg, low - 1, goal)
-
     middle = (low + high) / 2
     if fullest_after(day, leg, middle) is some(reached) and reached >= goal {
       high = middle

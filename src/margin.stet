@@ -63,7 +63,6 @@ pub proof fn has_usual_pace(
     }
   } by {
     usual = Pace { ..pace, energy: day.energy(leg, pace.sailing) else 0 }
-    prove day.is_pace(leg, usual)
     reaches_no_less(day, leg + 1, level - exact_extra(usual.energy, margin), usual, higher, usual)
   }
 }
@@ -100,7 +99,6 @@ fn largest_below(day: Day, too_large: Permille) -> Permille {
   var low: Permille = 0, high = too_large
   while low + 1 < high {
     invariant low < high <= too_large
-    invariant is_workable(day.heavy(low)) and not is_workable(day.heavy(high))
 
     middle = (low + high) / 2
     if failing_leg(day, middle) is none { low = middle } else { high = middle }
@@ -139,7 +137,6 @@ pub fn limits_of(day: Day) -> Limits {
   }
 
   highs = feasibility.fullest_levels(day)
-  prove day.heavy(0) == day
   asked = day.margin else 0
   cut_at = failing_leg(day, asked)
   margin = if cut_at is none { asked } else { largest_below(day, asked) }

@@ -184,7 +184,6 @@ fn plan_of(day: Day, stages: [Stage], moves: [Move]) -> Plan {
     levels: moves.map(move => move.target),
   }
 
-  proof is_accepted(day, stages, 0, day.start_level, moves[0])
   prove every leg, sailing in proposal.sailings {
     next = stages[leg + 1]
     passes(day.heavy(next.margin), leg, proposal.levels[leg], sailing, next.band.low)

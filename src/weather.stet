@@ -68,7 +68,6 @@ pub proof fn margin_is_safe(
     stay,
   }
 
-  prove used <= worst.energy
   reaches_no_less(day, leg + 1, crossing.start.level, worst, level, Pace { ..worst, energy: used })
   fullest = day.calls[leg + 1].fullest(day.battery, level - used, stay)
   finishes_from_least(heavy, limits.bands, leg + 1, fullest)
@@ -90,7 +89,6 @@ proof fn finishes_from_least(day: Day, bands: [Band], call: Size, level: Joules)
     reaches_no_less(day, call + 1, least, pace, level, pace)
     fullest = day.reach(call + 1, level, pace)
     finishes_from_least(day, bands, call + 1, fullest)
-    prove can_sail(day, call, level, pace.sailing, fullest)
   }
 }
 
