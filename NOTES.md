@@ -1,7 +1,13 @@
 # Notes
 
 ## Open questions about the spec
-None.
+- **May `--whole` round "Up to" down?** Its ticket asks for the nearest percent, but "Up to" is an order.
+  If a plan needs 32.4% and the card says `32%`, a crew that unplugs there arrives below the reserve, against
+  rule 7. So the rule wins on just the days where they clash, and their "Up to" levels are rounded up. That's
+  nearly every day on which one would go down, since the cheapest plan has no charge to spare. I count it
+  as a clash too if the crew would lose the card's margin (rule 9), or comes to harm only by going by the
+  gauge at one stop and the clock at another, since a card in tenths allows both. Always rounding
+  up would be simpler to explain. Would the owner prefer that?
 
 ## Rules that must always hold
 1. The ferry never departs early, and a plan never has it depart or arrive late.
@@ -14,14 +20,15 @@ None.
 6. No other workable plan that keeps the card's margin is noticeably cheaper.
 7. A crew that sails the card's times, and charges at each charging stop until "Up to" is reached or
    the stop's time for charging runs out, never goes below the reserve, and ends the day with at least
-   the level asked for. The same goes for a crew that charges for the printed times. This is for usual
-   crossings.
+   the level asked for. The same goes for a crew that charges for the printed times, at some stops or
+   all. This is for usual crossings.
 8. A day file gets the same answer whichever line ends it uses.
 9. A crew that leaves with at least the planned level, sails the card's time, and uses at most the card's
    margin extra, arrives with at least the reserve, and can still finish the day with every later
-   crossing heavy.
+   crossing heavy. So does a crew that has kept to the card as in rule 7, with usual crossings until then.
 10. Leaving with the printed "Least", the day can be finished with every crossing heavy. With 0.1% less,
-    it can't.
+    or 1% less with `--whole`, it can't.
+11. `--whole` never changes the plan: its speeds, times, kWh and costs, or the exit code.
 
 ## Other rules
 - Departures are exactly on time, so a day that only a delay could save has no plan.
@@ -54,8 +61,13 @@ None.
 - The power drops at the moment that the battery reaches a taper, even partway through a second. The
   charge that's still to come is then rounded down to a joule.
 - A taper holds all the way to full, so a later taper with a higher power changes nothing.
-- "Up to" and "Least" are rounded up to a tenth of a percent, and are never over 100.0%. Every
-  other level is rounded down, on the card and in a refusal.
+- Without `--whole`, "Up to" and "Least" are rounded up to a tenth of a percent, and the card's other
+  levels down. None is ever over 100%.
+- With `--whole`, "Least" is rounded up to a whole percent. "Battery", "Up to" and the tightest crossing's
+  level go to the nearest, and a half goes up. But if those "Up to" levels would break rule 7 or 9, all
+  of the card's "Up to" levels are rounded up.
+- The heading, refusals and mistakes always have tenths, and their levels are rounded down. So with
+  `--whole`, an arrival on a reserve of 20.4% shows as `20%`.
 - Every card says when to unplug, directly under the `end` row of STOPS, even if it has no charging.
 - The card rounds charging times up. Each stop's cost is rounded to the øre, and the total is their sum.
 - Quay names and keywords ignore case. No word of a quay's name may begin with a number, so write `Kai-2`.
