@@ -3,7 +3,7 @@ import printf
 import unicode
 import ./day { Call, Day }
 import ./feasibility { Band }
-import ./gauge
+import ./gauge { Precision }
 import ./margin { Limits, are_limits, keeps_margin }
 import ./plan { Plan, Stop, is_sound, takes_time }
 import ./show
@@ -24,7 +24,9 @@ fn cost(call: Call, stop: Stop) -> Kroner {
   Kroner.units(hundredths else never)
 }
 
-fn percent(day: Day, level: Joules) -> Text { show.percent(level, day.battery.capacity) }
+fn percent(day: Day, level: Joules, precision: Precision) -> Text {
+  precision.format(gauge.reading(day, level, precision))
+}
 
 pub fn leg_name(day: Day, leg: Size) -> Text {
   (from, to) = (day.calls[leg], day.calls[leg + 1])
@@ -62,10 +64,11 @@ fn tightest(day: Day, plan: Plan) -> Size {
 
 fn heading(day: Day, limits: Limits) -> Text {
   ferry = if day.ferry is some(name) { ": {printf.replace_control_chars(name)}" } else { "" }
+  reserve = show.percent(day.reserve, day.battery.capacity)
   margin = margin_text(day, limits)
   """
     BRIDGE CARD{ferry}
-    Battery {show.kwh(day.battery.capacity)} kWh, reserve {percent(day, day.reserve)}{margin}
+    Battery {show.kwh(day.battery.capacity)} kWh, reserve {reserve}{margin}
 
     """
 }
@@ -77,7 +80,7 @@ fn margin_text(day: Day, limits: Limits) -> Text {
   "{used}\nMARGIN CUT from {show.percent(asked, 1000)}, which fails on {leg_name(day, leg)}."
 }
 
-fn crossings_table(day: Day, bands: [Band], plan: Plan) -> Text {
+fn crossings_table(day: Day, bands: [Band], plan: Plan, precision: Precision) -> Text {
   var rows: List<List<Text>> = [
     [
       "Leg", "From", "To", "Departs", "Battery", "Least", "STW", "SOG", "Sailing", "Arrives",
@@ -91,13 +94,13 @@ fn crossings_table(day: Day, bands: [Band], plan: Plan) -> Text {
       day.calls[i].quay,
       day.calls[i + 1].quay,
       show.clock(crossing.start.time),
-      percent(day, crossing.start.level),
-      "{gauge.least(day, bands[i])}%",
+      percent(day, crossing.start.level, precision),
+      precision.format(gauge.least(day, bands[i], precision)),
       show.knots(passage.through_water(crossing.sailing), crossing.sailing),
       show.knots(passage.over_ground(), crossing.sailing),
       show.minutes(crossing.sailing),
       show.clock(crossing.end.time),
-      percent(day, crossing.end.level),
+      percent(day, crossing.end.level, precision),
     ])
   }
 
@@ -106,7 +109,7 @@ fn crossings_table(day: Day, bands: [Band], plan: Plan) -> Text {
     + "\"Least\" is the lowest level, rounded up, to leave with and still finish the day.\n"
 }
 
-fn stops_table(day: Day, plan: Plan) -> Text {
+fn stops_table(day: Day, plan: Plan, precision: Precision) -> Text {
   var rows: List<List<Text>> = [
     ["Leg", "Quay", "Begins", "Loading", "Waiting", "Charging", "Up to", "kWh", "kr"],
   ]
@@ -121,7 +124,8 @@ fn stops_table(day: Day, plan: Plan) -> Text {
       if stop.charging > 0 { show.minutes(stop.charging) } else { "-" },
     ]
     if stop.charging > 0 {
-      row.append(["{gauge.up_to(day, stop)}%", show.kwh(stop.bought()), "{cost(call, stop)}"])
+      up_to = precision.format(gauge.up_to(day, stop, precision))
+      row.append([up_to, show.kwh(stop.bought()), "{cost(call, stop)}"])
     }
 
     rows.push(row)
@@ -139,14 +143,15 @@ fn aligned(rows: [List<Text>], names: Size) -> Text {
   unicode.format_table(rows, sides)
 }
 
-fn tightest_lines(day: Day, plan: Plan) -> Text {
+fn tightest_lines(day: Day, plan: Plan, precision: Precision) -> Text {
   leg = tightest(day, plan)
   level = plan.crossings[leg].end.level
+  arrival = percent(day, level, precision)
   margin = show.kwh(level - day.reserve, :down)
   spare = show.minutes(time_to_spare(day, plan, leg))
   """
     TIGHTEST CROSSING: {leg_name(day, leg)}
-    Arrives with {percent(day, level)}, {margin} kWh above the reserve, and {spare} to spare.
+    Arrives with {arrival}, {margin} kWh above the reserve, and {spare} to spare.
 
     """
 }
@@ -175,16 +180,16 @@ fn totals(day: Day, plan: Plan) -> Text {
     """
 }
 
-pub fn render(day: Day, limits: Limits, plan: Plan) -> Text {
+pub fn render(day: Day, limits: Limits, plan: Plan, precision: Precision) -> Text {
   // No card can be made for a plan that breaks a rule.
   proved require is_sound(day, plan), are_limits(day, limits), keeps_margin(day, limits, plan)
   claim never panics
 
   [
     heading(day, limits),
-    crossings_table(day, limits.bands, plan),
-    stops_table(day, plan),
-    tightest_lines(day, plan),
+    crossings_table(day, limits.bands, plan, precision),
+    stops_table(day, plan, precision),
+    tightest_lines(day, plan, precision),
     totals(day, plan),
   ].join("\n")
 }

@@ -2,8 +2,9 @@ import ./margin { limits_of }
 import ./plan { Proposal, follow }
 import ./samples { at, kwh, round_trip }
 
-fn card(day: Day, proposal: Proposal) -> Text {
-  render(day, limits_of(day), follow(day, proposal) else panic("the proposal keeps the rules"))
+fn card(day: Day, proposal: Proposal, precision: Precision = :tenths) -> Text {
+  plan = follow(day, proposal) else panic("the proposal keeps the rules")
+  render(day, limits_of(day), plan, precision)
 }
 
 test "the card shows each crossing and each stop" {
@@ -43,6 +44,12 @@ test "of crossings with equal charge, the tightest has the least time, or else c
   expect card(day, proposal).contains("TIGHTEST CROSSING: leg 1,")
   day.legs[0].due += 1
   expect card(day, proposal).contains("TIGHTEST CROSSING: leg 2,")
+}
+
+test "the tightest crossing is chosen by the exact levels, though both show as 20%" {
+  proposal = Proposal { sailings: [1800, 1800], levels: [kwh(152), kwh(151), kwh(101)] }
+  expect card(round_trip(), proposal, :whole)
+    .contains("TIGHTEST CROSSING: leg 2, Øy 06:40:00 to Vik\nArrives with 20%, 1.0 kWh above")
 }
 
 test "a name can't send commands to the terminal" {

@@ -5,24 +5,59 @@ import ./feasibility { Band }
 import ./plan { Plan, Stop, is_sound, is_sound_stop }
 import ./units { Joules }
 
-type Percent = Decimal(1)
+pub type Percent = Decimal(1)
 
-fn rounded_up(day: Day, level: Joules) -> Percent {
-  Percent.units((level * 1000).ceil_div(day.battery.capacity))
+// How finely the card shows its levels. A step is in tenths of a percent.
+pub table Precision | step: Int {
+  tenths            | 1
+  whole             | 10
+}
+
+// Writes a level that's already rounded to this precision.
+pub fn Precision.format(self, level: Percent) -> Text {
+  match self {
+    :tenths => "{level}%"
+    :whole => "{level.units / 10}%"
+  }
+}
+
+fn rounded_up(day: Day, level: Joules, precision: Precision) -> Percent {
+  Percent.units((level * 1000).ceil_div(day.battery.capacity).round_up(precision.step))
+}
+
+// A "Battery" on the card. Tenths are rounded down. Whole percents are the nearest, and a half goes
+// up.
+pub fn reading(day: Day, level: Joules, precision: Precision) -> Percent {
+  spec capacity = day.battery.capacity
+  claim result.units % precision.step == 0
+  claim match precision {
+    :tenths => result.units * capacity <= level * 1000 < (result.units + 1) * capacity
+    :whole => (result.units - 5) * capacity <= level * 1000 < (result.units + 5) * capacity
+  }
+
+  tenths = level * 1000 / day.battery.capacity
+  match precision {
+    :tenths => Percent.units(tenths)
+    :whole => Percent.units((tenths + 5) / 10 * 10)
+  }
 }
 
 // The stop's "Up to" on the card. It's an order to the crew, so it's rounded up.
-pub fn up_to(day: Day, stop: Stop) -> Percent {
+pub fn up_to(day: Day, stop: Stop, precision: Precision) -> Percent {
   spec capacity = day.battery.capacity
-  claim (result.units - 1) * capacity < stop.end.level * 1000 <= result.units * capacity
+  claim (result.units - precision.step) * capacity
+    < stop.end.level * 1000
+    <= result.units * capacity
   claim if stop.end.level <= capacity { result <= 100 }
   claim never panics
 
-  rounded_up(day, stop.end.level)
+  rounded_up(day, stop.end.level, precision)
 }
 
 // The "Least" on the card, for the leg that leaves from this band's call.
-pub fn least(day: Day, band: Band) -> Percent { rounded_up(day, band.low) }
+pub fn least(day: Day, band: Band, precision: Precision) -> Percent {
+  rounded_up(day, band.low, precision)
+}
 
 // A crew that arrives with `from` has done as the card says, if it leaves with `level`. At a stop
 // with charging, it goes on until the gauge shows "Up to", or the stop's time for charging runs
@@ -30,7 +65,7 @@ pub fn least(day: Day, band: Band) -> Percent { rounded_up(day, band.low) }
 spec fn keeps_to_stop(day: Day, call: Call, stop: Stop, from: Joules, level: Joules) -> Bool {
   from <= level <= day.battery.capacity
     and if stop.charging > 0 and call.charger is some(charger) {
-      level * 1000 >= up_to(day, stop).units * day.battery.capacity
+      level * 1000 >= up_to(day, stop, :tenths).units * day.battery.capacity
         or level >= call.fullest(day.battery, from, stop.loading + stop.waiting)
         or level >= day.battery.charged(from, charger.power, stop.charging)
     } else {

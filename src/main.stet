@@ -1,4 +1,4 @@
-// ferryplan FILE [--leg N --at TIME --level LEVEL]
+// ferryplan FILE [--whole] [--leg N --at TIME --level LEVEL]
 //
 // Reads a day file, and prints its bridge card or names the first leg that can't be sailed.
 import cli
@@ -6,6 +6,7 @@ import io
 import system
 import ./card
 import ./day_file
+import ./gauge { Precision }
 import ./line { Mistake }
 import ./margin
 import ./optimizer
@@ -23,6 +24,7 @@ data Options {
   leg: Text?,            // plan again from the quay that this leg leaves from
   at: Text?,             // when the ferry reached that quay, such as 06:31
   level: Text?,          // the battery's level then, such as 36%
+  whole: Bool,           // show the card's battery levels in whole percents
 }
 
 Options is cli.Cli {
@@ -63,7 +65,8 @@ fn main() -> u8 {
   }
 
   plan = optimizer.cheapest_plan(day, limits)
-  io.write_stdout(card.render(day, limits, plan)) catch e {
+  precision: Precision = if options.whole { :whole } else { :tenths }
+  io.write_stdout(card.render(day, limits, plan, precision)) catch e {
     return report(exit_output_lost, "the card is incomplete: {e}")
   }
 

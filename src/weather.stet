@@ -1,7 +1,7 @@
 // Why a crew that meets heavy weather can rely on the card's margin, and on its "Least".
 import ./day { Day, Pace, reaches_no_less }
 import ./feasibility { Band, are_least, can_reach }
-import ./gauge
+import ./gauge { Precision }
 import ./margin { Limits, are_limits, keeps_margin }
 import ./plan { Plan, can_sail, can_stop, is_sound }
 import ./units { Joules, Seconds }
@@ -19,15 +19,21 @@ spec fn can_finish(day: Day, call: Int, level: Int) -> Bool {
 }
 
 // Leaving with the printed "Least", or more, the day can be finished with every crossing heavy.
-// With 0.1% less, or less still, it can't.
-pub proof fn least_is_exact(day: Day, limits: Limits, leg: Size, level: Joules) {
+// With a step less, which is 0.1% or 1%, or less still, it can't.
+pub proof fn least_is_exact(
+  day: Day,
+  limits: Limits,
+  precision: Precision,
+  leg: Size,
+  level: Joules,
+) {
   require are_limits(day, limits), leg < day.legs.size, level <= day.battery.capacity
 
   spec heavy = day.heavy(limits.margin)
-  spec printed = gauge.least(day, limits.bands[leg]).units
-  claim printed <= 1000
+  spec printed = gauge.least(day, limits.bands[leg], precision).units
+  claim printed <= 1000 and printed % precision.step == 0
   claim if level * 1000 >= printed * day.battery.capacity { can_finish(heavy, leg, level) }
-  claim if level * 1000 <= (printed - 1) * day.battery.capacity {
+  claim if level * 1000 <= (printed - precision.step) * day.battery.capacity {
     not can_finish(heavy, leg, level)
   }
 
