@@ -109,7 +109,10 @@ fn crossings_table(day: Day, bands: [Band], plan: Plan, precision: Precision) ->
     + "\"Least\" is the lowest level, rounded up, to leave with and still finish the day.\n"
 }
 
-fn stops_table(day: Day, plan: Plan, precision: Precision) -> Text {
+fn stops_table(day: Day, limits: Limits, plan: Plan, precision: Precision) -> Text {
+  proved require is_sound(day, plan), are_limits(day, limits)
+
+  up_to = gauge.up_to_levels(day, limits, plan, precision)
   var rows: List<List<Text>> = [
     ["Leg", "Quay", "Begins", "Loading", "Waiting", "Charging", "Up to", "kWh", "kr"],
   ]
@@ -124,8 +127,7 @@ fn stops_table(day: Day, plan: Plan, precision: Precision) -> Text {
       if stop.charging > 0 { show.minutes(stop.charging) } else { "-" },
     ]
     if stop.charging > 0 {
-      up_to = precision.format(gauge.up_to(day, stop, precision))
-      row.append([up_to, show.kwh(stop.bought()), "{cost(call, stop)}"])
+      row.append([precision.format(up_to[i]), show.kwh(stop.bought()), "{cost(call, stop)}"])
     }
 
     rows.push(row)
@@ -188,7 +190,7 @@ pub fn render(day: Day, limits: Limits, plan: Plan, precision: Precision) -> Tex
   [
     heading(day, limits),
     crossings_table(day, limits.bands, plan, precision),
-    stops_table(day, plan, precision),
+    stops_table(day, limits, plan, precision),
     tightest_lines(day, plan, precision),
     totals(day, plan),
   ].join("\n")

@@ -2,6 +2,7 @@
 import ./battery { fuller_stays_ahead }
 import ./day { Call, Day }
 import ./feasibility { Band }
+import ./margin { Limits, are_limits }
 import ./plan { Plan, Stop, is_sound, is_sound_stop }
 import ./units { Joules }
 
@@ -22,6 +23,11 @@ pub fn Precision.format(self, level: Percent) -> Text {
 }
 
 fn rounded_up(day: Day, level: Joules, precision: Precision) -> Percent {
+  spec capacity = day.battery.capacity
+  claim (result.units - precision.step) * capacity < level * 1000 <= result.units * capacity
+  claim if level <= capacity { result <= 100 }
+  claim never panics
+
   Percent.units((level * 1000).ceil_div(day.battery.capacity).round_up(precision.step))
 }
 
@@ -42,21 +48,54 @@ pub fn reading(day: Day, level: Joules, precision: Precision) -> Percent {
   }
 }
 
-// The stop's "Up to" on the card. It's an order to the crew, so it's rounded up.
-pub fn up_to(day: Day, stop: Stop, precision: Precision) -> Percent {
-  spec capacity = day.battery.capacity
-  claim (result.units - precision.step) * capacity
-    < stop.end.level * 1000
-    <= result.units * capacity
-  claim if stop.end.level <= capacity { result <= 100 }
-  claim never panics
-
-  rounded_up(day, stop.end.level, precision)
-}
-
 // The "Least" on the card, for the leg that leaves from this band's call.
 pub fn least(day: Day, band: Band, precision: Precision) -> Percent {
   rounded_up(day, band.low, precision)
+}
+
+// Each stop's "Up to" on the card. It's an order to the crew, so it's rounded up, unless the card
+// is in whole percents and a crew can safely go by the nearest ones.
+pub fn up_to_levels(day: Day, limits: Limits, plan: Plan, precision: Precision) -> List<Percent> {
+  proved require is_sound(day, plan), are_limits(day, limits)
+  claim never panics
+
+  if precision is :whole {
+    nearest = plan.stops.map(stop => reading(day, stop.end.level, :whole))
+    if can_go_by(day, limits, plan, nearest) { return nearest }
+  }
+
+  plan.stops.map(stop => rounded_up(day, stop.end.level, precision))
+}
+
+// Follows the crew that charges as little as these "Up to" levels allow. It has to keep the reserve
+// and the margin on every leg, and end the day with the level asked for.
+fn can_go_by(day: Day, limits: Limits, plan: Plan, up_to: [Percent]) -> Bool {
+  proved require is_sound(day, plan), are_limits(day, limits), up_to.size == plan.stops.size
+
+  heavy = day.heavy(limits.margin)
+  var level = unplugs_at(day, day.calls[0], plan.stops[0], up_to[0], day.start_level)
+  for leg, crossing in plan.crossings {
+    (call, stop) = (day.calls[leg + 1], plan.stops[leg + 1])
+    after_heavy = level - (heavy.energy(leg, crossing.sailing) else never)
+    if after_heavy < day.reserve { return false }
+    fullest = call.fullest(day.battery, after_heavy, stop.loading + stop.waiting)
+    if fullest < limits.bands[leg + 1].low { return false }
+
+    after_usual = level - (day.energy(leg, crossing.sailing) else never)
+    level = unplugs_at(day, call, stop, up_to[leg + 1], after_usual)
+  }
+
+  level >= day.end_level
+}
+
+// What a crew leaves with, if it goes by the gauge or the clock, whichever lets it stop first.
+fn unplugs_at(day: Day, call: Call, stop: Stop, up_to: Percent, from: Joules) -> Joules {
+  require from <= day.battery.capacity
+
+  charger = call.charger else return from
+  by_gauge = (up_to.units * day.battery.capacity).ceil_div(1000)
+  by_clock = day.battery.charged(from, charger.power, stop.charging)
+  max(from, min(by_gauge, by_clock))
 }
 
 // A crew that arrives with `from` has done as the card says, if it leaves with `level`. At a stop
@@ -65,7 +104,7 @@ pub fn least(day: Day, band: Band, precision: Precision) -> Percent {
 spec fn keeps_to_stop(day: Day, call: Call, stop: Stop, from: Joules, level: Joules) -> Bool {
   from <= level <= day.battery.capacity
     and if stop.charging > 0 and call.charger is some(charger) {
-      level * 1000 >= up_to(day, stop, :tenths).units * day.battery.capacity
+      level * 1000 >= rounded_up(day, stop.end.level, :tenths).units * day.battery.capacity
         or level >= call.fullest(day.battery, from, stop.loading + stop.waiting)
         or level >= day.battery.charged(from, charger.power, stop.charging)
     } else {
