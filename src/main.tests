@@ -951,6 +951,26 @@ test "a whole Up to doesn't have the crew unplug with too little" with scenarios
   })
 }
 
+test "a whole Up to goes down to the nearest, if the crew can spare it" with scenarios {
+  // The plan charges to just over 75%, and the last stop's 5:07 are rounded up by more than that.
+  with_tool(() => {
+    day = """
+      battery 200 kWh
+      reserve 21.9%
+      taper above 72% 60 kW
+      speed 6 kn 170 kW
+      speed 8 kn 300 kW
+      charger A 570 kW 0.5 kr/kWh
+      charger B 1154 kW 2 kr/kWh plugging 30 s
+      start 05:50 53.1%
+      leg A 06:00 B 06:10 1.103 nm loading 2 min
+      end 06:30 73.8%
+      """
+    expect run_command("-", input: day).stdout.contains("10:00  75.1%  43.8")
+    expect run_command("- --whole", input: day).stdout.contains("10:00    75%  43.8")
+  })
+}
+
 test "input that can't be read exits with 2" with scenarios {
   with_tool(() => {
     expect run_command("x") == bad_input(`"x": no such file or folder`)

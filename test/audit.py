@@ -334,3 +334,4 @@ def audit(day_file, card, position=()):
         voyage.stop(index + 1, stops[index + 1])
     voyage.check_tightest(tightest)
     voyage.check_totals(totals, crossings, stops)
+    return voyage

@@ -4,6 +4,7 @@ import random
 import subprocess
 
 from audit import audit, clock
+from audit_whole import audit_whole
 
 
 def drawn_day(seed):
@@ -38,12 +39,15 @@ def drawn_day(seed):
     return "\n".join([*lines, f"end {clock(time)} {rng.randrange(45)}%"])
 
 
-def check(day_file, *position):
+def check(day_file, *position, whole_too=True):
     options = [f"--{name}={value}" for name, value in zip(["leg", "at", "level"], position)]
     try:
         program = [os.environ["PROGRAM"], "-", *options]
         card = subprocess.check_output(program, input=day_file, encoding="utf-8")
-        audit(day_file, card, position)
+        voyage = audit(day_file, card, position)
+        if whole_too:
+            whole = subprocess.check_output([*program, "--whole"], input=day_file, encoding="utf-8")
+            audit_whole(voyage, card, whole)
     except Exception:
         print(day_file, options, sep="\n")
         raise

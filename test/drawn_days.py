@@ -6,4 +6,4 @@ from days import check, drawn_day
 
 check((Path(__file__).parent.parent / "examples/fjord.day").read_text("utf-8"))
 for seed in range(40):
-    check(drawn_day(seed))
+    check(drawn_day(seed), whole_too=seed < 10)

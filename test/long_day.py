@@ -4,6 +4,7 @@ import os
 import subprocess
 
 from audit import audit, clock
+from audit_whole import audit_whole
 
 DAY = 48 * 3600 - 1
 
@@ -24,14 +25,19 @@ def day_file(timetable, loading):
     return "\n".join(lines)
 
 
-def check(leg_count, margin=""):
+def check(leg_count, margin="", whole_too=False):
     gap = DAY // (leg_count + 1)
     loading = gap // 8
     timetable = [(i * gap, i * gap + gap * 5 // 6) for i in range(1, leg_count + 1)]
     text = day_file(timetable, loading) + "\n" + margin
-    audit(text, subprocess.check_output([os.environ["PROGRAM"], "-"], input=text, text=True))
+    program = [os.environ["PROGRAM"], "-"]
+    card = subprocess.check_output(program, input=text, text=True)
+    voyage = audit(text, card)
+    if whole_too:
+        whole = subprocess.check_output([*program, "--whole"], input=text, text=True)
+        audit_whole(voyage, card, whole)
 
 
 check(96)
-check(96, "margin 100%")
+check(96, "margin 100%", whole_too=True)
 check(2000)
