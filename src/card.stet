@@ -110,7 +110,7 @@ fn crossings_table(day: Day, bands: [Band], plan: Plan, precision: Precision) ->
 }
 
 fn stops_table(day: Day, limits: Limits, plan: Plan, precision: Precision) -> Text {
-  proved require is_sound(day, plan), are_limits(day, limits)
+  proved require is_sound(day, plan), are_limits(day, limits), keeps_margin(day, limits, plan)
 
   up_to = gauge.up_to_levels(day, limits, plan, precision)
   var rows: List<List<Text>> = [
