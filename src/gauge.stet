@@ -254,17 +254,12 @@ proof fn stays_ahead(
   claim day.least_arrival(call) <= arrives_with(day, plan, levels, call) <= levels[call]
   claim day.reserve <= lowest(day, plan, up_to, call) <= levels[call] <= day.battery.capacity
 
-  if call < day.legs.size {
-    prove passes_heavy(day, limits, plan, call, lowest(day, plan, up_to, call))
-  }
-
   from = arrives_with(day, plan, levels, call)
   if call == 0 {
     unplugs_no_sooner(day, call, plan.stops[call], up_to[call], from, from, levels[call])
   } else {
     leg = call - 1
     stays_ahead(day, limits, plan, up_to, levels, leg)
-    prove passes_heavy(day, limits, plan, leg, lowest(day, plan, up_to, leg))
     low = lowest(day, plan, up_to, leg) - (day.energy(leg, plan.crossings[leg].sailing) else 0)
     prove low >= day.reserve
     unplugs_no_sooner(day, call, plan.stops[call], up_to[call], low, from, levels[call])
@@ -303,6 +298,7 @@ proof fn planned_is_enough(day: Day, limits: Limits, plan: Plan, up_to: [Percent
   prove every leg in 0..day.legs.size {
     passes_heavy(day, limits, plan, leg, lowest(day, plan, up_to, leg))
   } by {
+    // The plan's level passes, and the crew has no less.
     keeps_up(day, plan, up_to, leg)
     passes_from_more(
       day,

@@ -80,6 +80,8 @@ pub proof fn margin_is_safe(
   reaches_no_less(day, leg + 1, low, worst, level, Pace { ..worst, energy: used })
   fullest = day.calls[leg + 1].fullest(day.battery, level - used, stay)
   finishes_from_least(heavy, limits.bands, leg + 1, fullest)
+
+  // So the claim's target is the most that the stop can give.
   prove can_stop(day, leg + 1, level - used, stay, fullest)
 }
 
