@@ -4,7 +4,7 @@
 - **May `--whole` round "Up to" down?** Its ticket asks for the nearest percent, but "Up to" is an order.
   If a plan needs 32.4% and the card says `32%`, a crew that unplugs there arrives below the reserve, against
   rule 7. So the rule wins on just the days where they clash, and their "Up to" levels are rounded up. That's
-  nearly every day on which one would go down, since the cheapest plan has no charge to spare. I count it
+  most of the days on which one would go down, since the cheapest plan seldom has charge to spare. I count it
   as a clash too if the crew would lose the card's margin (rule 9), or comes to harm only by going by the
   gauge at one stop and the clock at another, since a card in tenths allows both. Always rounding
   up would be simpler to explain. Would the owner prefer that?

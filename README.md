@@ -61,6 +61,29 @@ printed charging time. "Up to" is rounded up and "Battery" down, so it's often 0
 same departure's level under CROSSINGS. A stop that charges for all of its time may end just short of
 it, so don't wait for it when the ferry has to leave.
 
+## Whole percents
+
+If your deck log or the charger's panel takes only whole percents, add `--whole`, before or after the file.
+It works when you plan again too. The plan is the same, and only the card's levels lose their decimal:
+
+    $ tmp/ferryplan examples/fjord.day --whole
+    ...
+    Leg  From     To        Departs  Battery  Least   STW   SOG  Sailing   Arrives  Battery
+      1  Lavik    Oppedal  06:00:00      92%    48%  7.04  7.44    25:00  06:25:00      82%
+      2  Oppedal  Lavik    06:30:00      82%    51%  8.04  7.44    25:00  06:55:00      70%
+    ...
+    Leg  Quay       Begins  Loading  Waiting  Charging  Up to    kWh      kr
+      1  Lavik    05:40:00     5:00    15:00     19:15    93%  221.9  199.69
+    ...
+
+- "Battery" and the tightest crossing's level are the nearest whole percent, and a half goes up. So they may
+  show up to half a percent more than the plan has, or less.
+- "Least" is still rounded up, so it may show 1% above the "Battery" of a plan that's just enough.
+- **Unplug at "Up to", even if it's 1% above "Battery".** It's the nearest percent only if you can safely go by
+  that all day. If it could cost you the reserve, the margin or the day's end level, every "Up to" on
+  the card is rounded up, as it is here. That's common, since the cheapest plan seldom has charge to spare.
+- The heading, refusals and mistakes keep their tenths, and the day file and `--level` may still have them.
+
 ## Heavy weather
 
 Add `margin 10%` to the day file, and the plan allows for *heavy* crossings, which use 10% more energy
@@ -142,15 +165,19 @@ libraries do what they say.
   applies during it.
 - The tightest crossing arrives with the least charge, and ties are settled as NOTES.md says. The
   time to spare, which they go by, is only tested.
-- "Up to" is the planned level rounded up to a tenth of a percent, and is at most 100.0%.
+- "Up to" is the planned level rounded up to a tenth of a percent, and is at most 100%. With `--whole`, it's the
+  nearest percent if the crew that charges least by those levels keeps the reserve, the margin and the end
+  level, and is otherwise rounded up to a percent. "Battery" is rounded down, or with `--whole` to the nearest.
 - With usual crossings, a crew that sails the card's times never goes below the reserve, and ends the
   day with at least the level asked for, if at each charging stop it goes on until "Up to", for the
   printed time, or until the stop's time for charging runs out. That takes the chargers and the power
-  curve to be as the day file says. That the card prints those figures is only tested.
+  curve to be as the day file says. It holds with `--whole` too. That the card prints those figures is only tested.
 - A crew that leaves with at least the planned level, sails the card's time, and uses at most the card's
   margin extra, arrives with at least the reserve, and can still finish the day with every later
-  crossing heavy. That's the exact planned level, which the card rounds down.
-- Leaving with "Least", the day can be finished with every crossing heavy. With 0.1% less, it can't.
+  crossing heavy. That's the exact planned level, which the card rounds. The same goes for a crew that has
+  charged as the card says, with usual crossings until then.
+- Leaving with "Least", the day can be finished with every crossing heavy. With 0.1% less, or 1% less
+  with `--whole`, it can't.
 - The margin is the largest that works, up to the one asked for. If it's less, a leg is named, and that's
   the first to fail with all of it. That the card prints the margin, that leg and "Least" is only tested.
 - A stop's cost is its energy times its price, to the nearest øre.
@@ -172,7 +199,9 @@ libraries do what they say.
   the card's rounding allows, on 68 cards of up to 2,000 legs. It also sails each day by the printed
   times, charging once by the clock and once by the gauge, and neither arrives below a printed level.
   25 of the cards have a margin, and 12 of those are planned again.
-- Reading the three options, and taking the rest of the day from them.
+- That `--whole` changes nothing but the levels. The search never sees the option, and test/audit_whole.py
+  compares 36 of those cards with their whole ones, and sails each day by its whole "Up to" levels.
+- Reading the options, and taking the rest of the day from them.
 - Reading the day file, and that its line ends make no difference. That's tried on drawn mixes of them.
 - The reason that's given for a failing leg, and the exit codes.
 
@@ -181,6 +210,6 @@ libraries do what they say.
 src/day_file.stet reads a day, and src/replan.stet the options. src/feasibility.stet finds the first
 failing leg, src/margin.stet the margin and the least levels, and src/optimizer.stet searches, a step of
 src/stage.stet at a time. src/plan.stet checks the answer, and src/card.stet lays it out. src/gauge.stet
-rounds "Up to" and "Least", and proves that a crew can go by the card. src/weather.stet proves what it can
+rounds the card's levels, and proves that a crew can go by the card. src/weather.stet proves what it can
 rely on in heavy weather.
 [NOTES.md](NOTES.md) has the rules that must always hold, and the finer ones.
