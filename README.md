@@ -80,8 +80,9 @@ It works when you plan again too. The plan is the same, and only the card's leve
   show up to half a percent more than the plan has, or less.
 - "Least" is still rounded up, so it may show 1% above the "Battery" of a plan that's just enough.
 - **Unplug at "Up to", even if it's 1% above "Battery".** It's the nearest percent only if you can safely go by
-  that all day. If it could cost you the reserve, the margin or the day's end level, every "Up to" on
+  that on a day of usual crossings. If it could cost you the reserve, the margin or the day's end level, every "Up to" on
   the card is rounded up, as it is here. That's common, since the cheapest plan seldom has charge to spare.
+- After a heavy crossing, a whole "Up to" or "Battery" may be short of the planned level, so go by the card in tenths.
 - The heading, refusals and mistakes keep their tenths, and the day file and `--level` may still have them.
 
 ## Heavy weather
@@ -96,7 +97,8 @@ every crossing heavy, or with usual ones if there's no margin. It's rounded up, 
 the "Battery" of a plan that's just enough.
 
 **After a heavy crossing, go by the gauge and not the clock.** If you can't get back to the planned level,
-plan again. Finishing from "Least" may take faster crossings than the card's, and charging where it shows none.
+plan again, even if you have "Least". Finishing from there may take slower or faster crossings than the card's,
+and charging where it shows none. The card's own times could take you below the reserve.
 
 If the day doesn't work with all of the margin, it's planned with the most that does work, in tenths of
 a percent, and the exit code is still 0. The heading gives the margin that you have, and the first leg that
@@ -144,8 +146,9 @@ does its comment. One file may mix them.
 ## What's proved, and what isn't
 
 The proofs begin with the day as it was read, or the rest of it if it's planned again, and end with the
-plan that the card is made from. They assume that memory doesn't run out, and that Stet's
-libraries do what they say.
+figures for the card, or the failing leg. That those are printed correctly is only tested. The proofs assume that
+the chargers and the power curve are as the day file says, that the gauge is exact, that memory doesn't run out,
+and that Stet's libraries do what they say.
 
 **Proved of every plan.** (It's also checked on every run, and no card is made without that check.)
 - Each departure is exactly on time, after the full loading time, and no arrival is late.
@@ -165,23 +168,26 @@ libraries do what they say.
   applies during it.
 - The tightest crossing arrives with the least charge, and ties are settled as NOTES.md says. The
   time to spare, which they go by, is only tested.
-- "Up to" is the planned level rounded up to a tenth of a percent, and is at most 100%. With `--whole`, it's the
-  nearest percent if the crew that charges least by those levels keeps the reserve, the margin and the end
-  level, and is otherwise rounded up to a percent. "Battery" is rounded down, or with `--whole` to the nearest.
-- With usual crossings, a crew that sails the card's times never goes below the reserve, and ends the
-  day with at least the level asked for, if at each charging stop it goes on until "Up to", for the
-  printed time, or until the stop's time for charging runs out. That takes the chargers and the power
-  curve to be as the day file says. It holds with `--whole` too. That the card prints those figures is only tested.
-- A crew that leaves with at least the planned level, sails the card's time, and uses at most the card's
-  margin extra, arrives with at least the reserve, and can still finish the day with every later
-  crossing heavy. That's the exact planned level, which the card rounds. The same goes for a crew that has
-  charged as the card says, with usual crossings until then.
-- Leaving with "Least", the day can be finished with every crossing heavy. With 0.1% less, or 1% less
-  with `--whole`, it can't.
-- The margin is the largest that works, up to the one asked for. If it's less, a leg is named, and that's
-  the first to fail with all of it. That the card prints the margin, that leg and "Least" is only tested.
+- The margin is the largest that works, in tenths of a percent, up to the one asked for. If it's cut, the leg
+  that's named is the first to fail with the margin asked for.
 - A stop's cost is its energy times its price, to the nearest øre.
 - Dropping charges of under 10 seconds adds at most 0.1% to the cheapest bill that the search found.
+
+**Proved for the crew, with or without `--whole`.** You *keep to the card* if you sail its times, and at each
+charging stop go on until "Up to", for the printed time, or until the stop's time for charging runs out. A day
+*can be finished* if some speeds and charging would do it. They needn't be the card's, so you may have to plan again.
+- If you keep to the card and every crossing is usual, you never go below the reserve, and you end the day with
+  at least the level asked for.
+- If you leave with at least the planned level, sail the card's time, and use at most the card's margin extra, you
+  arrive with at least the reserve. The day can then be finished with every later crossing heavy. That takes the
+  exact planned level, which may be a little above the printed "Battery".
+- The same holds if you've kept to the card and every crossing so far was usual. After a heavy one, keeping to the
+  card may not be enough.
+- If you leave with "Least", the day can be finished with every crossing heavy, by the card's margin. With 0.1% less,
+  or 1% less with `--whole`, it can't.
+- In tenths, "Battery" is the planned level rounded down, and "Up to" is that level rounded up, to at most 100%.
+- With `--whole`, "Battery" is the nearest percent. So is "Up to", if the rules above for keeping to the card hold
+  that way. Otherwise every "Up to" is rounded up.
 
 **Only tested.**
 - That the cost is the least. The search samples battery levels, so it may miss the very least. It
