@@ -971,6 +971,53 @@ test "a whole Up to goes down to the nearest, if the crew can spare it" with sce
   })
 }
 
+test "the card warns that Least may not be enough at the speed beside it" with scenarios {
+  // Leg 1 takes 24% at 12 knots, so from its "Least" it would arrive with 6%.
+  with_tool(() => {
+    day = """
+      battery 1000 kWh
+      reserve 20%
+      taper above 90% 600 kW
+      speed 6 kn 200 kW
+      speed 12 kn 960 kW
+      charger B 1500 kW 0.5 kr/kWh
+      charger C 1500 kW 2 kr/kWh
+      start 06:00 45%
+      leg A 06:00 B 06:30 3 nm loading 0 min
+      leg B 06:35 C 07:05 3 nm loading 5 min
+      end 08:00 80%
+      """
+    expect run_command("-", input: day) == CommandResult {
+      stdout: """
+        BRIDGE CARD
+        Battery 1000.0 kWh, reserve 20.0%
+
+        CROSSINGS (knots through the water, STW, and over the ground, SOG)
+        Leg  From  To   Departs  Battery  Least    STW    SOG  Sailing   Arrives  Battery
+          1  A     B   06:00:00    45.0%  30.0%  12.00  12.00    15:00  06:15:00    21.0%
+          2  B     C   06:35:00    71.0%  30.0%   6.00   6.00    30:00  07:05:00    61.0%
+        "Least" is the lowest level, rounded up, to leave with and still finish the day.
+        Before leaving with less than "Battery", plan again, even if you have "Least".
+
+        STOPS (before each leg; charging overlaps loading and waiting)
+        Leg  Quay    Begins  Loading  Waiting  Charging  Up to    kWh      kr
+          1  A     06:00:00     0:00     0:00         -
+          2  B     06:15:00     5:00    15:00     20:00  71.0%  500.0  250.00
+        end  C     07:05:00     0:00    55:00      7:36  80.0%  190.0  380.00
+        Unplug at the "Up to" level, or sooner if the ferry has to leave.
+
+        TIGHTEST CROSSING: leg 1, A 06:00:00 to B
+        Arrives with 21.0%, 10.0 kWh above the reserve, and 15:00 to spare.
+
+        THE DAY: 06:00:00 to 08:00:00
+        Sailing 45:00 + loading 5:00 + waiting 70:00 = 120:00 (min:s)
+        Charging 690.0 kWh for 630.00 kr
+
+        """,
+    }
+  })
+}
+
 test "input that can't be read exits with 2" with scenarios {
   with_tool(() => {
     expect run_command("x") == bad_input(`"x": no such file or folder`)
