@@ -8,11 +8,13 @@ import re
 from bisect import bisect_left
 from collections import namedtuple
 from fractions import Fraction
+from itertools import takewhile
 from math import ceil, floor
 
 KWH = 3_600_000
 HALF = Fraction(1, 2)
 LEAST = '"Least" is the lowest level, rounded up, to leave with and still finish the day.'
+PLAN_AGAIN = 'Before leaving with less than "Battery", plan again, even if you have "Least".'
 UNPLUG = 'Unplug at the "Up to" level, or sooner if the ferry has to leave.'
 
 Charger = namedtuple("Charger", "power price plugging")
@@ -315,6 +317,13 @@ def check_heading(day, heading):
     return margin or 0
 
 
+def split_table(table):
+    """Returns the lines of the table's rows, and of the notes under them."""
+    lines = table.splitlines()[2:]
+    rows = list(takewhile(re.compile(r" *(\d+|end) ").match, lines))
+    return rows, lines[len(rows) :]
+
+
 def audit(day_file, card, position=()):
     """`position` has the values of --leg, --at and --level, if they were given."""
     day = Day(day_file)
@@ -323,8 +332,9 @@ def audit(day_file, card, position=()):
     heading, *tables, tightest, totals = card.split("\n\n")
     margin = check_heading(day, heading)
 
-    crossings, stops = ([row.split() for row in table.splitlines()[2:]] for table in tables)
-    assert (crossings.pop(), stops.pop()) == (LEAST.split(), UNPLUG.split())
+    rows, notes = zip(*map(split_table, tables))
+    assert notes == ([LEAST, PLAN_AGAIN], [UNPLUG]), notes
+    crossings, stops = ([row.split() for row in table] for table in rows)
     assert (len(crossings), len(stops)) == (len(day.legs), len(day.calls))
 
     voyage = Voyage(day, margin)

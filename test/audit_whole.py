@@ -3,7 +3,7 @@ import re
 from fractions import Fraction
 from math import ceil, floor
 
-from audit import HALF, seconds
+from audit import HALF, seconds, split_table
 
 LEVEL = r"([\d.]+)%"
 
@@ -41,11 +41,12 @@ def audit_whole(voyage, tenths_card, whole_card):
     assert re.sub(LEVEL, "%", body).split() == re.sub(r"\d+%", "%", whole_body).split()
 
     tenths, whole = body.split("\n\n"), whole_body.split("\n\n")
-    assert len(set(map(len, whole[0].splitlines()[1:-1]))) == 1  # The rows line up.
+    whole_rows, _ = split_table(whole[0])
+    assert set(map(len, whole_rows)) == {len(whole[0].splitlines()[1])}  # The rows line up.
 
     # A level that's rounded down to a tenth has the same nearest percent as the exact one.
-    crossings, stops = ([row.split() for row in table.splitlines()[2:-1]] for table in tenths[:2])
-    for row, whole_row in zip(crossings, whole[0].splitlines()[2:]):
+    crossings, stops = ([row.split() for row in split_table(table)[0]] for table in tenths[:2])
+    for row, whole_row in zip(crossings, whole_rows):
         before, least, after = levels(" ".join(row))
         assert levels(whole_row) == [nearest(before), ceil(least), nearest(after)]
     assert levels(whole[2]) == [nearest(level) for level in levels(tenths[2])]
