@@ -68,6 +68,7 @@
   of the card's "Up to" levels are rounded up.
 - The heading, refusals and mistakes always have tenths, and their levels are rounded down. So with
   `--whole`, an arrival on a reserve of 20.4% shows as `20%`.
+- Every card says to plan again before leaving with less than "Battery", directly under the line that explains "Least".
 - Every card says when to unplug, directly under the `end` row of STOPS, even if it has no charging.
 - The card rounds charging times up. Each stop's cost is rounded to the øre, and the total is their sum.
 - Quay names and keywords ignore case. No word of a quay's name may begin with a number, so write `Kai-2`.

@@ -22,6 +22,7 @@ That prints a bridge card:
       6  Lavik    Oppedal  08:40:00    40.0%  30.2%  6.74  7.44    25:00  09:05:00    30.9%
       7  Oppedal  Lavik    09:10:00    30.9%  31.0%  7.44  7.44    25:00  09:35:00    20.0%
     "Least" is the lowest level, rounded up, to leave with and still finish the day.
+    Before leaving with less than "Battery", plan again, even if you have "Least".
 
     STOPS (before each leg; charging overlaps loading and waiting)
     Leg  Quay       Begins  Loading  Waiting  Charging  Up to    kWh      kr
@@ -96,7 +97,7 @@ crossing is heavy too. The card's figures are for usual crossings, apart from "L
 every crossing heavy, or with usual ones if there's no margin. It's rounded up, so it may show 0.1% above
 the "Battery" of a plan that's just enough.
 
-**After a heavy crossing, go by the gauge and not the clock.** If you can't get back to the planned level,
+**After a heavy crossing, go by the gauge and not the clock.** Before leaving with less than "Battery",
 plan again, even if you have "Least". Finishing from there may take slower or faster crossings than the card's,
 and charging where it shows none. The card's own times could take you below the reserve.
 

@@ -107,6 +107,7 @@ fn crossings_table(day: Day, bands: [Band], plan: Plan, precision: Precision) ->
   "CROSSINGS (knots through the water, STW, and over the ground, SOG)\n"
     + aligned(rows, names: 2)
     + "\"Least\" is the lowest level, rounded up, to leave with and still finish the day.\n"
+    + "Before leaving with less than \"Battery\", plan again, even if you have \"Least\".\n"
 }
 
 fn stops_table(day: Day, limits: Limits, plan: Plan, precision: Precision) -> Text {

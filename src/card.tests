@@ -20,6 +20,7 @@ test "the card shows each crossing and each stop" {
       1  Vik   Øy   06:00:00    40.0%  30.0%  6.00   6.00    30:00  06:30:00    30.0%
       2  Øy    Vik  06:40:00    36.0%  27.5%  8.00  10.00    18:00  06:58:00    21.0%
     "Least" is the lowest level, rounded up, to leave with and still finish the day.
+    Before leaving with less than "Battery", plan again, even if you have "Least".
 
     STOPS (before each leg; charging overlaps loading and waiting)
     Leg  Quay    Begins  Loading  Waiting  Charging  Up to   kWh     kr

@@ -123,6 +123,7 @@ const morning_card = """
   Leg  From   To        Departs  Battery  Least   STW   SOG  Sailing   Arrives  Battery
     1  Lavik  Oppedal  06:00:00    30.9%  31.0%  7.44  7.44    25:00  06:25:00    20.0%
   "Least" is the lowest level, rounded up, to leave with and still finish the day.
+  Before leaving with less than "Battery", plan again, even if you have "Least".
 
   STOPS (before each leg; charging overlaps loading and waiting)
   Leg  Quay       Begins  Loading  Waiting  Charging  Up to   kWh     kr
@@ -169,6 +170,7 @@ test "an Up to level that's exactly on a tenth stays as it is" with scenarios {
         Leg  From   To        Departs  Battery  Least   STW   SOG  Sailing   Arrives  Battery
           1  Lavik  Oppedal  06:00:00    35.0%  35.0%  8.00  8.00    30:00  06:30:00    20.0%
         "Least" is the lowest level, rounded up, to leave with and still finish the day.
+        Before leaving with less than "Battery", plan again, even if you have "Least".
 
         STOPS (before each leg; charging overlaps loading and waiting)
         Leg  Quay       Begins  Loading  Waiting  Charging   Up to    kWh      kr
@@ -211,6 +213,7 @@ test "a stop that charges for all of its time may end short of its Up to level" 
         Leg  From   To        Departs  Battery  Least   STW   SOG  Sailing   Arrives  Battery
           1  Lavik  Oppedal  06:00:00    40.4%  31.0%  7.44  7.44    25:00  06:25:00    29.4%
         "Least" is the lowest level, rounded up, to leave with and still finish the day.
+        Before leaving with less than "Battery", plan again, even if you have "Least".
 
         STOPS (before each leg; charging overlaps loading and waiting)
         Leg  Quay       Begins  Loading  Waiting  Charging  Up to    kWh      kr
@@ -252,6 +255,7 @@ test "an Up to level that's just under full is shown as 100.0%" with scenarios {
         Leg  From   To        Departs  Battery   Least   STW   SOG  Sailing   Arrives  Battery
           1  Lavik  Oppedal  06:00:00    99.9%  100.0%  7.44  7.44    25:00  06:25:00    20.0%
         "Least" is the lowest level, rounded up, to leave with and still finish the day.
+        Before leaving with less than "Battery", plan again, even if you have "Least".
 
         STOPS (before each leg; charging overlaps loading and waiting)
         Leg  Quay       Begins  Loading  Waiting  Charging   Up to   kWh     kr
@@ -322,6 +326,7 @@ test "one file may mix the line ends of pasted text" with scenarios {
           1  Lavik    Oppedal  06:00:00    70.0%  42.0%  7.44  7.44    25:00  06:25:00    59.0%
           2  Oppedal  Lavik    06:30:00    59.0%  31.0%  7.44  7.44    25:00  06:55:00    48.0%
         "Least" is the lowest level, rounded up, to leave with and still finish the day.
+        Before leaving with less than "Battery", plan again, even if you have "Least".
 
         STOPS (before each leg; charging overlaps loading and waiting)
         Leg  Quay       Begins  Loading  Waiting  Charging  Up to  kWh  kr
@@ -383,6 +388,7 @@ test "a margin has the ferry carry enough for heavy crossings" with scenarios {
           2  Oppedal  Lavik    06:40:00    38.0%  36.5%  8.00  8.00    30:00  07:10:00    23.0%
           3  Lavik    Oppedal  07:20:00    36.5%  36.5%  8.00  8.00    30:00  07:50:00    21.5%
         "Least" is the lowest level, rounded up, to leave with and still finish the day.
+        Before leaving with less than "Battery", plan again, even if you have "Least".
 
         STOPS (before each leg; charging overlaps loading and waiting)
         Leg  Quay       Begins  Loading  Waiting  Charging  Up to    kWh      kr
@@ -428,6 +434,7 @@ test "the ferry hurries, so that a heavy crossing would leave time to charge" wi
         Leg  From   To        Departs  Battery  Least   STW   SOG  Sailing   Arrives  Battery
           1  Lavik  Oppedal  06:00:00    50.0%  40.2%  8.11  8.11    29:36  06:29:36    34.5%
         "Least" is the lowest level, rounded up, to leave with and still finish the day.
+        Before leaving with less than "Battery", plan again, even if you have "Least".
 
         STOPS (before each leg; charging overlaps loading and waiting)
         Leg  Quay       Begins  Loading  Waiting  Charging  Up to    kWh      kr
@@ -471,6 +478,7 @@ test "a margin that the day's end level doesn't allow is cut" with scenarios {
         Leg  From   To        Departs  Battery  Least   STW   SOG  Sailing   Arrives  Battery
           1  Lavik  Oppedal  06:00:00    50.0%  50.0%  8.00  8.00    30:00  06:30:00    35.0%
         "Least" is the lowest level, rounded up, to leave with and still finish the day.
+        Before leaving with less than "Battery", plan again, even if you have "Least".
 
         STOPS (before each leg; charging overlaps loading and waiting)
         Leg  Quay       Begins  Loading  Waiting  Charging  Up to    kWh      kr
@@ -503,6 +511,7 @@ test "planning again finds the margin for the rest of the day" with scenarios {
           2  Oppedal  Lavik    06:40:00    36.0%  36.0%  8.00  8.00    30:00  07:10:00    21.0%
           3  Lavik    Oppedal  07:20:00    35.9%  36.0%  8.00  8.00    30:00  07:50:00    20.9%
         "Least" is the lowest level, rounded up, to leave with and still finish the day.
+        Before leaving with less than "Battery", plan again, even if you have "Least".
 
         STOPS (before each leg; charging overlaps loading and waiting)
         Leg  Quay       Begins  Loading  Waiting  Charging  Up to    kWh      kr
@@ -534,6 +543,7 @@ test "planning again from below the reserve charges before it leaves" with scena
         Leg  From   To        Departs  Battery  Least   STW   SOG  Sailing   Arrives  Battery
           3  Lavik  Oppedal  07:20:00    36.5%  36.5%  8.00  8.00    30:00  07:50:00    21.5%
         "Least" is the lowest level, rounded up, to leave with and still finish the day.
+        Before leaving with less than "Battery", plan again, even if you have "Least".
 
         STOPS (before each leg; charging overlaps loading and waiting)
         Leg  Quay       Begins  Loading  Waiting  Charging  Up to    kWh      kr
@@ -596,6 +606,7 @@ test "planning again needs neither the earlier legs nor their charger" with scen
         Leg  From     To        Departs  Battery  Least   STW   SOG  Sailing   Arrives  Battery
           2  Oppedal  Vadheim  06:40:00    41.5%  31.0%  7.44  7.44    25:00  07:05:00    30.5%
         "Least" is the lowest level, rounded up, to leave with and still finish the day.
+        Before leaving with less than "Battery", plan again, even if you have "Least".
 
         STOPS (before each leg; charging overlaps loading and waiting)
         Leg  Quay       Begins  Loading  Waiting  Charging  Up to  kWh  kr
@@ -720,6 +731,7 @@ test "--whole shows levels to the nearest percent, and Least rounded up" with sc
           2  Oppedal  Lavik    06:40:00      32%    33%  8.00  8.00    24:45  07:04:45      20%
           3  Lavik    Oppedal  07:20:00      35%    35%  8.00  8.00    29:15  07:49:15      20%
         "Least" is the lowest level, rounded up, to leave with and still finish the day.
+        Before leaving with less than "Battery", plan again, even if you have "Least".
 
         STOPS (before each leg; charging overlaps loading and waiting)
         Leg  Quay       Begins  Loading  Waiting  Charging  Up to    kWh      kr
@@ -755,6 +767,7 @@ test "without --whole, the same day keeps its tenths" with scenarios {
           2  Oppedal  Lavik    06:40:00    32.3%  32.4%  8.00  8.00    24:45  07:04:45    20.0%
           3  Lavik    Oppedal  07:20:00    34.6%  34.7%  8.00  8.00    29:15  07:49:15    20.0%
         "Least" is the lowest level, rounded up, to leave with and still finish the day.
+        Before leaving with less than "Battery", plan again, even if you have "Least".
 
         STOPS (before each leg; charging overlaps loading and waiting)
         Leg  Quay       Begins  Loading  Waiting  Charging  Up to    kWh      kr
@@ -790,6 +803,7 @@ test "--whole may come first, and rounds 42.475% only once" with scenarios {
           2  Oppedal  Lavik    06:40:00      69%    33%  8.00  8.00    24:45  07:04:45      57%
           3  Lavik    Oppedal  07:20:00      57%    35%  8.00  8.00    29:15  07:49:15      42%
         "Least" is the lowest level, rounded up, to leave with and still finish the day.
+        Before leaving with less than "Battery", plan again, even if you have "Least".
 
         STOPS (before each leg; charging overlaps loading and waiting)
         Leg  Quay       Begins  Loading  Waiting  Charging  Up to  kWh  kr
@@ -825,6 +839,7 @@ test "--whole leaves the margin its tenths" with scenarios {
           2  Oppedal  Lavik    06:40:00      36%    35%  8.00  8.00    24:45  07:04:45      23%
           3  Lavik    Oppedal  07:20:00      37%    37%  8.00  8.00    29:15  07:49:15      22%
         "Least" is the lowest level, rounded up, to leave with and still finish the day.
+        Before leaving with less than "Battery", plan again, even if you have "Least".
 
         STOPS (before each leg; charging overlaps loading and waiting)
         Leg  Quay       Begins  Loading  Waiting  Charging  Up to    kWh      kr
@@ -860,6 +875,7 @@ test "--whole works with planning again, and leaves a cut margin its tenths" wit
           2  Oppedal  Lavik    06:40:00      33%    34%  8.00  8.00    24:45  07:04:45      21%
           3  Lavik    Oppedal  07:20:00      36%    36%  8.00  8.00    29:15  07:49:15      21%
         "Least" is the lowest level, rounded up, to leave with and still finish the day.
+        Before leaving with less than "Battery", plan again, even if you have "Least".
 
         STOPS (before each leg; charging overlaps loading and waiting)
         Leg  Quay       Begins  Loading  Waiting  Charging  Up to    kWh      kr
@@ -903,6 +919,7 @@ test "--whole leaves the reserve its tenths, and shows 99.6% as 100%" with scena
         Leg  From   To        Departs  Battery  Least   STW   SOG  Sailing   Arrives  Battery
           1  Lavik  Oppedal  06:00:00     100%    33%  8.00  8.00    24:45  06:24:45      88%
         "Least" is the lowest level, rounded up, to leave with and still finish the day.
+        Before leaving with less than "Battery", plan again, even if you have "Least".
 
         STOPS (before each leg; charging overlaps loading and waiting)
         Leg  Quay       Begins  Loading  Waiting  Charging  Up to    kWh      kr
