@@ -1035,6 +1035,88 @@ test "the card warns that Least may not be enough at the speed beside it" with s
   })
 }
 
+// The day starts before midnight, and its first leg leaves after it.
+const night = """
+  battery 1000 kWh
+  reserve 20%
+  taper above 80% 600 kW
+  speed 6 kn 200 kW
+  speed 12 kn 960 kW
+  charger Ytre Oppedal 1500 kW 1 kr/kWh
+  start 23:50 25%
+  leg Ytre Oppedal 24:10 Lavik 24:40 3 nm loading 5 min
+  leg Lavik 24:50 Ytre Oppedal 25:20 3 nm loading 5 min
+  end 26:10 80%
+  """
+
+const after_midnight = "at 24:10:00 (after midnight, write 00:10 as 24:10)"
+
+test "an --at that's 24 hours or more before leg 1 is a mistake" with scenarios {
+  with_tool(() => {
+    expect run_command("- --leg 1 --at 24:05 --level 25%", input: night).exit_code == 1
+    for time in ["00:05", "00:10"] {
+      expect run_command("- --leg 1 --at {time} --level 25%", input: night) == bad_input(
+        "--at: it can't be 24 hours or more before leg 1's departure, {after_midnight}"
+      )
+    }
+  })
+}
+
+test "a start that's 24 hours or more before leg 1 is a mistake" with scenarios {
+  with_tool(() => {
+    for options in ["", "--leg 2 --at 24:40 --level 50%"] {
+      expect run_command("- {options}", input: night.replace("23:50", "00:10")) == bad_input(
+        "line 7: the day starts 24 hours or more before its first departure, {after_midnight}"
+      )
+    }
+  })
+}
+
+test "the first stop may last a second under 24 hours" with scenarios {
+  with_tool(() => {
+    printed = CommandResult {
+      stdout: """
+        BRIDGE CARD
+        Battery 1000.0 kWh, reserve 20.0%
+
+        CROSSINGS (knots through the water, STW, and over the ground, SOG)
+        Leg  From          To             Departs  Battery  Least   STW   SOG  Sailing   Arrives  Battery
+          1  Ytre Oppedal  Lavik         24:10:00   100.0%  40.0%  6.00  6.00    30:00  24:40:00    90.0%
+          2  Lavik         Ytre Oppedal  24:50:00    90.0%  30.0%  6.00  6.00    30:00  25:20:00    80.0%
+        "Least" is the lowest level, rounded up, to leave with and still finish the day.
+        Before leaving with less than "Battery", plan again, even if you have "Least".
+
+        STOPS (before each leg; charging overlaps loading and waiting)
+        Leg  Quay            Begins  Loading  Waiting  Charging   Up to    kWh      kr
+          1  Ytre Oppedal  00:10:01     5:00  1434:59     42:00  100.0%  750.0  750.00
+          2  Lavik         24:40:00     5:00     5:00         -
+        end  Ytre Oppedal  25:20:00     0:00    50:00         -
+        Unplug at the "Up to" level, or sooner if the ferry has to leave.
+
+        TIGHTEST CROSSING: leg 2, Lavik 24:50:00 to Ytre Oppedal
+        Arrives with 80.0%, 600.0 kWh above the reserve, and 0:00 to spare.
+
+        THE DAY: 00:10:01 to 26:10:00
+        Sailing 60:00 + loading 10:00 + waiting 1489:59 = 1559:59 (min:s)
+        Charging 750.0 kWh for 750.00 kr
+
+        """,
+    }
+
+    expect run_command("-", input: night.replace("23:50", "00:10:01")) == printed
+    expect run_command("- --leg 1 --at 00:10:01 --level 25%", input: night) == printed
+  })
+}
+
+test "a later stop may last 24 hours, even if the day is planned again from it" with scenarios {
+  with_tool(() => {
+    day = round_trip_file.replace("06:40", "30:40").replace(" 07:", " 31:")
+    for options in ["", "--leg 2 --at 06:30 --level 50%"] {
+      expect run_command("- {options}", input: day).stdout.contains("06:30:00     5:00  1445:00")
+    }
+  })
+}
+
 test "input that can't be read exits with 2" with scenarios {
   with_tool(() => {
     expect run_command("x") == bad_input(`"x": no such file or folder`)
