@@ -116,7 +116,8 @@ That says that the ferry reached the quay that leg 4 leaves from at 07:36, with 
 totals and its margin cover the day from then on, and legs keep the file's numbers.
 
 - Give all three options, in any order, and write the time and the level as in the file. The time has to be
-  after the previous leg's departure, and no later than this one's.
+  after the previous leg's departure, and no later than this one's. For leg 1, it has to be under 24 hours
+  before the departure. After midnight, write 00:05 as 24:05.
 - Give the time and the level of your arrival, since that stop's loading and plugging count in full. With
   too little time to load, there's no plan.
 - The level may be below the reserve. The ferry then has to charge enough before it leaves, or there's no plan.
@@ -140,7 +141,7 @@ does its comment. One file may mix them.
 | `taper above 80% 600 kW` | From this level up, the battery takes at most this power. Give one or more. |
 | `speed 10 kn 540 kW` | A point on the power curve: a speed through the water, and all that the ferry draws at it. Give two or more. Straight lines join them, and the plan stays between the slowest and the fastest. |
 | `[charger Lavik 1500 kW 0.90 kr/kWh [plugging 45 s]]` | A quay's charger. Plugging is the time that each stop loses to connecting and disconnecting. |
-| `start 05:40 70%` | When the day starts, and the battery's level then. |
+| `start 05:40 70%` | When the day starts, and the battery's level then. It has to be under 24 hours before the first departure. |
 | `leg Lavik 06:00 Oppedal 06:25 3.1 nm [current 0.4 kn] loading 5 min [price 1.30 kr/kWh]` | A departure and its latest arrival. A current is positive if it helps, and negative if it's against you. The loading comes before the departure, and includes any unloading. A price replaces the charger's own for that stop. |
 | `end 10:00 [60%]` | When the day ends, and the least that the battery must hold then. Without a level, the day may end on the reserve. |
 
@@ -209,6 +210,7 @@ charging stop go on until "Up to", for the printed time, or until the stop's tim
 - That `--whole` changes nothing but the levels. The search never sees the option, and test/audit_whole.py
   compares 36 of those cards with their whole ones, and sails each day by its whole "Up to" levels.
 - Reading the options, and taking the rest of the day from them.
+- That a time after midnight is refused if it alone is written as on the clock. That's tried on drawn timetables.
 - Reading the day file, and that its line ends make no difference. That's tried on drawn mixes of them.
 - The reason that's given for a failing leg, and the exit codes.
 

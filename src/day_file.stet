@@ -6,7 +6,9 @@ import ./day { Call, Charger, Day, Leg }
 import ./line { Line, Mistake }
 import ./power_curve { Passage, Point, PowerCurve }
 import ./show
-import ./units { Joules, Permille, Price, Seconds, Speed, Watts, joules_per_kwh, share }
+import ./units {
+  Joules, Permille, Price, Seconds, Speed, Watts, joules_per_kwh, seconds_per_hour, share,
+}
 
 // The day's start or its end.
 type Boundary { line: Int, time: Seconds, level: Permille }
@@ -137,7 +139,12 @@ fn Draft.read_leg(edit self, edit line: Line) {
   @legs.push(LegEntry { line: line.number, from, departs, to, leg, loading, price })
 }
 
-const midnight_hint = "(after midnight, write 00:10 as 24:10)"
+pub const midnight_hint = "(after midnight, write 00:10 as 24:10)"
+
+// No time comes before the day's start, so only this can show that 24:05 was written as 00:05.
+pub fn is_a_day_early(start: Seconds, first_departure: Seconds) -> Bool {
+  first_departure - start >= 24 * seconds_per_hour
+}
 
 fn missing(what: Str, example: Str) -> Mistake {
   Mistake { line: none, message: "the day needs {what}, as in \"{example}\"" }
@@ -178,8 +185,13 @@ fn Draft.call_before(self, entry: LegEntry) -> Call {
 fn Draft.calls(self, start: Boundary, end: Boundary) -> List<Call> {
   last =
     @legs.last() else fail missing("a leg", "leg Lavik 06:00 Oppedal 06:25 3.1 nm loading 5 min")
+  departure = "its first departure, at {show.clock(@legs[0].departs)}"
   if start.time > @legs[0].departs {
-    message = "the day starts after its first departure, at {show.clock(@legs[0].departs)}"
+    fail Mistake { line: start.line, message: "the day starts after {departure}" }
+  }
+
+  if is_a_day_early(start.time, @legs[0].departs) {
+    message = "the day starts 24 hours or more before {departure} {midnight_hint}"
     fail Mistake { line: start.line, message }
   }
 

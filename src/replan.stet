@@ -1,5 +1,6 @@
 // Reads the options for planning again from a quay, and checks them against the day.
 import ./day { Day }
+import ./day_file { is_a_day_early, midnight_hint }
 import ./line { Line, Mistake }
 import ./show
 import ./units { Permille, Seconds, share }
@@ -36,6 +37,10 @@ pub fn rest_of(day: Day, position: Position) -> Day {
   leg = position.leg - 1
   if position.time > day.calls[leg].ends {
     fail wrong("--at", "it can't be after {departure(day, leg)}")
+  }
+
+  if leg == 0 and is_a_day_early(position.time, day.calls[0].ends) {
+    fail wrong("--at", "it can't be 24 hours or more before {departure(day, 0)} {midnight_hint}")
   }
 
   if leg > 0 and position.time <= day.calls[leg - 1].ends {

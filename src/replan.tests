@@ -1,5 +1,4 @@
 import random
-import ./day_file
 import ./samples { at, round_trip_file }
 
 // The round trip's ferry, with these times from its start to its end.
@@ -35,8 +34,7 @@ test "any one time after midnight that's written as on the clock is a mistake" (
     position = Position { leg, time: times[2 * leg - 2], level: 500 }
     expect rest_of(day, position).start == position.time
     if position.time < midnight { continue }
-    expect rest_of(day, Position { ..position, time: position.time - midnight }) fails Mistake {
-      ..,
-    }
+    slipped = Position { ..position, time: position.time - midnight }
+    expect rest_of(day, slipped) fails Mistake { .. }
   }
 }
