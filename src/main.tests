@@ -1035,6 +1035,53 @@ test "the card warns that Least may not be enough at the speed beside it" with s
   })
 }
 
+test "a whole Up to is rounded up, so that heavy crossings keep the reserve" with scenarios {
+  // The plan needs 32.4% at B. From 32%, a heavy leg 2 would arrive with 19.91%.
+  with_tool(() => {
+    day = """
+      battery 1000 kWh
+      reserve 20%
+      margin 3%
+      taper above 80% 600 kW
+      speed 6 kn 200 kW
+      speed 12 kn 960 kW
+      charger B 12 kW 0 kr/kWh
+      start 06:00 42.2%
+      leg A 06:00 B 06:30 3 nm loading 0 min
+      leg B 06:40 A 07:20 3.52 nm loading 5 min
+      end 07:30
+      """
+    expect run_command("- --whole", input: day) == CommandResult {
+      stdout: """
+        BRIDGE CARD
+        Battery 1000.0 kWh, reserve 20.0%, margin 3.0%
+
+        CROSSINGS (knots through the water, STW, and over the ground, SOG)
+        Leg  From  To   Departs  Battery  Least   STW   SOG  Sailing   Arrives  Battery
+          1  A     B   06:00:00      42%    43%  6.00  6.00    30:00  06:30:00      32%
+          2  B     A   06:40:00      32%    33%  6.00  6.00    35:12  07:15:12      21%
+        "Least" is the lowest level, rounded up, to leave with and still finish the day.
+        Before leaving with less than "Battery", plan again, even if you have "Least".
+
+        STOPS (before each leg; charging overlaps loading and waiting)
+        Leg  Quay    Begins  Loading  Waiting  Charging  Up to  kWh    kr
+          1  A     06:00:00     0:00     0:00         -
+          2  B     06:30:00     5:00     5:00     10:00    33%  2.0  0.00
+        end  A     07:15:12     0:00    14:48         -
+        Unplug at the "Up to" level, or sooner if the ferry has to leave.
+
+        TIGHTEST CROSSING: leg 2, B 06:40:00 to A
+        Arrives with 21%, 6.6 kWh above the reserve, and 4:48 to spare.
+
+        THE DAY: 06:00:00 to 07:30:00
+        Sailing 65:12 + loading 5:00 + waiting 19:48 = 90:00 (min:s)
+        Charging 2.0 kWh for 0.00 kr
+
+        """,
+    }
+  })
+}
+
 // The day starts before midnight, and its first leg leaves after it.
 const night = """
   battery 1000 kWh
