@@ -80,6 +80,17 @@ pub fn up_to_levels(day: Day, limits: Limits, plan: Plan, precision: Precision) 
   levels
 }
 
+// Whatever the crossings before it took, a crew that unplugs at a whole "Up to" has no less than
+// the plan, or than a crew with the card in tenths. It's never told to go past full.
+pub proof fn whole_is_no_lower(day: Day, limits: Limits, plan: Plan, call: Size) {
+  require is_sound(day, plan), are_limits(day, limits), keeps_margin(day, limits, plan)
+  require call < plan.stops.size
+
+  spec whole = up_to_levels(day, limits, plan, :whole)[call]
+  claim plan.stops[call].end.level * 1000 <= whole.units * day.battery.capacity
+  claim up_to_levels(day, limits, plan, :tenths)[call] <= whole <= 100
+}
+
 // Follows the crew that charges as little as these "Up to" levels allow. It has to keep the reserve
 // and the margin on every leg, and end the day with the level asked for.
 fn can_go_by(day: Day, limits: Limits, plan: Plan, up_to: [Percent]) -> Bool {
