@@ -1,14 +1,5 @@
 # Notes
 
-## Open questions about the spec
-- **May `--whole` round "Up to" down?** Its ticket asks for the nearest percent, but "Up to" is an order.
-  If a plan needs 32.4% and the card says `32%`, a crew that unplugs there arrives below the reserve, against
-  rule 7. So the rule wins on just the days where they clash, and their "Up to" levels are rounded up. That's
-  most of the days on which one would go down, since the cheapest plan seldom has charge to spare. I count it
-  as a clash too if the crew would lose the card's margin (rule 9), or comes to harm only by going by the
-  gauge at one stop and the clock at another, since a card in tenths allows both. Always rounding
-  up would be simpler to explain. Would the owner prefer that?
-
 ## Rules that must always hold
 1. The ferry never departs early, and a plan never has it depart or arrive late.
 2. The planned charge never falls below the reserve. Only `--level` may already be below it, and then
@@ -29,6 +20,7 @@
 10. Leaving with the printed "Least", the day can be finished with every crossing heavy. With 0.1% less,
     or 1% less with `--whole`, it can't.
 11. `--whole` never changes the plan: its speeds, times, kWh and costs, or the exit code.
+12. With `--whole`, no "Up to" is below the planned level or the "Up to" in tenths, and none is over 100%.
 
 ## Other rules
 - Departures are exactly on time, so a day that only a delay could save has no plan.
@@ -64,9 +56,8 @@
 - A taper holds all the way to full, so a later taper with a higher power changes nothing.
 - Without `--whole`, "Up to" and "Least" are rounded up to a tenth of a percent, and the card's other
   levels down. None is ever over 100%.
-- With `--whole`, "Least" is rounded up to a whole percent. "Battery", "Up to" and the tightest crossing's
-  level go to the nearest, and a half goes up. But if those "Up to" levels would break rule 7 or 9, all
-  of the card's "Up to" levels are rounded up.
+- With `--whole`, "Up to" and "Least" are rounded up to a whole percent. "Battery" and the tightest crossing's
+  level go to the nearest, and a half goes up.
 - The heading, refusals and mistakes always have tenths, and their levels are rounded down. So with
   `--whole`, an arrival on a reserve of 20.4% shows as `20%`.
 - Every card says to plan again before leaving with less than "Battery", directly under the line that explains "Least".

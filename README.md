@@ -80,10 +80,9 @@ It works when you plan again too. The plan is the same, and only the card's leve
 - "Battery" and the tightest crossing's level are the nearest whole percent, and a half goes up. So they may
   show up to half a percent more than the plan has, or less.
 - "Least" is still rounded up, so it may show 1% above the "Battery" of a plan that's just enough.
-- **Unplug at "Up to", even if it's 1% above "Battery".** It's the nearest percent only if you can safely go by
-  that on a day of usual crossings. If it could cost you the reserve, the margin or the day's end level, every "Up to" on
-  the card is rounded up, as it is here. That's common, since the cheapest plan seldom has charge to spare.
-- After a heavy crossing, a whole "Up to" or "Battery" may be short of the planned level, so go by the card in tenths.
+- **Unplug at "Up to", even if it's 1% above "Battery".** It's always rounded up, so it's never below the planned
+  level, or the "Up to" in tenths.
+- After a heavy crossing, a whole "Battery" may be short of the planned level, so go by the card in tenths.
 - The heading, refusals and mistakes keep their tenths, and the day file and `--level` may still have them.
 
 ## Heavy weather
@@ -188,8 +187,8 @@ charging stop go on until "Up to", for the printed time, or until the stop's tim
 - If you leave with "Least", the day can be finished with every crossing heavy, by the card's margin. With 0.1% less,
   or 1% less with `--whole`, it can't.
 - In tenths, "Battery" is the planned level rounded down, and "Up to" is that level rounded up, to at most 100%.
-- With `--whole`, "Battery" is the nearest percent. So is "Up to", if the rules above for keeping to the card hold
-  that way. Otherwise every "Up to" is rounded up.
+- With `--whole`, "Battery" is the nearest percent. "Up to" is the planned level rounded up, so it's never below
+  that level or the "Up to" in tenths, and never over 100%.
 
 **Only tested.**
 - That the cost is the least. The search samples battery levels, so it may miss the very least. It

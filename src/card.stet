@@ -110,10 +110,7 @@ fn crossings_table(day: Day, bands: [Band], plan: Plan, precision: Precision) ->
     + "Before leaving with less than \"Battery\", plan again, even if you have \"Least\".\n"
 }
 
-fn stops_table(day: Day, limits: Limits, plan: Plan, precision: Precision) -> Text {
-  proved require is_sound(day, plan), are_limits(day, limits), keeps_margin(day, limits, plan)
-
-  up_to = gauge.up_to_levels(day, limits, plan, precision)
+fn stops_table(day: Day, plan: Plan, precision: Precision) -> Text {
   var rows: List<List<Text>> = [
     ["Leg", "Quay", "Begins", "Loading", "Waiting", "Charging", "Up to", "kWh", "kr"],
   ]
@@ -128,7 +125,8 @@ fn stops_table(day: Day, limits: Limits, plan: Plan, precision: Precision) -> Te
       if stop.charging > 0 { show.minutes(stop.charging) } else { "-" },
     ]
     if stop.charging > 0 {
-      row.append([precision.format(up_to[i]), show.kwh(stop.bought()), "{cost(call, stop)}"])
+      up_to = precision.format(gauge.up_to(day, stop, precision))
+      row.append([up_to, show.kwh(stop.bought()), "{cost(call, stop)}"])
     }
 
     rows.push(row)
@@ -191,7 +189,7 @@ pub fn render(day: Day, limits: Limits, plan: Plan, precision: Precision) -> Tex
   [
     heading(day, limits),
     crossings_table(day, limits.bands, plan, precision),
-    stops_table(day, limits, plan, precision),
+    stops_table(day, plan, precision),
     tightest_lines(day, plan, precision),
     totals(day, plan),
   ].join("\n")

@@ -968,7 +968,7 @@ test "a whole Up to doesn't have the crew unplug with too little" with scenarios
   })
 }
 
-test "a whole Up to goes down to the nearest, if the crew can spare it" with scenarios {
+test "a whole Up to is rounded up, even if the crew could spare it" with scenarios {
   // The plan charges to just over 75%, and the last stop's 5:07 are rounded up by more than that.
   with_tool(() => {
     day = """
@@ -984,7 +984,7 @@ test "a whole Up to goes down to the nearest, if the crew can spare it" with sce
       end 06:30 73.8%
       """
     expect run_command("-", input: day).stdout.contains("10:00  75.1%  43.8")
-    expect run_command("- --whole", input: day).stdout.contains("10:00    75%  43.8")
+    expect run_command("- --whole", input: day).stdout.contains("10:00    76%  43.8")
   })
 }
 

@@ -1,7 +1,7 @@
 // Why a crew that meets heavy weather can rely on the card's margin, and on its "Least".
 import ./day { Day, Pace, reaches_no_less }
 import ./feasibility { Band, are_least, can_reach }
-import ./gauge { Precision, passes_heavy }
+import ./gauge { Precision }
 import ./margin { Limits, are_limits, keeps_margin }
 import ./plan { Plan, can_sail, can_stop, is_sound }
 import ./units { Joules, Seconds }
@@ -46,8 +46,7 @@ pub proof fn least_is_exact(
 
 // A crew that leaves with at least the planned level, sails the card's time, and uses at most the
 // card's margin extra, arrives with at least the reserve, and can still finish the day with every
-// later crossing heavy. So does one that leaves with a level that passes, as `gauge.card_is_safe`
-// shows of a crew that keeps to the card.
+// later crossing heavy. By `gauge.card_is_safe`, a crew that keeps to the card has that level.
 pub proof fn margin_is_safe(
   day: Day,
   limits: Limits,
@@ -57,8 +56,7 @@ pub proof fn margin_is_safe(
   used: Size,
 ) {
   require are_limits(day, limits), is_sound(day, plan), keeps_margin(day, limits, plan)
-  require leg < day.legs.size, level <= day.battery.capacity
-  require level >= plan.crossings[leg].start.level or passes_heavy(day, limits, plan, leg, level)
+  require leg < day.legs.size, plan.crossings[leg].start.level <= level <= day.battery.capacity
   require day.curve.energy(day.legs[leg].passage, plan.crossings[leg].sailing) is some(usual)
     and (used - 1) * 1000 < usual * (1000 + limits.margin)
 
@@ -76,8 +74,7 @@ pub proof fn margin_is_safe(
     stay,
   }
 
-  low = min(crossing.start.level, level)
-  reaches_no_less(day, leg + 1, low, worst, level, Pace { ..worst, energy: used })
+  reaches_no_less(day, leg + 1, crossing.start.level, worst, level, Pace { ..worst, energy: used })
   fullest = day.calls[leg + 1].fullest(day.battery, level - used, stay)
   finishes_from_least(heavy, limits.bands, leg + 1, fullest)
 

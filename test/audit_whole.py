@@ -52,10 +52,7 @@ def audit_whole(voyage, tenths_card, whole_card):
     assert levels(whole[2]) == [nearest(level) for level in levels(tenths[2])]
 
     charging = [index for index, row in enumerate(stops) if row[5] != "-"]
-    planned = [levels(row[4])[0] for row in crossings]
-    planned.append(Fraction(voyage.level.high * 100, voyage.day.capacity))
-    to_nearest = {index: nearest(planned[index]) for index in charging}
     rounded_up = {index: ceil(levels(stops[index][6])[0]) for index in charging}
     printed = dict(zip(charging, levels(whole[1])))
     assert is_safe(voyage, crossings, stops, printed)
-    assert printed == (to_nearest if is_safe(voyage, crossings, stops, to_nearest) else rounded_up)
+    assert printed == rounded_up
