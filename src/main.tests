@@ -1164,6 +1164,51 @@ test "a later stop may last 24 hours, even if the day is planned again from it" 
   })
 }
 
+test "a pasted name keeps its charger, and is printed as it was read" with scenarios {
+  with_tool(() => {
+    day = """
+      battery 1000\u{202f}kWh
+      reserve 20%
+      taper above 80% 600 kW
+      speed 6 kn 200 kW
+      speed 12 kn 960 kW
+      charger Ytre Oppedal 1500 kW 1 kr/kWh
+      start 05:30 25%
+      leg Ytre Oppe\u{ad}dal\u{200b} 06:00 Lavik 06:30 3 nm loading 5 min
+      leg Lavik 06:40 Ytre\u{a0}Oppedal 07:10 3 nm loading 5 min
+      end \u{200e}08:00 80%
+      """
+    expect run_command("-", input: day) == CommandResult {
+      stdout: """
+        BRIDGE CARD
+        Battery 1000.0 kWh, reserve 20.0%
+
+        CROSSINGS (knots through the water, STW, and over the ground, SOG)
+        Leg  From          To             Departs  Battery  Least   STW   SOG  Sailing   Arrives  Battery
+          1  Ytre Oppedal  Lavik         06:00:00    88.0%  40.0%  6.00  6.00    30:00  06:30:00    78.0%
+          2  Lavik         Ytre Oppedal  06:40:00    78.0%  30.0%  6.00  6.00    30:00  07:10:00    68.0%
+        "Least" is the lowest level, rounded up, to leave with and still finish the day.
+        Before leaving with less than "Battery", plan again, even if you have "Least".
+
+        STOPS (before each leg; charging overlaps loading and waiting)
+        Leg  Quay            Begins  Loading  Waiting  Charging  Up to    kWh      kr
+          1  Ytre Oppedal  05:30:00     5:00    25:00     30:00  88.0%  630.0  630.00
+          2  Lavik         06:30:00     5:00     5:00         -
+        end  Ytre Oppedal  07:10:00     0:00    50:00      4:48  80.0%  120.0  120.00
+        Unplug at the "Up to" level, or sooner if the ferry has to leave.
+
+        TIGHTEST CROSSING: leg 2, Lavik 06:40:00 to Ytre Oppedal
+        Arrives with 68.0%, 480.0 kWh above the reserve, and 0:00 to spare.
+
+        THE DAY: 05:30:00 to 08:00:00
+        Sailing 60:00 + loading 10:00 + waiting 80:00 = 150:00 (min:s)
+        Charging 750.0 kWh for 750.00 kr
+
+        """,
+    }
+  })
+}
+
 test "input that can't be read exits with 2" with scenarios {
   with_tool(() => {
     expect run_command("x") == bad_input(`"x": no such file or folder`)
