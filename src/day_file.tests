@@ -77,6 +77,63 @@ test "a comment ends at a line end, and at no other character" {
   }
 }
 
+// Unicode's category Zs and its Default_Ignorable_Code_Point, written out apart from the library's.
+table reads_as(code: Int) -> Str? {
+  0x20 or 0xa0 or 0x1680 or 0x2000..=0x200a or 0x202f or 0x205f or 0x3000 => " "
+  0xad or 0x34f or 0x61c or 0x115f..=0x1160 or 0x17b4..=0x17b5 or 0x180b..=0x180f => ""
+  0x200b..=0x200f or 0x202a..=0x202e or 0x2060..=0x206f or 0x3164 => ""
+  0xfe00..=0xfe0f or 0xfeff or 0xffa0 or 0xfff0..=0xfff8 => ""
+  0x1bca0..=0x1bca3 or 0x1d173..=0x1d17a or 0xe0000..=0xe0fff => ""
+  else => none
+}
+
+fn chars_read_as(plain: Str) -> List<Char> {
+  var found = List<Char>()
+  for code in 0..=0xe0fff {
+    if reads_as(code) == plain and Char.of(u32(code)) is some(char) { found.push(char) }
+  }
+
+  found
+}
+
+const spaces: List<Char> = chars_read_as(" ")
+const invisibles: List<Char> = chars_read_as("")
+
+// Each space becomes a drawn one, and invisible characters go anywhere, even inside a CR LF.
+fn as_pasted(text: Str, edit rng: random.Rng) -> Text {
+  var pasted = ""
+  for char in text.chars {
+    while rng.chance(0.2) { pasted.push_char(invisibles[rng.below(invisibles.size)]) }
+    pasted.push_char(if char == ' ' { spaces[rng.below(spaces.size)] } else { char })
+  }
+
+  pasted
+}
+
+test "a file gets the same answer whichever spaces and invisible characters it has" (seed: u64) {
+  var rng = random.new(seed)
+  file = " ferry MF  Vik \n\n" + round_trip_file.replace("Vik", "Ytre Vik")
+  text = with_drawn_ends(file.lines().map(line => "{line}"), edit rng)
+  expect parse(as_pasted(text, edit rng)) == parse(text)
+
+  wrong = text.replace("leg Øy", "leg Indre Øy")
+  expect refusal_of(as_pasted(wrong, edit rng)) == refusal_of(wrong)
+}
+
+test "spaces are read as plain ones, invisible characters are skipped, and the rest are kept" {
+  for plane in 0..=0x10 {
+    var written = "MF", name = "MF"
+    for code in plane * 0x10000..(plane + 1) * 0x10000 {
+      char = Char.of(u32(code)) else continue
+      if char == '#' or line_ends.has("{char}") { continue }
+      written.add("{char}x")
+      name.add("{reads_as(code) else "{char}"}x")
+    }
+
+    expect parse("ferry {written}\n{round_trip_file}").ferry == name
+  }
+}
+
 test "the optional parts are read" {
   expect changed("battery", "ferry MF Vik 2B # spare\nbattery").ferry == "MF Vik 2B"
   expect changed("end 07:20", "end 07:20 50%").end_level == kwh(250)
