@@ -13,7 +13,8 @@
    the stop's time for charging runs out, never goes below the reserve, and ends the day with at least
    the level asked for. The same goes for a crew that charges for the printed times, at some stops or
    all. This is for usual crossings.
-8. A day file gets the same answer whichever line ends it uses.
+8. A day file gets the same answer whichever line ends and spaces it uses, and with or without invisible
+   characters.
 9. A crew that leaves with at least the planned level, sails the card's time, and uses at most the card's
    margin extra, arrives with at least the reserve, and can still finish the day with every later
    crossing heavy. So does a crew that has kept to the card as in rule 7, with usual crossings until then.
@@ -65,5 +66,8 @@
 - The card rounds charging times up. Each stop's cost is rounded to the øre, and the total is their sum.
 - Quay names and keywords ignore case. No word of a quay's name may begin with a number, so write `Kai-2`.
 - Each leg leaves from where the one before it arrived, and a charger at a quay that no leg calls at is a mistake.
-- Each line end that README.md lists counts as one in a mistake's line number, and so CR LF is one.
+- Each line end that README.md lists counts as one in a mistake's line number, and so CR LF is one, even
+  with an invisible character inside it.
+- Only the day file has its Unicode spaces made plain and its invisible characters skipped. In `--leg`, `--at`
+  or `--level`, they're a mistake.
 - Times have no date or zone. On the night that the clocks change, write the whole day in one of the two.

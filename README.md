@@ -131,6 +131,10 @@ go on past midnight from 24:00 to 47:59:59. A length of time is whole `min` or `
 A line ends at LF, CR LF, a CR alone, a vertical tab, a form feed, U+0085, U+2028 or U+2029, and so
 does its comment. One file may mix them.
 
+You can paste names from elsewhere. Anywhere in the file, each Unicode space (category Zs), such as a no-break
+space, is read as a plain one. Each invisible character (Default_Ignorable_Code_Point), such as a zero-width
+space or a soft hyphen, is skipped. Cards and messages print the text as it was then read.
+
 | Line | Meaning |
 |-|-|
 | `[ferry MF Fjordlys]` | The name on the card. |
@@ -210,7 +214,8 @@ charging stop go on until "Up to", for the printed time, or until the stop's tim
   compares 36 of those cards with their whole ones, and sails each day by its whole "Up to" levels.
 - Reading the options, and taking the rest of the day from them.
 - That a time after midnight is refused if it alone is written as on the clock. That's tried on drawn timetables.
-- Reading the day file, and that its line ends make no difference. That's tried on drawn mixes of them.
+- Reading the day file, and that its line ends, its kinds of space and its invisible characters make no
+  difference. That's tried on drawn mixes of them.
 - The reason that's given for a failing leg, and the exit codes.
 
 ## The code

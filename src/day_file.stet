@@ -224,10 +224,21 @@ fn with_lf_ends(text: Str) -> Text {
   unified
 }
 
+// Makes every space a plain one, and skips invisible characters, such as a byte-order mark.
+fn as_it_looks(text: Str) -> Text {
+  var plain = ""
+  for char in text.chars {
+    if unicode.is_default_ignorable(char) { continue }
+    plain.push_char(if unicode.category(char) is :space_separator { ' ' } else { char })
+  }
+
+  plain
+}
+
 // Fails with the first mistake that it finds.
 pub fn parse(text: Str) -> Day {
   var draft = Draft {}
-  for index, content in with_lf_ends(text.trim_prefix("\u{feff}")).lines() {
+  for index, content in with_lf_ends(as_it_looks(text)).lines() {
     draft.read_line(Line(index + 1, content))
   }
 
