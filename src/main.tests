@@ -1209,6 +1209,30 @@ test "a pasted name keeps its charger, and is printed as it was read" with scena
   })
 }
 
+test "a misspelled last quay is named, in a refusal and on a card" with scenarios {
+  with_tool(() => {
+    day = """
+      battery 1000 kWh
+      reserve 20%
+      taper above 80% 600 kW
+      speed 6 kn 200 kW
+      speed 12 kn 960 kW
+      charger Ytre Oppedal 1500 kW 1 kr/kWh
+      start 05:30 25%
+      leg Ytre Oppedal 06:00 Lavik 06:30 3 nm loading 5 min
+      leg Lavik 06:40 Ytre Opedal 07:10 3 nm loading 5 min
+      end 08:00 80%
+      """
+    expect run_command("-", input: day) == no_plan(
+      "leg 2, Lavik 06:40:00 to Ytre Opedal",
+      "The day has to end with 80.0%, but after this leg the battery can reach only 68.0%.\n"
+        + "No charger at Lavik, Ytre Opedal.",
+    )
+    expect run_command("-", input: day.replace("08:00 80%", "08:00 60%")).stdout
+      .contains("has to leave.\nNo charger at Lavik, Ytre Opedal.\n\n")
+  })
+}
+
 test "input that can't be read exits with 2" with scenarios {
   with_tool(() => {
     expect run_command("x") == bad_input(`"x": no such file or folder`)
