@@ -1,6 +1,10 @@
+import random
+import ./day { Charger }
 import ./margin { limits_of }
+import ./optimizer
 import ./plan { Proposal, follow }
-import ./samples { at, kwh, round_trip }
+import ./refusal
+import ./samples { at, kwh, round_trip, tiny_day }
 
 fn card(day: Day, proposal: Proposal, precision: Precision = :tenths) -> Text {
   plan = follow(day, proposal) else panic("the proposal keeps the rules")
@@ -66,4 +70,39 @@ test "the rest of a day keeps the file's leg numbers" {
   expect printed.contains("\n  2  Øy    Vik  06:40:00")
     and printed.contains("\n  2  Øy    06:30:00")
   expect printed.contains("TIGHTEST CROSSING: leg 2,")
+}
+
+// Each quay has three spellings.
+const quays: List<List<Text>> = [
+  ["Vik", "VIK", "vik"],
+  ["Måren", "MÅREN", "Ma\u{30a}ren"],
+  ["Ytre Øy", "ytre øy", "YTRE ØY"],
+  ["Vikk", "VIKK", "vikk"],
+]
+
+test "a card or a refusal names each quay ahead that has no charger, once" (seed: u64) {
+  var rng = random.new(~seed), day = tiny_day(seed)
+  first = rng.below(day.legs.size)
+  has_charger = quays.map(_ => rng.chance(0.5))
+  var named = Map<Int, Text>()
+  for i, edit call in day.calls {
+    quay = rng.below(quays.size)
+    call.quay = quays[quay][rng.below(3)]
+    call.charger = if has_charger[quay] { Charger { power: 20, price: 1_0000 } } else { none }
+    if i >= first and not has_charger[quay] and not named.has(quay) { named[quay] = call.quay }
+  }
+
+  if first > 0 {
+    day = day.rest_from(first, day.legs[first - 1].due, day.start_level)
+  }
+
+  line = if named.is_empty() { "" } else { "\nNo charger at {named.values().join(", ")}." }
+  limits = limits_of(day) catch obstacle {
+    refused = refusal.explain(day, obstacle)
+    expect refused.strip_suffix(".{line}") is some(reason) and not reason.contains("No charger")
+    return
+  }
+
+  printed = render(day, limits, optimizer.cheapest_plan(day, limits), each(Precision.all))
+  expect printed.contains("if the ferry has to leave.{line}\n\nTIGHTEST")
 }

@@ -333,7 +333,9 @@ def audit(day_file, card, position=()):
     margin = check_heading(day, heading)
 
     rows, notes = zip(*map(split_table, tables))
-    assert notes == ([LEAST, PLAN_AGAIN], [UNPLUG]), notes
+    quays = ", ".join(dict.fromkeys(call.quay for call in day.calls if not call.charger))
+    no_charger = [f"No charger at {quays}."] if quays else []
+    assert notes == ([LEAST, PLAN_AGAIN], [UNPLUG, *no_charger]), notes
     crossings, stops = ([row.split() for row in table] for table in rows)
     assert (len(crossings), len(stops)) == (len(day.legs), len(day.calls))
 
