@@ -63,6 +63,9 @@
   `--whole`, an arrival on a reserve of 20.4% shows as `20%`.
 - Every card says to plan again before leaving with less than "Battery", directly under the line that explains "Least".
 - Every card says when to unplug, directly under the `end` row of STOPS, even if it has no charging.
+- "No charger at" comes directly under that line, and last in every "No workable plan". It names each quay once, in
+  the order and spelling of its first stop that's being planned. A stop is spelled as in the leg that leaves it, and
+  the end as in the last leg.
 - The card rounds charging times up. Each stop's cost is rounded to the øre, and the total is their sum.
 - Quay names and keywords ignore case. No word of a quay's name may begin with a number, so write `Kai-2`.
 - Each leg leaves from where the one before it arrived, and a charger at a quay that no leg calls at is a mistake.

@@ -35,6 +35,7 @@ That prints a bridge card:
       7  Oppedal  09:05:00     4:00     1:00         -
     end  Lavik    09:35:00     0:00    25:00     16:00  60.0%  400.0  360.00
     Unplug at the "Up to" level, or sooner if the ferry has to leave.
+    No charger at Måren.
 
     TIGHTEST CROSSING: leg 7, Oppedal 09:10:00 to Lavik
     Arrives with 20.0%, 0.0 kWh above the reserve, and 0:00 to spare.
@@ -49,9 +50,14 @@ If no plan works, it names the first failing leg and says why. Here `-` reads st
     No workable plan. The first failing leg is leg 4, Måren 07:40:00 to Oppedal.
     It takes at least 109.6 kWh to arrive with 6:00 left to load for the 08:10:00 departure.
     The ferry can set out with at most 8.9 kWh above the reserve.
+    No charger at Måren.
 
 It exits with 0 for a card, 1 for no workable plan, 2 for a mistake in the input, and 3 if the card
 couldn't be written. Most days take under a second, and some take several.
+
+**Check the "No charger at" line.** A misspelled first or last quay can't be refused, since it could be a real
+berth. It loses its charger, which may give you a dearer card, or none. The line names each quay that has no charger,
+from the first stop that's being planned to the day's end, and is left out if they all have one.
 
 **The cheapest plan often arrives exactly on the reserve and exactly on time.** Allow for weather with
 a `margin` line, and for traffic in the arrival times. Go by the card's sailing times, since its speeds
@@ -216,6 +222,7 @@ charging stop go on until "Up to", for the printed time, or until the stop's tim
 - That a time after midnight is refused if it alone is written as on the clock. That's tried on drawn timetables.
 - Reading the day file, and that its line ends, its kinds of space and its invisible characters make no
   difference. That's tried on drawn mixes of them.
+- The "No charger at" line, on the cards and refusals of drawn routes.
 - The reason that's given for a failing leg, and the exit codes.
 
 ## The code

@@ -35,6 +35,18 @@ pub fn leg_name(day: Day, leg: Size) -> Text {
   )
 }
 
+// Names each quay that has no charger, on a new line, so that the crew can spot a misspelled one.
+// It's empty if there are none.
+pub fn no_charger_line(day: Day) -> Text {
+  var seen = Set<Text>(), quays = List<Text>()
+  for call in day.calls {
+    if call.charger is none and seen.add(unicode.name_key(call.quay)) { quays.push(call.quay) }
+  }
+
+  if quays.is_empty() { return "" }
+  "\nNo charger at {printf.replace_control_chars(quays.join(", "))}."
+}
+
 fn time_to_spare(day: Day, plan: Plan, leg: Size) -> Int {
   day.deadline(leg) - plan.crossings[leg].end.time
 }
@@ -134,7 +146,7 @@ fn stops_table(day: Day, plan: Plan, precision: Precision) -> Text {
 
   "STOPS (before each leg; charging overlaps loading and waiting)\n"
     + aligned(rows, names: 1)
-    + "Unplug at the \"Up to\" level, or sooner if the ferry has to leave.\n"
+    + "Unplug at the \"Up to\" level, or sooner if the ferry has to leave.{no_charger_line(day)}\n"
 }
 
 // Lines up a table whose first column is followed by `names` columns of text. The rest are numbers.

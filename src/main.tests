@@ -130,6 +130,7 @@ const morning_card = """
     1  Lavik    05:40:00     5:00    15:00      3:00  31.0%  59.8  59.83
   end  Oppedal  06:25:00     0:00     5:00         -
   Unplug at the "Up to" level, or sooner if the ferry has to leave.
+  No charger at Oppedal.
 
   TIGHTEST CROSSING: leg 1, Lavik 06:00:00 to Oppedal
   Arrives with 20.0%, 0.0 kWh above the reserve, and 0:00 to spare.
@@ -262,6 +263,7 @@ test "an Up to level that's just under full is shown as 100.0%" with scenarios {
           1  Lavik    05:40:00     5:00    15:00     13:44  100.0%  68.6  68.61
         end  Oppedal  06:25:00     0:00     5:00         -
         Unplug at the "Up to" level, or sooner if the ferry has to leave.
+        No charger at Oppedal.
 
         TIGHTEST CROSSING: leg 1, Lavik 06:00:00 to Oppedal
         Arrives with 20.0%, 0.0 kWh above the reserve, and 0:00 to spare.
@@ -294,7 +296,8 @@ test "a comment that ends with a CR doesn't hide the taper after it" with scenar
     )
     expect run_command("day.txt") == no_plan(
       "leg 1, Lavik 06:00:00 to Oppedal",
-      "The day has to end with 90.0%, but after this leg the battery can reach only 82.6%.",
+      "The day has to end with 90.0%, but after this leg the battery can reach only 82.6%.\n"
+        + "No charger at Lavik.",
     )
   })
 }
@@ -334,6 +337,7 @@ test "one file may mix the line ends of pasted text" with scenarios {
           2  Oppedal  06:25:00     5:00     0:00         -
         end  Lavik    06:55:00     0:00     5:00         -
         Unplug at the "Up to" level, or sooner if the ferry has to leave.
+        No charger at Lavik, Oppedal.
 
         TIGHTEST CROSSING: leg 2, Oppedal 06:30:00 to Lavik
         Arrives with 48.0%, 280.3 kWh above the reserve, and 0:00 to spare.
@@ -397,6 +401,7 @@ test "a margin has the ferry carry enough for heavy crossings" with scenarios {
           3  Lavik    07:10:00     5:00     5:00      6:45  36.5%  135.0  135.00
         end  Oppedal  07:50:00     0:00    10:00         -
         Unplug at the "Up to" level, or sooner if the ferry has to leave.
+        No charger at Oppedal.
 
         TIGHTEST CROSSING: leg 3, Lavik 07:20:00 to Oppedal
         Arrives with 21.5%, 15.0 kWh above the reserve, and 0:00 to spare.
@@ -441,6 +446,7 @@ test "the ferry hurries, so that a heavy crossing would leave time to charge" wi
           1  Lavik    05:50:00     5:00     5:00         -
         end  Oppedal  06:29:36     0:00     5:24      5:06  60.0%  254.4  254.40
         Unplug at the "Up to" level, or sooner if the ferry has to leave.
+        No charger at Lavik.
 
         TIGHTEST CROSSING: leg 1, Lavik 06:00:00 to Oppedal
         Arrives with 34.5%, 145.6 kWh above the reserve, and 0:24 to spare.
@@ -485,6 +491,7 @@ test "a margin that the day's end level doesn't allow is cut" with scenarios {
           1  Lavik    05:50:00     5:00     5:00         -
         end  Oppedal  06:30:00     0:00    10:00      9:36  54.2%  192.0  192.00
         Unplug at the "Up to" level, or sooner if the ferry has to leave.
+        No charger at Lavik.
 
         TIGHTEST CROSSING: leg 1, Lavik 06:00:00 to Oppedal
         Arrives with 35.0%, 150.0 kWh above the reserve, and 0:00 to spare.
@@ -519,6 +526,7 @@ test "planning again finds the margin for the rest of the day" with scenarios {
           3  Lavik    07:10:00     5:00     5:00      7:30  36.0%  149.9  149.90
         end  Oppedal  07:50:00     0:00    10:00         -
         Unplug at the "Up to" level, or sooner if the ferry has to leave.
+        No charger at Oppedal.
 
         TIGHTEST CROSSING: leg 3, Lavik 07:20:00 to Oppedal
         Arrives with 20.9%, 9.9 kWh above the reserve, and 0:00 to spare.
@@ -550,6 +558,7 @@ test "planning again from below the reserve charges before it leaves" with scena
           3  Lavik    07:10:00     5:00     5:00      9:15  36.5%  185.0  185.00
         end  Oppedal  07:50:00     0:00    10:00         -
         Unplug at the "Up to" level, or sooner if the ferry has to leave.
+        No charger at Oppedal.
 
         TIGHTEST CROSSING: leg 3, Lavik 07:20:00 to Oppedal
         Arrives with 21.5%, 15.0 kWh above the reserve, and 0:00 to spare.
@@ -578,7 +587,8 @@ test "a day that fails with no margin is refused for its usual crossings" with s
     expect run_command("-", input: day) == no_plan(
       second_leg,
       "It takes at least 150.0 kWh to arrive by 07:10:00.\n"
-        + "The ferry can set out with at most 50.0 kWh above the reserve.",
+        + "The ferry can set out with at most 50.0 kWh above the reserve.\n"
+        + "No charger at Oppedal.",
     )
   })
 }
@@ -613,6 +623,7 @@ test "planning again needs neither the earlier legs nor their charger" with scen
           2  Oppedal  06:30:20     5:00     4:40         -
         end  Vadheim  07:05:00     0:00     5:00         -
         Unplug at the "Up to" level, or sooner if the ferry has to leave.
+        No charger at Oppedal, Vadheim.
 
         TIGHTEST CROSSING: leg 2, Oppedal 06:40:00 to Vadheim
         Arrives with 30.5%, 105.1 kWh above the reserve, and 0:00 to spare.
@@ -631,15 +642,18 @@ test "a refusal to plan again has the file's leg number" with scenarios {
     expect run_shuttle("--leg 2 --at 06:31 --level 34.9%") == no_plan(
       second_leg,
       "It takes at least 150.0 kWh to arrive by 07:10:00.\n"
-        + "The ferry can set out with at most 149.0 kWh above the reserve.",
+        + "The ferry can set out with at most 149.0 kWh above the reserve.\n"
+        + "No charger at Oppedal.",
     )
     expect run_shuttle("--leg 2 --at 06:40 --level 50%") == no_plan(
       second_leg,
-      "Loading takes 5:00, but the day starts only 0:00 before the departure.",
+      "Loading takes 5:00, but the day starts only 0:00 before the departure.\n"
+        + "No charger at Oppedal.",
     )
     expect run_shuttle("--leg 3 --at 07:15 --level 9.9%") == no_plan(
       "leg 3, Lavik 07:20:00 to Oppedal",
-      "The ferry can set out with at most 19.9%, which is below the reserve of 20.0%.",
+      "The ferry can set out with at most 19.9%, which is below the reserve of 20.0%.\n"
+        + "No charger at Oppedal.",
     )
   })
 }
@@ -740,6 +754,7 @@ test "--whole shows levels to the nearest percent, and Least rounded up" with sc
           3  Lavik    07:04:45     5:00    10:15      7:19    35%  146.3  146.25
         end  Oppedal  07:49:15     0:00    10:45         -
         Unplug at the "Up to" level, or sooner if the ferry has to leave.
+        No charger at Oppedal.
 
         TIGHTEST CROSSING: leg 2, Oppedal 06:40:00 to Lavik
         Arrives with 20%, 0.0 kWh above the reserve, and 0:00 to spare.
@@ -776,6 +791,7 @@ test "without --whole, the same day keeps its tenths" with scenarios {
           3  Lavik    07:04:45     5:00    10:15      7:19  34.7%  146.3  146.25
         end  Oppedal  07:49:15     0:00    10:45         -
         Unplug at the "Up to" level, or sooner if the ferry has to leave.
+        No charger at Oppedal.
 
         TIGHTEST CROSSING: leg 2, Oppedal 06:40:00 to Lavik
         Arrives with 20.0%, 0.0 kWh above the reserve, and 0:00 to spare.
@@ -812,6 +828,7 @@ test "--whole may come first, and rounds 42.475% only once" with scenarios {
           3  Lavik    07:04:45     5:00    10:15         -
         end  Oppedal  07:49:15     0:00    10:45         -
         Unplug at the "Up to" level, or sooner if the ferry has to leave.
+        No charger at Oppedal.
 
         TIGHTEST CROSSING: leg 3, Lavik 07:20:00 to Oppedal
         Arrives with 42%, 224.7 kWh above the reserve, and 0:00 to spare.
@@ -848,6 +865,7 @@ test "--whole leaves the margin its tenths" with scenarios {
           3  Lavik    07:04:45     5:00    10:15      6:35    37%  131.6  131.57
         end  Oppedal  07:49:15     0:00    10:45         -
         Unplug at the "Up to" level, or sooner if the ferry has to leave.
+        No charger at Oppedal.
 
         TIGHTEST CROSSING: leg 3, Lavik 07:20:00 to Oppedal
         Arrives with 22%, 19.7 kWh above the reserve, and 0:00 to spare.
@@ -883,6 +901,7 @@ test "--whole works with planning again, and leaves a cut margin its tenths" wit
           3  Lavik    07:04:45     5:00    10:15      7:24    36%  148.0  147.99
         end  Oppedal  07:49:15     0:00    10:45         -
         Unplug at the "Up to" level, or sooner if the ferry has to leave.
+        No charger at Oppedal.
 
         TIGHTEST CROSSING: leg 2, Oppedal 06:40:00 to Lavik
         Arrives with 21%, 10.2 kWh above the reserve, and 0:00 to spare.
@@ -926,6 +945,7 @@ test "--whole leaves the reserve its tenths, and shows 99.6% as 100%" with scena
           1  Lavik    05:50:00     5:00     5:00         -
         end  Oppedal  06:24:45     0:00    95:15     11:59   100%  119.8  119.75
         Unplug at the "Up to" level, or sooner if the ferry has to leave.
+        No charger at Lavik.
 
         TIGHTEST CROSSING: leg 1, Lavik 06:00:00 to Oppedal
         Arrives with 88%, 671.2 kWh above the reserve, and 0:00 to spare.
@@ -943,7 +963,8 @@ test "--whole leaves refusals and mistakes as they are" with scenarios {
   with_tool(() => {
     expect run_command("- --whole", input: three_legs.replace("30%", "19.6%")) == no_plan(
       "leg 1, Lavik 06:00:00 to Oppedal",
-      "The day starts with 19.6%, which is below the reserve of 20.0%.",
+      "The day starts with 19.6%, which is below the reserve of 20.0%.\n"
+        + "No charger at Oppedal.",
     )
     for options in ["--leg 3 --at 07:15 --level 9.9%", "--leg 2 --at 06:31 --level 100.1%"] {
       expect run_shuttle("--whole {options}") == run_shuttle(options)
@@ -1022,6 +1043,7 @@ test "the card warns that Least may not be enough at the speed beside it" with s
           2  B     06:15:00     5:00    15:00     20:00  71.0%  500.0  250.00
         end  C     07:05:00     0:00    55:00      7:36  80.0%  190.0  380.00
         Unplug at the "Up to" level, or sooner if the ferry has to leave.
+        No charger at A.
 
         TIGHTEST CROSSING: leg 1, A 06:00:00 to B
         Arrives with 21.0%, 10.0 kWh above the reserve, and 15:00 to spare.
@@ -1069,6 +1091,7 @@ test "a whole Up to is rounded up, so that heavy crossings keep the reserve" wit
           2  B     06:30:00     5:00     5:00     10:00    33%  2.0  0.00
         end  A     07:15:12     0:00    14:48         -
         Unplug at the "Up to" level, or sooner if the ferry has to leave.
+        No charger at A.
 
         TIGHTEST CROSSING: leg 2, B 06:40:00 to A
         Arrives with 21%, 6.6 kWh above the reserve, and 4:48 to spare.
@@ -1139,6 +1162,7 @@ test "the first stop may last a second under 24 hours" with scenarios {
           2  Lavik         24:40:00     5:00     5:00         -
         end  Ytre Oppedal  25:20:00     0:00    50:00         -
         Unplug at the "Up to" level, or sooner if the ferry has to leave.
+        No charger at Lavik.
 
         TIGHTEST CROSSING: leg 2, Lavik 24:50:00 to Ytre Oppedal
         Arrives with 80.0%, 600.0 kWh above the reserve, and 0:00 to spare.
@@ -1196,6 +1220,7 @@ test "a pasted name keeps its charger, and is printed as it was read" with scena
           2  Lavik         06:30:00     5:00     5:00         -
         end  Ytre Oppedal  07:10:00     0:00    50:00      4:48  80.0%  120.0  120.00
         Unplug at the "Up to" level, or sooner if the ferry has to leave.
+        No charger at Lavik.
 
         TIGHTEST CROSSING: leg 2, Lavik 06:40:00 to Ytre Oppedal
         Arrives with 68.0%, 480.0 kWh above the reserve, and 0:00 to spare.

@@ -49,4 +49,5 @@ fn reason_text(day: Day, obstacle: Obstacle) -> Text {
 pub fn explain(day: Day, obstacle: Obstacle) -> Text {
   "No workable plan. The first failing leg is {card.leg_name(day, obstacle.leg)}.\n"
     + reason_text(day, obstacle)
+    + card.no_charger_line(day)
 }
