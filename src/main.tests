@@ -1258,6 +1258,28 @@ test "a misspelled last quay is named, in a refusal and on a card" with scenario
   })
 }
 
+test "planning again with too little time to load says when the ferry arrives" with scenarios {
+  with_tool(() => {
+    day = """
+      battery 1000 kWh
+      reserve 20%
+      taper above 80% 600 kW
+      speed 6 kn 200 kW
+      speed 12 kn 960 kW
+      charger Ytre Oppedal 1500 kW 1 kr/kWh
+      start 05:30 25%
+      leg Ytre Oppedal 06:00 Lavik 06:30 3 nm loading 5 min
+      leg Lavik 06:40 Ytre Oppedal 07:10 3 nm loading 5 min
+      end 08:00 80%
+      """
+    expect run_command("- --leg 2 --at 06:35:01 --level 78%", input: day) == no_plan(
+      "leg 2, Lavik 06:40:00 to Ytre Oppedal",
+      "Loading takes 5:00, but the ferry arrives only 4:59 before the departure.\n"
+        + "No charger at Lavik.",
+    )
+  })
+}
+
 test "input that can't be read exits with 2" with scenarios {
   with_tool(() => {
     expect run_command("x") == bad_input(`"x": no such file or folder`)
