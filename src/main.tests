@@ -1,6 +1,7 @@
 // These tests run the real main on a simulated machine.
 import server/scenarios { CommandResult, run_command, start_command, write_file }
-import ./samples { round_trip_file }
+import ./samples { at, round_trip_file }
+import ./show
 
 fn with_tool(scene: fn()) {
   scenarios.run(main, autostart: false, files: [("trip.day", round_trip_file)], scene)
@@ -1277,6 +1278,20 @@ test "planning again with too little time to load says when the ferry arrives" w
       "Loading takes 5:00, but the ferry arrives only 4:59 before the departure.\n"
         + "No charger at Lavik.",
     )
+  })
+}
+
+type TooShort = Int where 0 <= it < 300
+
+test "from any leg, it's the ferry that arrives too late to load" (stay: TooShort) with scenarios {
+  with_tool(() => {
+    for (leg, name, departs) in [(1, outward, at(6, 0)), (2, homeward, at(6, 40))] {
+      expect run_command("trip.day --leg {leg} --at {show.clock(departs - stay)} --level 50%")
+        == no_plan(
+          name,
+          "Loading takes 5:00, but the ferry arrives only {show.minutes(stay)} before the departure.",
+        )
+    }
   })
 }
 
