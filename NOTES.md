@@ -41,6 +41,8 @@
 - A margin may be cut all the way to 0.0%. A refusal's leg and figures are for usual crossings.
 - `--leg 1` has no departure before it, so its `--at` may be earlier than the file's `start`. Either is a
   mistake if it's 24 hours or more before the first departure. A later stop may last that long.
+- With too little time to load at the first stop, a refusal says that "the day starts" only so long before the
+  departure. When planning again, from any leg, it says that "the ferry arrives".
 - A missing or malformed option is reported before a mistake in the file, and a leg or a time that
   doesn't fit the file after one. If an option is repeated, the last one counts.
 - Charges of under 10 seconds are dropped if the day can do without them for at most 0.1% more, and

@@ -648,7 +648,7 @@ test "a refusal to plan again has the file's leg number" with scenarios {
     )
     expect run_shuttle("--leg 2 --at 06:40 --level 50%") == no_plan(
       second_leg,
-      "Loading takes 5:00, but the day starts only 0:00 before the departure.\n"
+      "Loading takes 5:00, but the ferry arrives only 0:00 before the departure.\n"
         + "No charger at Oppedal.",
     )
     expect run_shuttle("--leg 3 --at 07:15 --level 9.9%") == no_plan(

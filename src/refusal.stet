@@ -21,8 +21,9 @@ fn reason_text(day: Day, obstacle: Obstacle) -> Text {
         + "which is below the reserve of {show.percent(day.reserve, capacity)}."
     }
     :no_time_to_load => {
+      event = if day.earlier_legs is none { "the day starts" } else { "the ferry arrives" }
       "Loading takes {show.minutes(call.loading)}, "
-        + "but the day starts only {show.minutes(call.ends - day.start)} before the departure."
+        + "but {event} only {show.minutes(call.ends - day.start)} before the departure."
     }
     :leaves_below_reserve(fullest) => {
       "The ferry can set out with at most {show.percent(fullest, capacity)}, "
