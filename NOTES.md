@@ -1,5 +1,12 @@
 # Notes
 
+## Open questions about the spec
+- **Should a departure's "Battery" be rounded up?** The card says to plan again below it, but it may be up to 0.1%
+  under the planned level, or 0.5% with `--whole`. If a plan leaves with 44.4% and arrives on the reserve, `--whole`
+  shows `44%`, and a crew that leaves with just that arrives 0.4% below the reserve. The ticket keeps that rounding.
+- **Should the first stop's limit be well under 24 hours?** If leg 1 leaves at 24:10, `--at 24:11` is a mistake,
+  since it's too late. Written as `--at 00:11`, it's within the limit, and gets a card with a day's charging.
+
 ## Rules that must always hold
 1. The ferry never departs early, and a plan never has it depart or arrive late.
 2. The planned charge never falls below the reserve. Only `--level` may already be below it, and then

@@ -104,7 +104,8 @@ the "Battery" of a plan that's just enough.
 
 **After a heavy crossing, go by the gauge and not the clock.** Before leaving with less than "Battery",
 plan again, even if you have "Least". Finishing from there may take slower or faster crossings than the card's,
-and charging where it shows none. The card's own times could take you below the reserve.
+and charging where it shows none. The card's own times could take you below the reserve. "Battery" may be up to 0.1%
+under the planned level, or 0.5% with `--whole`, so plan again too if you only just have it.
 
 If the day doesn't work with all of the margin, it's planned with the most that does work, in tenths of
 a percent, and the exit code is still 0. The heading gives the margin that you have, and the first leg that
@@ -219,7 +220,7 @@ charging stop go on until "Up to", for the printed time, or until the stop's tim
 - That `--whole` changes nothing but the levels. The search never sees the option, and test/audit_whole.py
   compares 36 of those cards with their whole ones, and sails each day by its whole "Up to" levels.
 - Reading the options, and taking the rest of the day from them.
-- That a time after midnight is refused if it alone is written as on the clock. That's tried on drawn timetables.
+- That a timetable that's in order is refused if one of its times after midnight is written as on the clock.
 - Reading the day file, and that its line ends, its kinds of space and its invisible characters make no
   difference. That's tried on drawn mixes of them.
 - The "No charger at" line, on the cards and refusals of drawn routes.
