@@ -155,6 +155,19 @@ space or a soft hyphen, is skipped. Cards and messages print the text as it was 
 | `leg Lavik 06:00 Oppedal 06:25 3.1 nm [current 0.4 kn] loading 5 min [price 1.30 kr/kWh]` | A departure and its latest arrival. A current is positive if it helps, and negative if it's against you. The loading comes before the departure, and includes any unloading. A price replaces the charger's own for that stop. |
 | `end 10:00 [60%]` | When the day ends, and the least that the battery must hold then. Without a level, the day may end on the reserve. |
 
+## Limits
+
+- A charger's power is what reaches the battery, so allow for losses when you enter it. Its price is for that
+  same energy.
+- The ferry is taken to draw nothing from its battery at a quay. One that has no shore power for heat and light
+  needs a reserve that covers them.
+- The gauge is taken to be exact. One that rounds can read high, so allow for that in the reserve.
+- A ferry that arrives too late to load gets no card, since a plan never delays a departure.
+- A departure's "Battery" may be just under the planned level: by up to 0.1%, or 0.5% with `--whole`. A crew that
+  leaves with exactly that may arrive as far below the reserve, so plan again if you only just have it.
+- For a first leg at 24:10, the slip `--at 00:11` isn't caught. It's under 24 hours before the departure, so it gets
+  a card that counts on a whole day of charging.
+
 ## What's proved, and what isn't
 
 The proofs begin with the day as it was read, or the rest of it if it's planned again, and end with the
