@@ -1,9 +1,11 @@
 // These tests run the real main on a simulated machine.
 import server/scenarios { CommandResult, run_command, start_command, write_file }
+import ./command/helpers/answers { Card, bad_input, no_plan, printed }
+import ./command/helpers/days { morning, morning_card }
 import ./samples { at, round_trip_file }
 import ./show
 
-fn with_tool(scene: fn()) {
+pub fn with_tool(scene: fn()) {
   scenarios.run(main, autostart: false, files: [("trip.day", round_trip_file)], scene)
 }
 
@@ -11,26 +13,15 @@ fn run_changed(from: Str, to: Str) -> CommandResult {
   run_command("-", input: round_trip_file.replace(from, to))
 }
 
-fn no_plan(leg: Str, why: Str) -> CommandResult {
-  CommandResult {
-    exit_code: 1,
-    stderr: "No workable plan. The first failing leg is {leg}.\n{why}\n",
-  }
-}
-
-fn bad_input(message: Str) -> CommandResult {
-  CommandResult { exit_code: 2, stderr: "ferryplan: {message}\n" }
-}
-
 const outward = "leg 1, Vik 06:00:00 to Øy"
 const homeward = "leg 2, Øy 06:40:00 to Vik"
 
 test "a workable day gets its card, from a file or from standard input" with scenarios {
   with_tool(() => {
-    printed = run_command("trip.day").stdout
-    expect printed.starts_with("BRIDGE CARD\n")
-    expect printed.ends_with("Charging 80.0 kWh for 80.00 kr\n")
-    expect run_command("-", input: round_trip_file) == CommandResult { stdout: printed }
+    card = run_command("trip.day").stdout
+    expect card.starts_with("BRIDGE CARD\n")
+    expect card.ends_with("Charging 80.0 kWh for 80.00 kr\n")
+    expect run_command("-", input: round_trip_file) == CommandResult { stdout: card }
   })
 }
 
@@ -102,182 +93,6 @@ test "charging goes on when it reaches a taper partway through a second" with sc
   })
 }
 
-// One crossing. The cheapest plan leaves with 30.98%, and arrives on the reserve.
-const morning = """
-  battery 1000 kWh
-  reserve 20%
-  taper above 80% 600 kW
-  speed 6 kn 170 kW
-  speed 8 kn 300 kW
-  charger Lavik 1200 kW 1 kr/kWh
-  start 05:40 25%
-  leg Lavik 06:00 Oppedal 06:25 3.1 nm loading 5 min
-  end 06:30
-
-  """
-
-const morning_card = """
-  BRIDGE CARD
-  Battery 1000.0 kWh, reserve 20.0%
-
-  CROSSINGS (knots through the water, STW, and over the ground, SOG)
-  Leg  From   To        Departs  Battery  Least   STW   SOG  Sailing   Arrives  Battery
-    1  Lavik  Oppedal  06:00:00    30.9%  31.0%  7.44  7.44    25:00  06:25:00    20.0%
-  "Least" is the lowest level, rounded up, to leave with and still finish the day.
-  Before leaving with less than "Battery", plan again, even if you have "Least".
-
-  STOPS (before each leg; charging overlaps loading and waiting)
-  Leg  Quay       Begins  Loading  Waiting  Charging  Up to   kWh     kr
-    1  Lavik    05:40:00     5:00    15:00      3:00  31.0%  59.8  59.83
-  end  Oppedal  06:25:00     0:00     5:00         -
-  Unplug at the "Up to" level, or sooner if the ferry has to leave.
-  No charger at Oppedal.
-
-  TIGHTEST CROSSING: leg 1, Lavik 06:00:00 to Oppedal
-  Arrives with 20.0%, 0.0 kWh above the reserve, and 0:00 to spare.
-
-  THE DAY: 05:40:00 to 06:30:00
-  Sailing 25:00 + loading 5:00 + waiting 20:00 = 50:00 (min:s)
-  Charging 59.8 kWh for 59.83 kr
-
-  """
-
-test "a crew that unplugs at the Up to level has enough for the crossing" with scenarios {
-  with_tool(() => {
-    write_file("day.txt", morning)
-    expect run_command("day.txt") == CommandResult { stdout: morning_card }
-  })
-}
-
-test "an Up to level that's exactly on a tenth stays as it is" with scenarios {
-  with_tool(() => {
-    day = """
-      battery 1000 kWh
-      reserve 20%
-      taper above 80% 600 kW
-      speed 6 kn 170 kW
-      speed 8 kn 300 kW
-      charger Lavik 1200 kW 2 kr/kWh
-      charger Oppedal 1200 kW 1 kr/kWh
-      start 05:40 25%
-      leg Lavik 06:00 Oppedal 06:30 4 nm loading 5 min
-      end 08:00 100%
-      """
-    expect run_command("-", input: day) == CommandResult {
-      stdout: """
-        BRIDGE CARD
-        Battery 1000.0 kWh, reserve 20.0%
-
-        CROSSINGS (knots through the water, STW, and over the ground, SOG)
-        Leg  From   To        Departs  Battery  Least   STW   SOG  Sailing   Arrives  Battery
-          1  Lavik  Oppedal  06:00:00    35.0%  35.0%  8.00  8.00    30:00  06:30:00    20.0%
-        "Least" is the lowest level, rounded up, to leave with and still finish the day.
-        Before leaving with less than "Battery", plan again, even if you have "Least".
-
-        STOPS (before each leg; charging overlaps loading and waiting)
-        Leg  Quay       Begins  Loading  Waiting  Charging   Up to    kWh      kr
-          1  Lavik    05:40:00     5:00    15:00      5:00   35.0%  100.0  200.00
-        end  Oppedal  06:30:00     0:00    90:00     50:00  100.0%  800.0  800.00
-        Unplug at the "Up to" level, or sooner if the ferry has to leave.
-
-        TIGHTEST CROSSING: leg 1, Lavik 06:00:00 to Oppedal
-        Arrives with 20.0%, 0.0 kWh above the reserve, and 0:00 to spare.
-
-        THE DAY: 05:40:00 to 08:00:00
-        Sailing 30:00 + loading 5:00 + waiting 105:00 = 140:00 (min:s)
-        Charging 900.0 kWh for 1000.00 kr
-
-        """,
-    }
-  })
-}
-
-test "a stop that charges for all of its time may end short of its Up to level" with scenarios {
-  with_tool(() => {
-    day = """
-      battery 1000 kWh
-      reserve 20%
-      taper above 80% 600 kW
-      speed 6 kn 170 kW
-      speed 8 kn 300 kW
-      charger Lavik 1000 kW 0.5 kr/kWh plugging 45 s
-      charger Oppedal 1000 kW 2 kr/kWh plugging 45 s
-      start 05:50 25%
-      leg Lavik 06:00 Oppedal 06:25 3.1 nm loading 5 min
-      end 07:00 50%
-      """
-    expect run_command("-", input: day) == CommandResult {
-      stdout: """
-        BRIDGE CARD
-        Battery 1000.0 kWh, reserve 20.0%
-
-        CROSSINGS (knots through the water, STW, and over the ground, SOG)
-        Leg  From   To        Departs  Battery  Least   STW   SOG  Sailing   Arrives  Battery
-          1  Lavik  Oppedal  06:00:00    40.4%  31.0%  7.44  7.44    25:00  06:25:00    29.4%
-        "Least" is the lowest level, rounded up, to leave with and still finish the day.
-        Before leaving with less than "Battery", plan again, even if you have "Least".
-
-        STOPS (before each leg; charging overlaps loading and waiting)
-        Leg  Quay       Begins  Loading  Waiting  Charging  Up to    kWh      kr
-          1  Lavik    05:50:00     5:00     5:00      9:15  40.5%  154.2   77.08
-        end  Oppedal  06:25:00     0:00    35:00     12:21  50.0%  205.7  411.33
-        Unplug at the "Up to" level, or sooner if the ferry has to leave.
-
-        TIGHTEST CROSSING: leg 1, Lavik 06:00:00 to Oppedal
-        Arrives with 29.4%, 94.3 kWh above the reserve, and 0:00 to spare.
-
-        THE DAY: 05:50:00 to 07:00:00
-        Sailing 25:00 + loading 5:00 + waiting 40:00 = 70:00 (min:s)
-        Charging 359.8 kWh for 488.41 kr
-
-        """,
-    }
-  })
-}
-
-test "an Up to level that's just under full is shown as 100.0%" with scenarios {
-  with_tool(() => {
-    day = """
-      battery 137.4 kWh
-      reserve 20%
-      taper above 80% 600 kW
-      speed 6 kn 170 kW
-      speed 8 kn 300 kW
-      charger Lavik 300 kW 1 kr/kWh
-      start 05:40 50%
-      leg Lavik 06:00 Oppedal 06:25 3.1 nm loading 5 min
-      end 06:30
-      """
-    expect run_command("-", input: day) == CommandResult {
-      stdout: """
-        BRIDGE CARD
-        Battery 137.4 kWh, reserve 20.0%
-
-        CROSSINGS (knots through the water, STW, and over the ground, SOG)
-        Leg  From   To        Departs  Battery   Least   STW   SOG  Sailing   Arrives  Battery
-          1  Lavik  Oppedal  06:00:00    99.9%  100.0%  7.44  7.44    25:00  06:25:00    20.0%
-        "Least" is the lowest level, rounded up, to leave with and still finish the day.
-        Before leaving with less than "Battery", plan again, even if you have "Least".
-
-        STOPS (before each leg; charging overlaps loading and waiting)
-        Leg  Quay       Begins  Loading  Waiting  Charging   Up to   kWh     kr
-          1  Lavik    05:40:00     5:00    15:00     13:44  100.0%  68.6  68.61
-        end  Oppedal  06:25:00     0:00     5:00         -
-        Unplug at the "Up to" level, or sooner if the ferry has to leave.
-        No charger at Oppedal.
-
-        TIGHTEST CROSSING: leg 1, Lavik 06:00:00 to Oppedal
-        Arrives with 20.0%, 0.0 kWh above the reserve, and 0:00 to spare.
-
-        THE DAY: 05:40:00 to 06:30:00
-        Sailing 25:00 + loading 5:00 + waiting 20:00 = 50:00 (min:s)
-        Charging 68.6 kWh for 68.61 kr
-
-        """,
-    }
-  })
-}
-
 test "a comment that ends with a CR doesn't hide the taper after it" with scenarios {
   with_tool(() => {
     write_file(
@@ -305,8 +120,8 @@ test "a comment that ends with a CR doesn't hide the taper after it" with scenar
 
 test "a file with only CR endings may begin with a comment" with scenarios {
   with_tool(() => {
-    day = "# Morning\r" + morning.replace("\n", "\r")
-    expect run_command("-", input: day) == CommandResult { stdout: morning_card }
+    day = "# Morning\r" + morning.text().replace("\n", "\r")
+    expect run_command("-", input: day) == printed(morning_card)
   })
 }
 
@@ -575,9 +390,8 @@ test "planning again from below the reserve charges before it leaves" with scena
 
 test "a margin of 0% changes only the heading" with scenarios {
   with_tool(() => {
-    expect run_command("-", input: morning + "margin 0%") == CommandResult {
-      stdout: morning_card.replace("reserve 20.0%", "reserve 20.0%, margin 0.0%"),
-    }
+    expect run_command("-", input: morning.text() + "margin 0%")
+      == printed(Card { ..morning_card, margin: "0.0%" })
   })
 }
 
@@ -661,9 +475,8 @@ test "a refusal to plan again has the file's leg number" with scenarios {
 
 test "planning again from leg 1 takes the place of the file's start" with scenarios {
   with_tool(() => {
-    day = morning.replace("start 05:40 25%", "start 05:59 5%")
-    expect run_command("- --leg 1 --at 05:40 --level 25%", input: day)
-      == CommandResult { stdout: morning_card }
+    day = morning.text().replace("start 05:40 25%", "start 05:59 5%")
+    expect run_command("- --leg 1 --at 05:40 --level 25%", input: day) == printed(morning_card)
   })
 }
 
@@ -984,7 +797,7 @@ test "--whole takes no value, and --help lists it" with scenarios {
 test "a whole Up to doesn't have the crew unplug with too little" with scenarios {
   // The crossing takes 10.98%, so from 31% it would arrive below the reserve.
   with_tool(() => {
-    card = run_command("- --whole", input: morning.replace("20%", "20.4%")).stdout
+    card = run_command("- --whole", input: morning.text().replace("20%", "20.4%")).stdout
     expect card.contains("06:00:00      31%    32%  7.44")
     expect card.contains("3:12    32%  63.8")
   })
@@ -1007,54 +820,6 @@ test "a whole Up to is rounded up, even if the crew could spare it" with scenari
       """
     expect run_command("-", input: day).stdout.contains("10:00  75.1%  43.8")
     expect run_command("- --whole", input: day).stdout.contains("10:00    76%  43.8")
-  })
-}
-
-test "the card warns that Least may not be enough at the speed beside it" with scenarios {
-  // Leg 1 takes 24% at 12 knots, so from its "Least" it would arrive with 6%.
-  with_tool(() => {
-    day = """
-      battery 1000 kWh
-      reserve 20%
-      taper above 90% 600 kW
-      speed 6 kn 200 kW
-      speed 12 kn 960 kW
-      charger B 1500 kW 0.5 kr/kWh
-      charger C 1500 kW 2 kr/kWh
-      start 06:00 45%
-      leg A 06:00 B 06:30 3 nm loading 0 min
-      leg B 06:35 C 07:05 3 nm loading 5 min
-      end 08:00 80%
-      """
-    expect run_command("-", input: day) == CommandResult {
-      stdout: """
-        BRIDGE CARD
-        Battery 1000.0 kWh, reserve 20.0%
-
-        CROSSINGS (knots through the water, STW, and over the ground, SOG)
-        Leg  From  To   Departs  Battery  Least    STW    SOG  Sailing   Arrives  Battery
-          1  A     B   06:00:00    45.0%  30.0%  12.00  12.00    15:00  06:15:00    21.0%
-          2  B     C   06:35:00    71.0%  30.0%   6.00   6.00    30:00  07:05:00    61.0%
-        "Least" is the lowest level, rounded up, to leave with and still finish the day.
-        Before leaving with less than "Battery", plan again, even if you have "Least".
-
-        STOPS (before each leg; charging overlaps loading and waiting)
-        Leg  Quay    Begins  Loading  Waiting  Charging  Up to    kWh      kr
-          1  A     06:00:00     0:00     0:00         -
-          2  B     06:15:00     5:00    15:00     20:00  71.0%  500.0  250.00
-        end  C     07:05:00     0:00    55:00      7:36  80.0%  190.0  380.00
-        Unplug at the "Up to" level, or sooner if the ferry has to leave.
-        No charger at A.
-
-        TIGHTEST CROSSING: leg 1, A 06:00:00 to B
-        Arrives with 21.0%, 10.0 kWh above the reserve, and 15:00 to spare.
-
-        THE DAY: 06:00:00 to 08:00:00
-        Sailing 45:00 + loading 5:00 + waiting 70:00 = 120:00 (min:s)
-        Charging 690.0 kWh for 630.00 kr
-
-        """,
-    }
   })
 }
 
@@ -1145,7 +910,7 @@ test "a start that's 24 hours or more before leg 1 is a mistake" with scenarios 
 
 test "the first stop may last a second under 24 hours" with scenarios {
   with_tool(() => {
-    printed = CommandResult {
+    card = CommandResult {
       stdout: """
         BRIDGE CARD
         Battery 1000.0 kWh, reserve 20.0%
@@ -1175,8 +940,8 @@ test "the first stop may last a second under 24 hours" with scenarios {
         """,
     }
 
-    expect run_command("-", input: night.replace("23:50", "00:10:01")) == printed
-    expect run_command("- --leg 1 --at 00:10:01 --level 25%", input: night) == printed
+    expect run_command("-", input: night.replace("23:50", "00:10:01")) == card
+    expect run_command("- --leg 1 --at 00:10:01 --level 25%", input: night) == card
   })
 }
 
