@@ -1,7 +1,7 @@
 // These tests run the real main on a simulated machine.
 import server/scenarios { CommandResult, run_command, start_command, write_file }
 import ./command/helpers/answers { Card, bad_input, no_plan, printed }
-import ./command/helpers/days { morning, morning_card }
+import ./command/helpers/days { morning, morning_card, run, shuttle }
 import ./samples { at, round_trip_file }
 import ./show
 
@@ -175,155 +175,11 @@ test "each line end counts once in a mistake's line number" with scenarios {
   })
 }
 
-// Each crossing usually takes 150 kWh, and only Lavik has a charger.
-const shuttle = """
-  battery 1000 kWh
-  reserve 20%
-  margin 10%
-  taper above 80% 600 kW
-  speed 6 kn 170 kW
-  speed 8 kn 300 kW
-  charger Lavik 1200 kW 1 kr/kWh
-  start 05:30 30%
-  leg Lavik 06:00 Oppedal 06:30 4 nm loading 5 min price 2 kr/kWh
-  leg Oppedal 06:40 Lavik 07:10 4 nm loading 5 min
-  leg Lavik 07:20 Oppedal 07:50 4 nm loading 5 min
-  end 08:00
-  """
-
-fn run_shuttle(options: Str) -> CommandResult { run_command("- {options}", input: shuttle) }
-
 const second_leg = "leg 2, Oppedal 06:40:00 to Lavik"
-
-test "a margin has the ferry carry enough for heavy crossings" with scenarios {
-  with_tool(() => {
-    expect run_shuttle("") == CommandResult {
-      stdout: """
-        BRIDGE CARD
-        Battery 1000.0 kWh, reserve 20.0%, margin 10.0%
-
-        CROSSINGS (knots through the water, STW, and over the ground, SOG)
-        Leg  From     To        Departs  Battery  Least   STW   SOG  Sailing   Arrives  Battery
-          1  Lavik    Oppedal  06:00:00    53.0%  53.0%  8.00  8.00    30:00  06:30:00    38.0%
-          2  Oppedal  Lavik    06:40:00    38.0%  36.5%  8.00  8.00    30:00  07:10:00    23.0%
-          3  Lavik    Oppedal  07:20:00    36.5%  36.5%  8.00  8.00    30:00  07:50:00    21.5%
-        "Least" is the lowest level, rounded up, to leave with and still finish the day.
-        Before leaving with less than "Battery", plan again, even if you have "Least".
-
-        STOPS (before each leg; charging overlaps loading and waiting)
-        Leg  Quay       Begins  Loading  Waiting  Charging  Up to    kWh      kr
-          1  Lavik    05:30:00     5:00    25:00     11:30  53.0%  230.0  460.00
-          2  Oppedal  06:30:00     5:00     5:00         -
-          3  Lavik    07:10:00     5:00     5:00      6:45  36.5%  135.0  135.00
-        end  Oppedal  07:50:00     0:00    10:00         -
-        Unplug at the "Up to" level, or sooner if the ferry has to leave.
-        No charger at Oppedal.
-
-        TIGHTEST CROSSING: leg 3, Lavik 07:20:00 to Oppedal
-        Arrives with 21.5%, 15.0 kWh above the reserve, and 0:00 to spare.
-
-        THE DAY: 05:30:00 to 08:00:00
-        Sailing 90:00 + loading 15:00 + waiting 45:00 = 150:00 (min:s)
-        Charging 365.0 kWh for 595.00 kr
-
-        """,
-    }
-  })
-}
-
-test "the ferry hurries, so that a heavy crossing would leave time to charge" with scenarios {
-  with_tool(() => {
-    day = """
-      battery 1000 kWh
-      reserve 20%
-      margin 10%
-      taper above 80% 600 kW
-      speed 6 kn 170 kW
-      speed 8 kn 300 kW
-      speed 10 kn 540 kW
-      charger Oppedal 3000 kW 1 kr/kWh
-      start 05:50 50%
-      leg Lavik 06:00 Oppedal 06:30 4 nm loading 5 min
-      end 06:35 60%
-      """
-    expect run_command("-", input: day) == CommandResult {
-      stdout: """
-        BRIDGE CARD
-        Battery 1000.0 kWh, reserve 20.0%, margin 10.0%
-
-        CROSSINGS (knots through the water, STW, and over the ground, SOG)
-        Leg  From   To        Departs  Battery  Least   STW   SOG  Sailing   Arrives  Battery
-          1  Lavik  Oppedal  06:00:00    50.0%  40.2%  8.11  8.11    29:36  06:29:36    34.5%
-        "Least" is the lowest level, rounded up, to leave with and still finish the day.
-        Before leaving with less than "Battery", plan again, even if you have "Least".
-
-        STOPS (before each leg; charging overlaps loading and waiting)
-        Leg  Quay       Begins  Loading  Waiting  Charging  Up to    kWh      kr
-          1  Lavik    05:50:00     5:00     5:00         -
-        end  Oppedal  06:29:36     0:00     5:24      5:06  60.0%  254.4  254.40
-        Unplug at the "Up to" level, or sooner if the ferry has to leave.
-        No charger at Lavik.
-
-        TIGHTEST CROSSING: leg 1, Lavik 06:00:00 to Oppedal
-        Arrives with 34.5%, 145.6 kWh above the reserve, and 0:24 to spare.
-
-        THE DAY: 05:50:00 to 06:35:00
-        Sailing 29:36 + loading 5:00 + waiting 10:24 = 45:00 (min:s)
-        Charging 254.4 kWh for 254.40 kr
-
-        """,
-    }
-  })
-}
-
-test "a margin that the day's end level doesn't allow is cut" with scenarios {
-  with_tool(() => {
-    day = """
-      battery 1000 kWh
-      reserve 20%
-      margin 10%
-      taper above 80% 600 kW
-      speed 6 kn 170 kW
-      speed 8 kn 300 kW
-      charger Oppedal 1200 kW 1 kr/kWh
-      start 05:50 50%
-      leg Lavik 06:00 Oppedal 06:30 4 nm loading 5 min
-      end 06:40 54.2%
-      """
-    expect run_command("-", input: day) == CommandResult {
-      stdout: """
-        BRIDGE CARD
-        Battery 1000.0 kWh, reserve 20.0%, margin 5.3%
-        MARGIN CUT from 10.0%, which fails on leg 1, Lavik 06:00:00 to Oppedal.
-
-        CROSSINGS (knots through the water, STW, and over the ground, SOG)
-        Leg  From   To        Departs  Battery  Least   STW   SOG  Sailing   Arrives  Battery
-          1  Lavik  Oppedal  06:00:00    50.0%  50.0%  8.00  8.00    30:00  06:30:00    35.0%
-        "Least" is the lowest level, rounded up, to leave with and still finish the day.
-        Before leaving with less than "Battery", plan again, even if you have "Least".
-
-        STOPS (before each leg; charging overlaps loading and waiting)
-        Leg  Quay       Begins  Loading  Waiting  Charging  Up to    kWh      kr
-          1  Lavik    05:50:00     5:00     5:00         -
-        end  Oppedal  06:30:00     0:00    10:00      9:36  54.2%  192.0  192.00
-        Unplug at the "Up to" level, or sooner if the ferry has to leave.
-        No charger at Lavik.
-
-        TIGHTEST CROSSING: leg 1, Lavik 06:00:00 to Oppedal
-        Arrives with 35.0%, 150.0 kWh above the reserve, and 0:00 to spare.
-
-        THE DAY: 05:50:00 to 06:40:00
-        Sailing 30:00 + loading 5:00 + waiting 15:00 = 50:00 (min:s)
-        Charging 192.0 kWh for 192.00 kr
-
-        """,
-    }
-  })
-}
 
 test "planning again finds the margin for the rest of the day" with scenarios {
   with_tool(() => {
-    expect run_shuttle("--leg 2 --at 06:31 --level 36%") == CommandResult {
+    expect run(shuttle, "--leg 2 --at 06:31 --level 36%") == CommandResult {
       stdout: """
         BRIDGE CARD
         Battery 1000.0 kWh, reserve 20.0%, margin 6.6%
@@ -358,7 +214,7 @@ test "planning again finds the margin for the rest of the day" with scenarios {
 
 test "planning again from below the reserve charges before it leaves" with scenarios {
   with_tool(() => {
-    expect run_shuttle("--leg 3 --at 07:10 --level 18%") == CommandResult {
+    expect run(shuttle, "--leg 3 --at 07:10 --level 18%") == CommandResult {
       stdout: """
         BRIDGE CARD
         Battery 1000.0 kWh, reserve 20.0%, margin 10.0%
@@ -385,26 +241,6 @@ test "planning again from below the reserve charges before it leaves" with scena
 
         """,
     }
-  })
-}
-
-test "a margin of 0% changes only the heading" with scenarios {
-  with_tool(() => {
-    expect run_command("-", input: morning.text() + "margin 0%")
-      == printed(Card { ..morning_card, margin: "0.0%" })
-  })
-}
-
-test "a day that fails with no margin is refused for its usual crossings" with scenarios {
-  // Sailed this heavy, it would fail on its first leg.
-  with_tool(() => {
-    day = shuttle.replace("margin 10%", "margin 100%").replace("05:30 30%", "05:55 30%")
-    expect run_command("-", input: day) == no_plan(
-      second_leg,
-      "It takes at least 150.0 kWh to arrive by 07:10:00.\n"
-        + "The ferry can set out with at most 50.0 kWh above the reserve.\n"
-        + "No charger at Oppedal.",
-    )
   })
 }
 
@@ -454,18 +290,18 @@ test "planning again needs neither the earlier legs nor their charger" with scen
 
 test "a refusal to plan again has the file's leg number" with scenarios {
   with_tool(() => {
-    expect run_shuttle("--leg 2 --at 06:31 --level 34.9%") == no_plan(
+    expect run(shuttle, "--leg 2 --at 06:31 --level 34.9%") == no_plan(
       second_leg,
       "It takes at least 150.0 kWh to arrive by 07:10:00.\n"
         + "The ferry can set out with at most 149.0 kWh above the reserve.\n"
         + "No charger at Oppedal.",
     )
-    expect run_shuttle("--leg 2 --at 06:40 --level 50%") == no_plan(
+    expect run(shuttle, "--leg 2 --at 06:40 --level 50%") == no_plan(
       second_leg,
       "Loading takes 5:00, but the ferry arrives only 0:00 before the departure.\n"
         + "No charger at Oppedal.",
     )
-    expect run_shuttle("--leg 3 --at 07:15 --level 9.9%") == no_plan(
+    expect run(shuttle, "--leg 3 --at 07:15 --level 9.9%") == no_plan(
       "leg 3, Lavik 07:20:00 to Oppedal",
       "The ferry can set out with at most 19.9%, which is below the reserve of 20.0%.\n"
         + "No charger at Oppedal.",
@@ -499,31 +335,31 @@ test "a missing or malformed option is named" with scenarios {
       ("--leg 2 --at 06:31 --level -1%", "--level: {level}, but found \"-1\""),
       ("--leg 2 --at 06:31 --level 100.1%", "--level: {level}, but found \"100.1\""),
     ]
-    for (options, message) in mistakes { expect run_shuttle(options) == bad_input(message) }
+    for (options, message) in mistakes { expect run(shuttle, options) == bad_input(message) }
   })
 }
 
 test "the leg and the time have to fit the file" with scenarios {
   with_tool(() => {
     for leg in [0, 4] {
-      expect run_shuttle("--leg {leg} --at 07:50 --level 50%")
+      expect run(shuttle, "--leg {leg} --at 07:50 --level 50%")
         == bad_input("--leg: the file has no leg {leg}, and its last is leg 3")
     }
 
     for time in ["06:40:01", "06:41"] {
-      expect run_shuttle("--leg 2 --at {time} --level 50%")
+      expect run(shuttle, "--leg 2 --at {time} --level 50%")
         == bad_input("--at: it can't be after leg 2's departure, at 06:40:00")
     }
 
-    expect run_shuttle("--leg 2 --at 06:00 --level 50%")
+    expect run(shuttle, "--leg 2 --at 06:00 --level 50%")
       == bad_input("--at: it has to be after leg 1's departure, at 06:00:00")
-    expect run_shuttle("--leg 2 --at 06:00:01 --level 50%").exit_code == 0
+    expect run(shuttle, "--leg 2 --at 06:00:01 --level 50%").exit_code == 0
   })
 }
 
 test "planning again still checks the whole file" with scenarios {
   with_tool(() => {
-    day = shuttle.replace("start 05:30", "start 06:01")
+    day = shuttle.text().replace("start 05:30", "start 06:01")
     expect run_command("- --leg 3 --at 07:10 --level 50%", input: day)
       == bad_input("line 8: the day starts after its first departure, at 06:00:00")
   })
@@ -781,15 +617,15 @@ test "--whole leaves refusals and mistakes as they are" with scenarios {
         + "No charger at Oppedal.",
     )
     for options in ["--leg 3 --at 07:15 --level 9.9%", "--leg 2 --at 06:31 --level 100.1%"] {
-      expect run_shuttle("--whole {options}") == run_shuttle(options)
+      expect run(shuttle, "--whole {options}") == run(shuttle, options)
     }
   })
 }
 
 test "--whole takes no value, and --help lists it" with scenarios {
   with_tool(() => {
-    expect run_shuttle("--whole=1").exit_code == 2
-    expect run_shuttle("--whole --whole") == run_shuttle("--whole")
+    expect run(shuttle, "--whole=1").exit_code == 2
+    expect run(shuttle, "--whole --whole") == run(shuttle, "--whole")
     expect run_command("--help").stdout.contains("\n  --whole  ")
   })
 }

@@ -59,3 +59,16 @@ pub const morning_card = Card {
   times: "Sailing 25:00 + loading 5:00 + waiting 20:00 = 50:00",
   charging: "59.8 kWh for 59.83 kr",
 }
+
+// Each crossing usually takes 150 kWh, and only Lavik has a charger.
+pub const shuttle = DayFile {
+  margin: "10%",
+  chargers: ["Lavik 1200 kW 1 kr/kWh"],
+  start: "05:30 30%",
+  legs: [
+    "Lavik 06:00 Oppedal 06:30 4 nm loading 5 min price 2 kr/kWh",
+    "Oppedal 06:40 Lavik 07:10 4 nm loading 5 min",
+    "Lavik 07:20 Oppedal 07:50 4 nm loading 5 min",
+  ],
+  end: "08:00",
+}
