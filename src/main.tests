@@ -1,9 +1,8 @@
 // These tests run the real main on a simulated machine.
 import server/scenarios { CommandResult, run_command, start_command, write_file }
-import ./command/helpers/answers { Card, bad_input, no_plan, printed }
-import ./command/helpers/days { morning, morning_card, run, shuttle }
-import ./samples { at, round_trip_file }
-import ./show
+import ./command/helpers/answers { bad_input, no_plan, printed }
+import ./command/helpers/days { homeward, morning, morning_card, outward, run, shuttle }
+import ./samples { round_trip_file }
 
 pub fn with_tool(scene: fn()) {
   scenarios.run(main, autostart: false, files: [("trip.day", round_trip_file)], scene)
@@ -12,9 +11,6 @@ pub fn with_tool(scene: fn()) {
 fn run_changed(from: Str, to: Str) -> CommandResult {
   run_command("-", input: round_trip_file.replace(from, to))
 }
-
-const outward = "leg 1, Vik 06:00:00 to Øy"
-const homeward = "leg 2, Øy 06:40:00 to Vik"
 
 test "a workable day gets its card, from a file or from standard input" with scenarios {
   with_tool(() => {
@@ -172,196 +168,6 @@ test "each line end counts once in a mistake's line number" with scenarios {
     day = "battery 1000 kWh\r\nreserve 20%\r\r\n# The curve\u{2028}speed 6 kn 170 kW\n"
       + "# Top speed\rspeed 8 kn 300 kV\n"
     expect run_command("-", input: day) == bad_input(`line 7: expected "kW", but found "kV"`)
-  })
-}
-
-const second_leg = "leg 2, Oppedal 06:40:00 to Lavik"
-
-test "planning again finds the margin for the rest of the day" with scenarios {
-  with_tool(() => {
-    expect run(shuttle, "--leg 2 --at 06:31 --level 36%") == CommandResult {
-      stdout: """
-        BRIDGE CARD
-        Battery 1000.0 kWh, reserve 20.0%, margin 6.6%
-        MARGIN CUT from 10.0%, which fails on leg 2, Oppedal 06:40:00 to Lavik.
-
-        CROSSINGS (knots through the water, STW, and over the ground, SOG)
-        Leg  From     To        Departs  Battery  Least   STW   SOG  Sailing   Arrives  Battery
-          2  Oppedal  Lavik    06:40:00    36.0%  36.0%  8.00  8.00    30:00  07:10:00    21.0%
-          3  Lavik    Oppedal  07:20:00    35.9%  36.0%  8.00  8.00    30:00  07:50:00    20.9%
-        "Least" is the lowest level, rounded up, to leave with and still finish the day.
-        Before leaving with less than "Battery", plan again, even if you have "Least".
-
-        STOPS (before each leg; charging overlaps loading and waiting)
-        Leg  Quay       Begins  Loading  Waiting  Charging  Up to    kWh      kr
-          2  Oppedal  06:31:00     5:00     4:00         -
-          3  Lavik    07:10:00     5:00     5:00      7:30  36.0%  149.9  149.90
-        end  Oppedal  07:50:00     0:00    10:00         -
-        Unplug at the "Up to" level, or sooner if the ferry has to leave.
-        No charger at Oppedal.
-
-        TIGHTEST CROSSING: leg 3, Lavik 07:20:00 to Oppedal
-        Arrives with 20.9%, 9.9 kWh above the reserve, and 0:00 to spare.
-
-        THE DAY: 06:31:00 to 08:00:00
-        Sailing 60:00 + loading 10:00 + waiting 19:00 = 89:00 (min:s)
-        Charging 149.9 kWh for 149.90 kr
-
-        """,
-    }
-  })
-}
-
-test "planning again from below the reserve charges before it leaves" with scenarios {
-  with_tool(() => {
-    expect run(shuttle, "--leg 3 --at 07:10 --level 18%") == CommandResult {
-      stdout: """
-        BRIDGE CARD
-        Battery 1000.0 kWh, reserve 20.0%, margin 10.0%
-
-        CROSSINGS (knots through the water, STW, and over the ground, SOG)
-        Leg  From   To        Departs  Battery  Least   STW   SOG  Sailing   Arrives  Battery
-          3  Lavik  Oppedal  07:20:00    36.5%  36.5%  8.00  8.00    30:00  07:50:00    21.5%
-        "Least" is the lowest level, rounded up, to leave with and still finish the day.
-        Before leaving with less than "Battery", plan again, even if you have "Least".
-
-        STOPS (before each leg; charging overlaps loading and waiting)
-        Leg  Quay       Begins  Loading  Waiting  Charging  Up to    kWh      kr
-          3  Lavik    07:10:00     5:00     5:00      9:15  36.5%  185.0  185.00
-        end  Oppedal  07:50:00     0:00    10:00         -
-        Unplug at the "Up to" level, or sooner if the ferry has to leave.
-        No charger at Oppedal.
-
-        TIGHTEST CROSSING: leg 3, Lavik 07:20:00 to Oppedal
-        Arrives with 21.5%, 15.0 kWh above the reserve, and 0:00 to spare.
-
-        THE DAY: 07:10:00 to 08:00:00
-        Sailing 30:00 + loading 5:00 + waiting 15:00 = 50:00 (min:s)
-        Charging 185.0 kWh for 185.00 kr
-
-        """,
-    }
-  })
-}
-
-test "planning again needs neither the earlier legs nor their charger" with scenarios {
-  with_tool(() => {
-    day = """
-      battery 1000 kWh
-      reserve 20%
-      taper above 80% 600 kW
-      speed 6 kn 170 kW
-      speed 8 kn 300 kW
-      charger Lavik 1200 kW 1 kr/kWh
-      start 05:30 30%
-      leg Lavik 06:00 Oppedal 06:20 4 nm loading 5 min
-      leg Oppedal 06:40 Vadheim 07:05 3.1 nm loading 5 min
-      end 07:10
-      """
-    expect run_command("- --level 41,5% --leg 2 --at 06:30:20", input: day) == CommandResult {
-      stdout: """
-        BRIDGE CARD
-        Battery 1000.0 kWh, reserve 20.0%
-
-        CROSSINGS (knots through the water, STW, and over the ground, SOG)
-        Leg  From     To        Departs  Battery  Least   STW   SOG  Sailing   Arrives  Battery
-          2  Oppedal  Vadheim  06:40:00    41.5%  31.0%  7.44  7.44    25:00  07:05:00    30.5%
-        "Least" is the lowest level, rounded up, to leave with and still finish the day.
-        Before leaving with less than "Battery", plan again, even if you have "Least".
-
-        STOPS (before each leg; charging overlaps loading and waiting)
-        Leg  Quay       Begins  Loading  Waiting  Charging  Up to  kWh  kr
-          2  Oppedal  06:30:20     5:00     4:40         -
-        end  Vadheim  07:05:00     0:00     5:00         -
-        Unplug at the "Up to" level, or sooner if the ferry has to leave.
-        No charger at Oppedal, Vadheim.
-
-        TIGHTEST CROSSING: leg 2, Oppedal 06:40:00 to Vadheim
-        Arrives with 30.5%, 105.1 kWh above the reserve, and 0:00 to spare.
-
-        THE DAY: 06:30:20 to 07:10:00
-        Sailing 25:00 + loading 5:00 + waiting 9:40 = 39:40 (min:s)
-        Charging 0.0 kWh for 0.00 kr
-
-        """,
-    }
-  })
-}
-
-test "a refusal to plan again has the file's leg number" with scenarios {
-  with_tool(() => {
-    expect run(shuttle, "--leg 2 --at 06:31 --level 34.9%") == no_plan(
-      second_leg,
-      "It takes at least 150.0 kWh to arrive by 07:10:00.\n"
-        + "The ferry can set out with at most 149.0 kWh above the reserve.\n"
-        + "No charger at Oppedal.",
-    )
-    expect run(shuttle, "--leg 2 --at 06:40 --level 50%") == no_plan(
-      second_leg,
-      "Loading takes 5:00, but the ferry arrives only 0:00 before the departure.\n"
-        + "No charger at Oppedal.",
-    )
-    expect run(shuttle, "--leg 3 --at 07:15 --level 9.9%") == no_plan(
-      "leg 3, Lavik 07:20:00 to Oppedal",
-      "The ferry can set out with at most 19.9%, which is below the reserve of 20.0%.\n"
-        + "No charger at Oppedal.",
-    )
-  })
-}
-
-test "planning again from leg 1 takes the place of the file's start" with scenarios {
-  with_tool(() => {
-    day = morning.text().replace("start 05:40 25%", "start 05:59 5%")
-    expect run_command("- --leg 1 --at 05:40 --level 25%", input: day) == printed(morning_card)
-  })
-}
-
-test "a missing or malformed option is named" with scenarios {
-  with_tool(() => {
-    missing = "it's missing (--leg, --at and --level come together)"
-    level = "expected a battery level from 0 to 100% with at most 1 decimal"
-    mistakes: List<(Text, Text)> = [
-      ("--at 06:31 --level 36%", "--leg: {missing}"),
-      ("--leg 2 --level 36%", "--at: {missing}"),
-      ("--leg 2 --at 06:31", "--level: {missing}"),
-      ("--leg 2.0 --at 06:31 --level 36%", `--leg: expected a leg's number, but found "2.0"`),
-      ("--leg 2#3 --at 06:31 --level 36%", `--leg: expected nothing more, but found "#3"`),
-      (
-        "--leg 2 --at 6.31 --level 36%",
-        `--at: expected a time from 00:00 to 47:59:59, but found "6.31"`,
-      ),
-      ("--leg 2 --at 6:31pm --level 36%", `--at: expected nothing more, but found "pm"`),
-      ("--leg 2 --at 06:31 --level 36", `--level: expected "%", but the line ends`),
-      ("--leg 2 --at 06:31 --level -1%", "--level: {level}, but found \"-1\""),
-      ("--leg 2 --at 06:31 --level 100.1%", "--level: {level}, but found \"100.1\""),
-    ]
-    for (options, message) in mistakes { expect run(shuttle, options) == bad_input(message) }
-  })
-}
-
-test "the leg and the time have to fit the file" with scenarios {
-  with_tool(() => {
-    for leg in [0, 4] {
-      expect run(shuttle, "--leg {leg} --at 07:50 --level 50%")
-        == bad_input("--leg: the file has no leg {leg}, and its last is leg 3")
-    }
-
-    for time in ["06:40:01", "06:41"] {
-      expect run(shuttle, "--leg 2 --at {time} --level 50%")
-        == bad_input("--at: it can't be after leg 2's departure, at 06:40:00")
-    }
-
-    expect run(shuttle, "--leg 2 --at 06:00 --level 50%")
-      == bad_input("--at: it has to be after leg 1's departure, at 06:00:00")
-    expect run(shuttle, "--leg 2 --at 06:00:01 --level 50%").exit_code == 0
-  })
-}
-
-test "planning again still checks the whole file" with scenarios {
-  with_tool(() => {
-    day = shuttle.text().replace("start 05:30", "start 06:01")
-    expect run_command("- --leg 3 --at 07:10 --level 50%", input: day)
-      == bad_input("line 8: the day starts after its first departure, at 06:00:00")
   })
 }
 
@@ -857,42 +663,6 @@ test "a misspelled last quay is named, in a refusal and on a card" with scenario
     )
     expect run_command("-", input: day.replace("08:00 80%", "08:00 60%")).stdout
       .contains("has to leave.\nNo charger at Lavik, Ytre Opedal.\n\n")
-  })
-}
-
-test "planning again with too little time to load says when the ferry arrives" with scenarios {
-  with_tool(() => {
-    day = """
-      battery 1000 kWh
-      reserve 20%
-      taper above 80% 600 kW
-      speed 6 kn 200 kW
-      speed 12 kn 960 kW
-      charger Ytre Oppedal 1500 kW 1 kr/kWh
-      start 05:30 25%
-      leg Ytre Oppedal 06:00 Lavik 06:30 3 nm loading 5 min
-      leg Lavik 06:40 Ytre Oppedal 07:10 3 nm loading 5 min
-      end 08:00 80%
-      """
-    expect run_command("- --leg 2 --at 06:35:01 --level 78%", input: day) == no_plan(
-      "leg 2, Lavik 06:40:00 to Ytre Oppedal",
-      "Loading takes 5:00, but the ferry arrives only 4:59 before the departure.\n"
-        + "No charger at Lavik.",
-    )
-  })
-}
-
-type TooShort = Int where 0 <= it < 300
-
-test "from any leg, it's the ferry that arrives too late to load" (stay: TooShort) with scenarios {
-  with_tool(() => {
-    for (leg, name, departs) in [(1, outward, at(6, 0)), (2, homeward, at(6, 40))] {
-      expect run_command("trip.day --leg {leg} --at {show.clock(departs - stay)} --level 50%")
-        == no_plan(
-          name,
-          "Loading takes 5:00, but the ferry arrives only {show.minutes(stay)} before the departure.",
-        )
-    }
   })
 }
 

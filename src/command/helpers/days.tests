@@ -72,3 +72,19 @@ pub const shuttle = DayFile {
   ],
   end: "08:00",
 }
+
+// Only the home quay has a charger, and its name has a space.
+pub const ytre_oppedal = DayFile {
+  speeds: fast_ferry,
+  chargers: ["Ytre Oppedal 1500 kW 1 kr/kWh"],
+  start: "05:30 25%",
+  legs: [
+    "Ytre Oppedal 06:00 Lavik 06:30 3 nm loading 5 min",
+    "Lavik 06:40 Ytre Oppedal 07:10 3 nm loading 5 min",
+  ],
+  end: "08:00 80%",
+}
+
+// The legs of `round_trip_file`, as a refusal names them.
+pub const outward = "leg 1, Vik 06:00:00 to Øy"
+pub const homeward = "leg 2, Øy 06:40:00 to Vik"
