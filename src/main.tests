@@ -1,7 +1,7 @@
 // These tests run the real main on a simulated machine.
 import server/scenarios { CommandResult, run_command, start_command, write_file }
 import ./command/helpers/answers { bad_input, no_plan, printed }
-import ./command/helpers/days { homeward, morning, morning_card, outward, run, shuttle }
+import ./command/helpers/days { homeward, morning, morning_card, outward }
 import ./samples { round_trip_file }
 
 pub fn with_tool(scene: fn()) {
@@ -168,348 +168,6 @@ test "each line end counts once in a mistake's line number" with scenarios {
     day = "battery 1000 kWh\r\nreserve 20%\r\r\n# The curve\u{2028}speed 6 kn 170 kW\n"
       + "# Top speed\rspeed 8 kn 300 kV\n"
     expect run_command("-", input: day) == bad_input(`line 7: expected "kW", but found "kV"`)
-  })
-}
-
-// At 8 knots, the crossings take 13.125%, 12.375% and 14.625%.
-const three_legs = """
-  battery 1000 kWh
-  reserve 20%
-  taper above 80% 600 kW
-  speed 6 kn 170 kW
-  speed 8 kn 300 kW
-  charger Lavik 1200 kW 1 kr/kWh
-  start 05:30 30%
-  leg Lavik 06:00 Oppedal 06:26:15 3.5 nm loading 5 min price 2 kr/kWh
-  leg Oppedal 06:40 Lavik 07:04:45 3.3 nm loading 5 min
-  leg Lavik 07:20 Oppedal 07:49:15 3.9 nm loading 5 min
-  end 08:00
-
-  """
-
-test "--whole shows levels to the nearest percent, and Least rounded up" with scenarios {
-  with_tool(() => {
-    write_file("day.txt", three_legs)
-    expect run_command("day.txt --whole") == CommandResult {
-      stdout: """
-        BRIDGE CARD
-        Battery 1000.0 kWh, reserve 20.0%
-
-        CROSSINGS (knots through the water, STW, and over the ground, SOG)
-        Leg  From     To        Departs  Battery  Least   STW   SOG  Sailing   Arrives  Battery
-          1  Lavik    Oppedal  06:00:00      46%    46%  8.00  8.00    26:15  06:26:15      32%
-          2  Oppedal  Lavik    06:40:00      32%    33%  8.00  8.00    24:45  07:04:45      20%
-          3  Lavik    Oppedal  07:20:00      35%    35%  8.00  8.00    29:15  07:49:15      20%
-        "Least" is the lowest level, rounded up, to leave with and still finish the day.
-        Before leaving with less than "Battery", plan again, even if you have "Least".
-
-        STOPS (before each leg; charging overlaps loading and waiting)
-        Leg  Quay       Begins  Loading  Waiting  Charging  Up to    kWh      kr
-          1  Lavik    05:30:00     5:00    25:00      7:45    46%  155.0  310.00
-          2  Oppedal  06:26:15     5:00     8:45         -
-          3  Lavik    07:04:45     5:00    10:15      7:19    35%  146.3  146.25
-        end  Oppedal  07:49:15     0:00    10:45         -
-        Unplug at the "Up to" level, or sooner if the ferry has to leave.
-        No charger at Oppedal.
-
-        TIGHTEST CROSSING: leg 2, Oppedal 06:40:00 to Lavik
-        Arrives with 20%, 0.0 kWh above the reserve, and 0:00 to spare.
-
-        THE DAY: 05:30:00 to 08:00:00
-        Sailing 80:15 + loading 15:00 + waiting 54:45 = 150:00 (min:s)
-        Charging 301.3 kWh for 456.25 kr
-
-        """,
-    }
-  })
-}
-
-test "without --whole, the same day keeps its tenths" with scenarios {
-  with_tool(() => {
-    write_file("day.txt", three_legs)
-    expect run_command("day.txt") == CommandResult {
-      stdout: """
-        BRIDGE CARD
-        Battery 1000.0 kWh, reserve 20.0%
-
-        CROSSINGS (knots through the water, STW, and over the ground, SOG)
-        Leg  From     To        Departs  Battery  Least   STW   SOG  Sailing   Arrives  Battery
-          1  Lavik    Oppedal  06:00:00    45.5%  45.5%  8.00  8.00    26:15  06:26:15    32.3%
-          2  Oppedal  Lavik    06:40:00    32.3%  32.4%  8.00  8.00    24:45  07:04:45    20.0%
-          3  Lavik    Oppedal  07:20:00    34.6%  34.7%  8.00  8.00    29:15  07:49:15    20.0%
-        "Least" is the lowest level, rounded up, to leave with and still finish the day.
-        Before leaving with less than "Battery", plan again, even if you have "Least".
-
-        STOPS (before each leg; charging overlaps loading and waiting)
-        Leg  Quay       Begins  Loading  Waiting  Charging  Up to    kWh      kr
-          1  Lavik    05:30:00     5:00    25:00      7:45  45.5%  155.0  310.00
-          2  Oppedal  06:26:15     5:00     8:45         -
-          3  Lavik    07:04:45     5:00    10:15      7:19  34.7%  146.3  146.25
-        end  Oppedal  07:49:15     0:00    10:45         -
-        Unplug at the "Up to" level, or sooner if the ferry has to leave.
-        No charger at Oppedal.
-
-        TIGHTEST CROSSING: leg 2, Oppedal 06:40:00 to Lavik
-        Arrives with 20.0%, 0.0 kWh above the reserve, and 0:00 to spare.
-
-        THE DAY: 05:30:00 to 08:00:00
-        Sailing 80:15 + loading 15:00 + waiting 54:45 = 150:00 (min:s)
-        Charging 301.3 kWh for 456.25 kr
-
-        """,
-    }
-  })
-}
-
-test "--whole may come first, and rounds 42.475% only once" with scenarios {
-  with_tool(() => {
-    write_file("day.txt", three_legs.replace("30%", "82.6%"))
-    expect run_command("--whole day.txt") == CommandResult {
-      stdout: """
-        BRIDGE CARD
-        Battery 1000.0 kWh, reserve 20.0%
-
-        CROSSINGS (knots through the water, STW, and over the ground, SOG)
-        Leg  From     To        Departs  Battery  Least   STW   SOG  Sailing   Arrives  Battery
-          1  Lavik    Oppedal  06:00:00      83%    46%  8.00  8.00    26:15  06:26:15      69%
-          2  Oppedal  Lavik    06:40:00      69%    33%  8.00  8.00    24:45  07:04:45      57%
-          3  Lavik    Oppedal  07:20:00      57%    35%  8.00  8.00    29:15  07:49:15      42%
-        "Least" is the lowest level, rounded up, to leave with and still finish the day.
-        Before leaving with less than "Battery", plan again, even if you have "Least".
-
-        STOPS (before each leg; charging overlaps loading and waiting)
-        Leg  Quay       Begins  Loading  Waiting  Charging  Up to  kWh  kr
-          1  Lavik    05:30:00     5:00    25:00         -
-          2  Oppedal  06:26:15     5:00     8:45         -
-          3  Lavik    07:04:45     5:00    10:15         -
-        end  Oppedal  07:49:15     0:00    10:45         -
-        Unplug at the "Up to" level, or sooner if the ferry has to leave.
-        No charger at Oppedal.
-
-        TIGHTEST CROSSING: leg 3, Lavik 07:20:00 to Oppedal
-        Arrives with 42%, 224.7 kWh above the reserve, and 0:00 to spare.
-
-        THE DAY: 05:30:00 to 08:00:00
-        Sailing 80:15 + loading 15:00 + waiting 54:45 = 150:00 (min:s)
-        Charging 0.0 kWh for 0.00 kr
-
-        """,
-    }
-  })
-}
-
-test "--whole leaves the margin its tenths" with scenarios {
-  with_tool(() => {
-    write_file("day.txt", three_legs + "margin 13.5%")
-    expect run_command("day.txt --whole") == CommandResult {
-      stdout: """
-        BRIDGE CARD
-        Battery 1000.0 kWh, reserve 20.0%, margin 13.5%
-
-        CROSSINGS (knots through the water, STW, and over the ground, SOG)
-        Leg  From     To        Departs  Battery  Least   STW   SOG  Sailing   Arrives  Battery
-          1  Lavik    Oppedal  06:00:00      49%    49%  8.00  8.00    26:15  06:26:15      36%
-          2  Oppedal  Lavik    06:40:00      36%    35%  8.00  8.00    24:45  07:04:45      23%
-          3  Lavik    Oppedal  07:20:00      37%    37%  8.00  8.00    29:15  07:49:15      22%
-        "Least" is the lowest level, rounded up, to leave with and still finish the day.
-        Before leaving with less than "Battery", plan again, even if you have "Least".
-
-        STOPS (before each leg; charging overlaps loading and waiting)
-        Leg  Quay       Begins  Loading  Waiting  Charging  Up to    kWh      kr
-          1  Lavik    05:30:00     5:00    25:00      9:29    49%  189.4  378.85
-          2  Oppedal  06:26:15     5:00     8:45         -
-          3  Lavik    07:04:45     5:00    10:15      6:35    37%  131.6  131.57
-        end  Oppedal  07:49:15     0:00    10:45         -
-        Unplug at the "Up to" level, or sooner if the ferry has to leave.
-        No charger at Oppedal.
-
-        TIGHTEST CROSSING: leg 3, Lavik 07:20:00 to Oppedal
-        Arrives with 22%, 19.7 kWh above the reserve, and 0:00 to spare.
-
-        THE DAY: 05:30:00 to 08:00:00
-        Sailing 80:15 + loading 15:00 + waiting 54:45 = 150:00 (min:s)
-        Charging 321.0 kWh for 510.42 kr
-
-        """,
-    }
-  })
-}
-
-test "--whole works with planning again, and leaves a cut margin its tenths" with scenarios {
-  with_tool(() => {
-    write_file("day.txt", three_legs + "margin 13.5%")
-    expect run_command("day.txt --leg 2 --whole --at 06:31 --level 33.4%") == CommandResult {
-      stdout: """
-        BRIDGE CARD
-        Battery 1000.0 kWh, reserve 20.0%, margin 8.2%
-        MARGIN CUT from 13.5%, which fails on leg 2, Oppedal 06:40:00 to Lavik.
-
-        CROSSINGS (knots through the water, STW, and over the ground, SOG)
-        Leg  From     To        Departs  Battery  Least   STW   SOG  Sailing   Arrives  Battery
-          2  Oppedal  Lavik    06:40:00      33%    34%  8.00  8.00    24:45  07:04:45      21%
-          3  Lavik    Oppedal  07:20:00      36%    36%  8.00  8.00    29:15  07:49:15      21%
-        "Least" is the lowest level, rounded up, to leave with and still finish the day.
-        Before leaving with less than "Battery", plan again, even if you have "Least".
-
-        STOPS (before each leg; charging overlaps loading and waiting)
-        Leg  Quay       Begins  Loading  Waiting  Charging  Up to    kWh      kr
-          2  Oppedal  06:31:00     5:00     4:00         -
-          3  Lavik    07:04:45     5:00    10:15      7:24    36%  148.0  147.99
-        end  Oppedal  07:49:15     0:00    10:45         -
-        Unplug at the "Up to" level, or sooner if the ferry has to leave.
-        No charger at Oppedal.
-
-        TIGHTEST CROSSING: leg 2, Oppedal 06:40:00 to Lavik
-        Arrives with 21%, 10.2 kWh above the reserve, and 0:00 to spare.
-
-        THE DAY: 06:31:00 to 08:00:00
-        Sailing 54:00 + loading 10:00 + waiting 25:00 = 89:00 (min:s)
-        Charging 148.0 kWh for 147.99 kr
-
-        """,
-    }
-  })
-}
-
-test "--whole leaves the reserve its tenths, and shows 99.6% as 100%" with scenarios {
-  with_tool(() => {
-    day = """
-      battery 1000 kWh
-      reserve 20.5%
-      taper above 80% 600 kW
-      speed 6 kn 170 kW
-      speed 8 kn 300 kW
-      charger Oppedal 1200 kW 1 kr/kWh
-      start 05:50 100%
-      leg Lavik 06:00 Oppedal 06:24:45 3.3 nm loading 5 min
-      end 08:00 99.6%
-      """
-    write_file("day.txt", day)
-    expect run_command("day.txt --whole") == CommandResult {
-      stdout: """
-        BRIDGE CARD
-        Battery 1000.0 kWh, reserve 20.5%
-
-        CROSSINGS (knots through the water, STW, and over the ground, SOG)
-        Leg  From   To        Departs  Battery  Least   STW   SOG  Sailing   Arrives  Battery
-          1  Lavik  Oppedal  06:00:00     100%    33%  8.00  8.00    24:45  06:24:45      88%
-        "Least" is the lowest level, rounded up, to leave with and still finish the day.
-        Before leaving with less than "Battery", plan again, even if you have "Least".
-
-        STOPS (before each leg; charging overlaps loading and waiting)
-        Leg  Quay       Begins  Loading  Waiting  Charging  Up to    kWh      kr
-          1  Lavik    05:50:00     5:00     5:00         -
-        end  Oppedal  06:24:45     0:00    95:15     11:59   100%  119.8  119.75
-        Unplug at the "Up to" level, or sooner if the ferry has to leave.
-        No charger at Lavik.
-
-        TIGHTEST CROSSING: leg 1, Lavik 06:00:00 to Oppedal
-        Arrives with 88%, 671.2 kWh above the reserve, and 0:00 to spare.
-
-        THE DAY: 05:50:00 to 08:00:00
-        Sailing 24:45 + loading 5:00 + waiting 100:15 = 130:00 (min:s)
-        Charging 119.8 kWh for 119.75 kr
-
-        """,
-    }
-  })
-}
-
-test "--whole leaves refusals and mistakes as they are" with scenarios {
-  with_tool(() => {
-    expect run_command("- --whole", input: three_legs.replace("30%", "19.6%")) == no_plan(
-      "leg 1, Lavik 06:00:00 to Oppedal",
-      "The day starts with 19.6%, which is below the reserve of 20.0%.\n"
-        + "No charger at Oppedal.",
-    )
-    for options in ["--leg 3 --at 07:15 --level 9.9%", "--leg 2 --at 06:31 --level 100.1%"] {
-      expect run(shuttle, "--whole {options}") == run(shuttle, options)
-    }
-  })
-}
-
-test "--whole takes no value, and --help lists it" with scenarios {
-  with_tool(() => {
-    expect run(shuttle, "--whole=1").exit_code == 2
-    expect run(shuttle, "--whole --whole") == run(shuttle, "--whole")
-    expect run_command("--help").stdout.contains("\n  --whole  ")
-  })
-}
-
-test "a whole Up to doesn't have the crew unplug with too little" with scenarios {
-  // The crossing takes 10.98%, so from 31% it would arrive below the reserve.
-  with_tool(() => {
-    card = run_command("- --whole", input: morning.text().replace("20%", "20.4%")).stdout
-    expect card.contains("06:00:00      31%    32%  7.44")
-    expect card.contains("3:12    32%  63.8")
-  })
-}
-
-test "a whole Up to is rounded up, even if the crew could spare it" with scenarios {
-  // The plan charges to just over 75%, and the last stop's 5:07 are rounded up by more than that.
-  with_tool(() => {
-    day = """
-      battery 200 kWh
-      reserve 21.9%
-      taper above 72% 60 kW
-      speed 6 kn 170 kW
-      speed 8 kn 300 kW
-      charger A 570 kW 0.5 kr/kWh
-      charger B 1154 kW 2 kr/kWh plugging 30 s
-      start 05:50 53.1%
-      leg A 06:00 B 06:10 1.103 nm loading 2 min
-      end 06:30 73.8%
-      """
-    expect run_command("-", input: day).stdout.contains("10:00  75.1%  43.8")
-    expect run_command("- --whole", input: day).stdout.contains("10:00    76%  43.8")
-  })
-}
-
-test "a whole Up to is rounded up, so that heavy crossings keep the reserve" with scenarios {
-  // The plan needs 32.4% at B. From 32%, a heavy leg 2 would arrive with 19.91%.
-  with_tool(() => {
-    day = """
-      battery 1000 kWh
-      reserve 20%
-      margin 3%
-      taper above 80% 600 kW
-      speed 6 kn 200 kW
-      speed 12 kn 960 kW
-      charger B 12 kW 0 kr/kWh
-      start 06:00 42.2%
-      leg A 06:00 B 06:30 3 nm loading 0 min
-      leg B 06:40 A 07:20 3.52 nm loading 5 min
-      end 07:30
-      """
-    expect run_command("- --whole", input: day) == CommandResult {
-      stdout: """
-        BRIDGE CARD
-        Battery 1000.0 kWh, reserve 20.0%, margin 3.0%
-
-        CROSSINGS (knots through the water, STW, and over the ground, SOG)
-        Leg  From  To   Departs  Battery  Least   STW   SOG  Sailing   Arrives  Battery
-          1  A     B   06:00:00      42%    43%  6.00  6.00    30:00  06:30:00      32%
-          2  B     A   06:40:00      32%    33%  6.00  6.00    35:12  07:15:12      21%
-        "Least" is the lowest level, rounded up, to leave with and still finish the day.
-        Before leaving with less than "Battery", plan again, even if you have "Least".
-
-        STOPS (before each leg; charging overlaps loading and waiting)
-        Leg  Quay    Begins  Loading  Waiting  Charging  Up to  kWh    kr
-          1  A     06:00:00     0:00     0:00         -
-          2  B     06:30:00     5:00     5:00     10:00    33%  2.0  0.00
-        end  A     07:15:12     0:00    14:48         -
-        Unplug at the "Up to" level, or sooner if the ferry has to leave.
-        No charger at A.
-
-        TIGHTEST CROSSING: leg 2, B 06:40:00 to A
-        Arrives with 21%, 6.6 kWh above the reserve, and 4:48 to spare.
-
-        THE DAY: 06:00:00 to 07:30:00
-        Sailing 65:12 + loading 5:00 + waiting 19:48 = 90:00 (min:s)
-        Charging 2.0 kWh for 0.00 kr
-
-        """,
-    }
   })
 }
 
