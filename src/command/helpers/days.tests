@@ -1,5 +1,6 @@
 // The day files that the tests of several subjects share, and how to give one to the command.
 import server/scenarios { CommandResult, run_command }
+import ../../samples { round_trip_file }
 import ./answers { Card }
 
 // The lines of a day file, without their keywords. The defaults are the usual ferry, so that a test
@@ -85,6 +86,11 @@ pub const ytre_oppedal = DayFile {
   end: "08:00 80%",
 }
 
-// The legs of `round_trip_file`, as a refusal names them.
+// Runs `round_trip_file`, with `to` in place of each `from`.
+pub fn run_changed(from: Str, to: Str) -> CommandResult {
+  run_command("-", input: round_trip_file.replace(from, to))
+}
+
+// The legs of that file, as a refusal names them.
 pub const outward = "leg 1, Vik 06:00:00 to Øy"
 pub const homeward = "leg 2, Øy 06:40:00 to Vik"
