@@ -38,7 +38,7 @@ test "a margin of 0% changes only the heading" with scenarios {
   })
 }
 
-// The only charger is at the day's end, so a heavy crossing has to be made up for there.
+// Only Oppedal has a charger, so a heavy crossing has to be made up for after it.
 const one_way = DayFile {
   margin: "10%",
   chargers: ["Oppedal 1200 kW 1 kr/kWh"],
@@ -69,6 +69,43 @@ test "a margin that the day's end level doesn't allow is cut" with scenarios {
   }
 
   with_tool(() => { expect run(one_way) == printed(card) })
+}
+
+test "a margin that the first leg has no room for is cut to 0.0%" with scenarios {
+  // Even at its slowest, leg 1 takes all of the 8.5% that the ferry has above the reserve.
+  day = DayFile {
+    ..one_way,
+    start: "05:50 28.5%",
+    legs: [
+      "Lavik 06:00 Oppedal 06:35 3 nm loading 5 min",
+      "Oppedal 06:45 Vadheim 07:15 4 nm loading 5 min",
+    ],
+    end: "07:20",
+  }
+
+  card = Card {
+    margin: "0.0%",
+    margin_cut_from: "10.0%, which fails on leg 1, Lavik 06:00:00 to Oppedal",
+    crossings: """
+      Leg  From     To        Departs  Battery  Least   STW   SOG  Sailing   Arrives  Battery
+        1  Lavik    Oppedal  06:00:00    28.5%  28.5%  6.00  6.00    30:00  06:30:00    20.0%
+        2  Oppedal  Vadheim  06:45:00    35.0%  35.0%  8.00  8.00    30:00  07:15:00    20.0%
+      """,
+    stops: """
+      Leg  Quay       Begins  Loading  Waiting  Charging  Up to    kWh      kr
+        1  Lavik    05:50:00     5:00     5:00         -
+        2  Oppedal  06:30:00     5:00    10:00      7:30  35.0%  150.0  150.00
+      end  Vadheim  07:15:00     0:00     5:00         -
+      """,
+    no_charger_at: "Lavik, Vadheim",
+    tightest: "leg 2, Oppedal 06:45:00 to Vadheim",
+    arrives_with: "20.0%, 0.0 kWh above the reserve, and 0:00 to spare",
+    day: "05:50:00 to 07:20:00",
+    times: "Sailing 60:00 + loading 10:00 + waiting 20:00 = 90:00",
+    charging: "150.0 kWh for 150.00 kr",
+  }
+
+  with_tool(() => { expect run(day) == printed(card) })
 }
 
 test "the ferry hurries, so that a heavy crossing would leave time to charge" with scenarios {

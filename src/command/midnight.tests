@@ -66,6 +66,16 @@ test "the first stop may last a second under 24 hours" with scenarios {
   })
 }
 
+test "a slip that's under 24 hours before leg 1 isn't caught" with scenarios {
+  // README.md gives this as a limit.
+  with_tool(() => {
+    expect run(night, "--leg 1 --at 24:11 --level 25%")
+      == bad_input("--at: it can't be after leg 1's departure, at 24:10:00")
+    expect run(night, "--leg 1 --at 00:11 --level 25%").stdout
+      .contains("00:11:00     5:00  1434:00")
+  })
+}
+
 test "a later stop may last 24 hours, even if the day is planned again from it" with scenarios {
   with_tool(() => {
     day = round_trip_file.replace("06:40", "30:40").replace(" 07:", " 31:")

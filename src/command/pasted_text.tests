@@ -2,7 +2,7 @@
 import server/scenarios { run_command, write_file }
 import ../main { with_tool }
 import ./helpers/answers { Card, bad_input, no_plan, printed }
-import ./helpers/days { DayFile, morning, morning_card, run, ytre_oppedal }
+import ./helpers/days { DayFile, morning, morning_card, run, there_and_back, ytre_oppedal }
 
 test "a comment that ends with a CR doesn't hide the taper after it" with scenarios {
   // Without the first taper, the day would reach its end level.
@@ -114,5 +114,14 @@ test "a misspelled last quay is named, in a refusal and on a card" with scenario
     )
     expect run(DayFile { ..day, end: "08:00 60%" }).stdout
       .contains("has to leave.\nNo charger at Lavik, Ytre Opedal.\n\n")
+  })
+}
+
+test "a misspelled charger is a mistake, though a missing option comes first" with scenarios {
+  day = DayFile { ..there_and_back, chargers: ["Lavk 1200 kW 1 kr/kWh"] }
+  with_tool(() => {
+    expect run(day) == bad_input("line 6: no leg calls at Lavk")
+    expect run(day, "--leg 2 --at 06:31")
+      == bad_input("--level: it's missing (--leg, --at and --level come together)")
   })
 }

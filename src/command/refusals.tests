@@ -2,7 +2,7 @@
 import server/scenarios
 import ../main { with_tool }
 import ./helpers/answers { no_plan }
-import ./helpers/days { homeward, outward, run_changed }
+import ./helpers/days { homeward, outward, run, run_changed, there_and_back }
 
 test "a day that's short of time names its first failing leg" with scenarios {
   with_tool(() => {
@@ -34,6 +34,31 @@ test "a day that's short of charge names its first failing leg" with scenarios {
     expect run_changed("07:20", "07:20 90%") == no_plan(
       homeward,
       "The day has to end with 90.0%, but after this leg the battery can reach only 80.8%.",
+    )
+  })
+}
+
+test "a leg that leaves too little time to load for the next is the one that fails" with scenarios {
+  var day = there_and_back
+  day.legs[1] = "Oppedal 06:40 Lavik 07:10 4 nm loading 12 min"
+  with_tool(() => {
+    expect run(day) == no_plan(
+      "leg 1, Lavik 06:00:00 to Oppedal",
+      "It has to arrive with 12:00 left to load for the 06:40:00 departure.\n"
+        + "At top speed it would be 2:00 late.",
+      no_charger_at: "Lavik, Oppedal",
+    )
+  })
+}
+
+test "a later leg fails if its current is as fast as the ferry" with scenarios {
+  var day = there_and_back
+  day.legs[1] = "Oppedal 06:40 Lavik 07:10 4 nm current -8 kn loading 5 min"
+  with_tool(() => {
+    expect run(day) == no_plan(
+      "leg 2, Oppedal 06:40:00 to Lavik",
+      "Even at top speed, the ferry makes no headway against the current.",
+      no_charger_at: "Lavik, Oppedal",
     )
   })
 }

@@ -4,6 +4,7 @@ import server/scenarios { CommandResult }
 
 // What differs from one bridge card to another.
 pub data Card {
+  ferry: Text? = none,
   battery: Text = "1000.0 kWh",
   reserve: Text = "20.0%",
   margin: Text? = none,
@@ -19,9 +20,10 @@ pub data Card {
 }
 
 pub fn printed(card: Card) -> CommandResult {
+  ferry = card.ferry.map(name => ": {name}") else ""
   margin = card.margin.map(kept => ", margin {kept}") else ""
   lines: List<Text?> = [
-    "BRIDGE CARD",
+    "BRIDGE CARD{ferry}",
     "Battery {card.battery}, reserve {card.reserve}{margin}",
     card.margin_cut_from.map(asked => "MARGIN CUT from {asked}."),
     "",

@@ -74,6 +74,16 @@ pub const shuttle = DayFile {
   end: "08:00",
 }
 
+// Two crossings that both need top speed, and a battery that needs no charging.
+pub const there_and_back = DayFile {
+  start: "05:50 90%",
+  legs: [
+    "Lavik 06:00 Oppedal 06:30 4 nm loading 5 min",
+    "Oppedal 06:40 Lavik 07:10 4 nm loading 5 min",
+  ],
+  end: "07:20",
+}
+
 // Only the home quay has a charger, and its name has a space.
 pub const ytre_oppedal = DayFile {
   speeds: fast_ferry,
