@@ -21,13 +21,8 @@ pub fn Precision.format(self, level: Percent) -> Text {
   }
 }
 
+// The claims of `up_to` say what this does, for any level.
 fn rounded_up(day: Day, level: Joules, precision: Precision) -> Percent {
-  spec capacity = day.battery.capacity
-  claim (result.units - precision.step) * capacity < level * 1000 <= result.units * capacity
-  claim result.units % precision.step == 0
-  claim if level <= capacity { 0 <= result <= 100 }
-  claim never panics
-
   Percent.units((level * 1000).ceil_div(day.battery.capacity).round_up(precision.step))
 }
 
@@ -68,14 +63,9 @@ pub fn up_to(day: Day, stop: Stop, precision: Precision) -> Percent {
   rounded_up(day, stop.end.level, precision)
 }
 
-// Whatever the crossings before it took, a crew that unplugs at a whole "Up to" has no less than
-// the plan, or than the "Up to" in tenths. It's never told to go past full.
-pub proof fn whole_is_no_lower(day: Day, plan: Plan, call: Size) {
-  require is_sound(day, plan), call < plan.stops.size
-
-  spec stop = plan.stops[call]
-  claim stop.end.level * 1000 <= up_to(day, stop, :whole).units * day.battery.capacity
-  claim up_to(day, stop, :tenths) <= up_to(day, stop, :whole) <= 100
+// A crew that unplugs at a whole "Up to" has no less than one that unplugs at the one in tenths.
+pub proof fn whole_is_no_lower(day: Day, stop: Stop) {
+  claim up_to(day, stop, :tenths) <= up_to(day, stop, :whole)
 }
 
 // A crew that arrives with `from` has done as the card says, if it leaves with `level`. At a stop

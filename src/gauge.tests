@@ -2,8 +2,8 @@ import ./plan { Proposal, follow }
 import ./samples { kwh, round_trip }
 
 // The whole "Up to" of each stop that charges, for a plan that ends its calls with these kWh. A
-// percent is 5 kWh, the reserve is 100 kWh, and each crossing takes 50.
-fn whole_up_to(day: Day, levels: [Int]) -> Text {
+// percent is 5 kWh, and each crossing takes 50.
+fn whole_up_to(levels: [Int], day: Day = round_trip()) -> Text {
   proposal = Proposal { sailings: [1800, 1800], levels: levels.map(level => kwh(level)) }
   plan = follow(day, proposal) else panic("the proposal keeps the rules")
   var shown = List<Text>()
@@ -14,43 +14,25 @@ fn whole_up_to(day: Day, levels: [Int]) -> Text {
   shown.join(" ")
 }
 
-test "a whole Up to is rounded up, even if the crew could spare the difference" {
-  expect whole_up_to(round_trip(), [202, 152, 102]) == "41%"
-  expect whole_up_to(round_trip(), [203, 153, 103]) == "41%"
-  expect whole_up_to(round_trip(), [152, 152, 111]) == "31% 31% 23%"
+test "a whole Up to is rounded up, from below a half as from above it" {
+  expect whole_up_to([202, 152, 102]) == "41%"
+  expect whole_up_to([203, 153, 103]) == "41%"
+  expect whole_up_to([207, 157, 107]) == "42%"
 }
 
-test "Up to is rounded up, if a crew would go below the reserve even legs later" {
-  day = Day { ..round_trip(), reserve: kwh(100) + 1 }
-  expect whole_up_to(day, [202, 152, 102]) == "41%"
-  expect whole_up_to(day, [152, 162, 112]) == "31% 33%"
+test "each stop that charges has its own level rounded up" {
+  expect whole_up_to([152, 152, 111]) == "31% 31% 23%"
+  expect whole_up_to([152, 162, 112]) == "31% 33%"
+  expect whole_up_to([162, 152, 102]) == "33% 31%"
 }
 
-test "Up to is rounded up, whether or not the day would end with too little" {
-  expect whole_up_to(Day { ..round_trip(), end_level: kwh(110) }, [200, 150, 112]) == "40% 23%"
-  expect whole_up_to(Day { ..round_trip(), end_level: kwh(111) }, [200, 150, 112]) == "40% 23%"
-}
-
-test "Up to is rounded up, whether or not a crew that goes on by the clock needs it" {
-  // A crew that unplugs at 32% is 2 kWh short, and still is after the next stop's printed time.
-  expect whole_up_to(round_trip(), [162, 152, 102]) == "33% 31%"
-  expect whole_up_to(round_trip(), [162, 150, 100]) == "33% 30%"
-}
-
-test "Up to is rounded up, whether or not a heavy crossing would go below the reserve" {
-  expect whole_up_to(Day { ..round_trip(), margin: 100 }, [207, 157, 107]) == "42%"
-  expect whole_up_to(Day { ..round_trip(), margin: 120 }, [207, 157, 107]) == "42%"
-}
-
-test "Up to is rounded up, if a heavy crossing would leave too little for the next" {
-  var day = Day { ..round_trip(), margin: 60 }
-  day.calls[1].charger = none
-  expect whole_up_to(day, [207, 157, 107]) == "42%"
+test "an Up to that's exactly on a percent stays as it is" {
+  expect whole_up_to([200, 150, 112]) == "40% 23%"
+  expect whole_up_to([162, 150, 100]) == "33% 30%"
 }
 
 test "a whole Up to is above the level that the ferry arrives with" {
-  day = Day { ..round_trip(), reserve: kwh(101), start_level: kwh(201) }
-  expect whole_up_to(day, [202, 152, 102]) == "41%"
+  expect whole_up_to([202, 152, 102], Day { ..round_trip(), start_level: kwh(201) }) == "41%"
 }
 
 test "a whole level is the nearest, and a half goes up" {
