@@ -3,11 +3,11 @@ import printf
 import unicode
 import ./day { Call, Day }
 import ./feasibility { Band }
-import ./gauge { Precision }
+import ./gauge { Precision, reading_text }
 import ./margin { Limits, are_limits, keeps_margin }
 import ./plan { Plan, Stop, is_sound, takes_time }
 import ./show
-import ./units { Joules, joules_per_kwh }
+import ./units { joules_per_kwh }
 
 type Kroner = Decimal(2)
 
@@ -22,10 +22,6 @@ fn cost(call: Call, stop: Stop) -> Kroner {
 
   hundredths = stop.bought().mul_div(call.price(), joules_per_kwh * 100, :half_up)
   Kroner.units(hundredths else never)
-}
-
-fn percent(day: Day, level: Joules, precision: Precision) -> Text {
-  precision.format(gauge.reading(day, level, precision))
 }
 
 pub fn leg_name(day: Day, leg: Size) -> Text {
@@ -76,7 +72,7 @@ fn tightest(day: Day, plan: Plan) -> Size {
 
 fn heading(day: Day, limits: Limits) -> Text {
   ferry = if day.ferry is some(name) { ": {printf.replace_control_chars(name)}" } else { "" }
-  reserve = show.percent(day.reserve, day.battery.capacity)
+  reserve = reading_text(day, day.reserve)
   margin = margin_text(day, limits)
   """
     BRIDGE CARD{ferry}
@@ -87,9 +83,9 @@ fn heading(day: Day, limits: Limits) -> Text {
 
 fn margin_text(day: Day, limits: Limits) -> Text {
   asked = day.margin else return ""
-  used = ", margin {show.percent(limits.margin, 1000)}"
+  used = ", margin {show.percent(limits.margin)}"
   leg = limits.cut_at else return used
-  "{used}\nMARGIN CUT from {show.percent(asked, 1000)}, which fails on {leg_name(day, leg)}."
+  "{used}\nMARGIN CUT from {show.percent(asked)}, which fails on {leg_name(day, leg)}."
 }
 
 fn crossings_table(day: Day, bands: [Band], plan: Plan, precision: Precision) -> Text {
@@ -106,13 +102,13 @@ fn crossings_table(day: Day, bands: [Band], plan: Plan, precision: Precision) ->
       day.calls[i].quay,
       day.calls[i + 1].quay,
       show.clock(crossing.start.time),
-      percent(day, crossing.start.level, precision),
+      reading_text(day, crossing.start.level, precision),
       precision.format(gauge.least(day, bands[i], precision)),
       show.knots(passage.through_water(crossing.sailing), crossing.sailing),
       show.knots(passage.over_ground(), crossing.sailing),
       show.minutes(crossing.sailing),
       show.clock(crossing.end.time),
-      percent(day, crossing.end.level, precision),
+      reading_text(day, crossing.end.level, precision),
     ])
   }
 
@@ -159,7 +155,7 @@ fn aligned(rows: [List<Text>], names: Size) -> Text {
 fn tightest_lines(day: Day, plan: Plan, precision: Precision) -> Text {
   leg = tightest(day, plan)
   level = plan.crossings[leg].end.level
-  arrival = percent(day, level, precision)
+  arrival = reading_text(day, level, precision)
   margin = show.kwh(level - day.reserve, :down)
   spare = show.minutes(time_to_spare(day, plan, leg))
   """

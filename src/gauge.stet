@@ -26,9 +26,9 @@ fn rounded_up(day: Day, level: Joules, precision: Precision) -> Percent {
   Percent.units((level * 1000).ceil_div(day.battery.capacity).round_up(precision.step))
 }
 
-// A "Battery" on the card. Tenths are rounded down. Whole percents are the nearest, and a half goes
-// up.
-pub fn reading(day: Day, level: Joules, precision: Precision) -> Percent {
+// A level that's only reported, such as a "Battery" on the card. Tenths are rounded down, so that
+// the battery never looks fuller than it is. Whole percents are the nearest, and a half goes up.
+fn reading(day: Day, level: Joules, precision: Precision) -> Percent {
   spec capacity = day.battery.capacity
   claim result.units % precision.step == 0
   claim match precision {
@@ -43,6 +43,10 @@ pub fn reading(day: Day, level: Joules, precision: Precision) -> Percent {
     :tenths => Percent.units(tenths)
     :whole => Percent.units((tenths + 5) / 10 * 10)
   }
+}
+
+pub fn reading_text(day: Day, level: Joules, precision: Precision = :tenths) -> Text {
+  precision.format(reading(day, level, precision))
 }
 
 // The "Least" on the card, for the leg that leaves from this band's call.

@@ -35,6 +35,12 @@ test "a whole Up to is above the level that the ferry arrives with" {
   expect whole_up_to([202, 152, 102], Day { ..round_trip(), start_level: kwh(201) }) == "41%"
 }
 
+test "a level in tenths is rounded down" {
+  day = round_trip()
+  expect reading_text(day, kwh(500) * 1999 / 10_000) == "19.9%"
+  expect reading_text(day, kwh(500)) == "100.0%"
+}
+
 test "a whole level is the nearest, and a half goes up" {
   day = round_trip()
   half = kwh(455) / 2

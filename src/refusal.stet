@@ -2,6 +2,7 @@
 import ./card
 import ./day { Day }
 import ./feasibility { Obstacle }
+import ./gauge { reading_text }
 import ./show
 
 fn deadline_phrase(day: Day, leg: Size) -> Text {
@@ -14,11 +15,10 @@ fn deadline_phrase(day: Day, leg: Size) -> Text {
 fn reason_text(day: Day, obstacle: Obstacle) -> Text {
   leg = obstacle.leg
   call = day.calls[leg]
-  capacity = day.battery.capacity
   match obstacle.reason {
     :starts_below_reserve => {
-      "The day starts with {show.percent(day.start_level, capacity)}, "
-        + "which is below the reserve of {show.percent(day.reserve, capacity)}."
+      "The day starts with {reading_text(day, day.start_level)}, "
+        + "which is below the reserve of {reading_text(day, day.reserve)}."
     }
     :no_time_to_load => {
       event = if day.earlier_legs is none { "the day starts" } else { "the ferry arrives" }
@@ -26,8 +26,8 @@ fn reason_text(day: Day, obstacle: Obstacle) -> Text {
         + "but {event} only {show.minutes(call.ends - day.start)} before the departure."
     }
     :leaves_below_reserve(fullest) => {
-      "The ferry can set out with at most {show.percent(fullest, capacity)}, "
-        + "which is below the reserve of {show.percent(day.reserve, capacity)}."
+      "The ferry can set out with at most {reading_text(day, fullest)}, "
+        + "which is below the reserve of {reading_text(day, day.reserve)}."
     }
     :no_headway => "Even at top speed, the ferry makes no headway against the current."
     :too_slow(shortest) => {
@@ -41,8 +41,8 @@ fn reason_text(day: Day, obstacle: Obstacle) -> Text {
         + "above the reserve."
     }
     :short_at_end(fullest) => {
-      "The day has to end with {show.percent(day.end_level, capacity)}, "
-        + "but after this leg the battery can reach only {show.percent(fullest, capacity)}."
+      "The day has to end with {reading_text(day, day.end_level)}, "
+        + "but after this leg the battery can reach only {reading_text(day, fullest)}."
     }
   }
 }

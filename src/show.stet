@@ -1,5 +1,5 @@
 // How times and amounts are written for the crew.
-import ./units { Joules, joules_per_kwh, seconds_per_hour }
+import ./units { Permille, joules_per_kwh, seconds_per_hour }
 
 // A time of day, such as 06:05:00. Past midnight it goes on from 24:00:00, as in a day file.
 pub fn clock(time: Int) -> Text {
@@ -22,12 +22,9 @@ expect minutes(7) == "0:07" and minutes(3725) == "62:05"
 type Tenths = Decimal(1)
 type Hundredths = Decimal(2)
 
-// This rounds down, so that the battery never looks fuller than it is.
-pub fn percent(level: Joules, capacity: Joules) -> Text {
-  "{Tenths.units(level * 1000 / capacity)}%"
-}
+pub fn percent(share: Permille) -> Text { "{Tenths.units(share)}%" }
 
-expect percent(1999, 10_000) == "19.9%" and percent(7, 7) == "100.0%"
+expect percent(54) == "5.4%" and percent(1000) == "100.0%"
 
 pub fn kwh(joules: Int, rounding: Round = :half_up) -> Text {
   "{Tenths.from_ratio(joules, joules_per_kwh, rounding) else panic("the quotient is smaller")}"
