@@ -1,8 +1,8 @@
 // Lays a plan out as a bridge card.
 import printf
 import unicode
+import ./band { Band }
 import ./day { Call, Day }
-import ./feasibility { Band }
 import ./gauge { Precision, reading_text }
 import ./margin { Limits, are_limits, keeps_margin }
 import ./plan { Plan, Stop, is_sound, takes_time }

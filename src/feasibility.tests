@@ -2,29 +2,20 @@ import ./model
 import ./power_curve { Passage }
 import ./samples { at, kwh, round_trip, tiny_day }
 
-test "the bands run from just enough to as full as can be" {
-  // It pays to hurry to 10 knots, since 70 kWh more at sea buys 120 kWh at the quay.
-  expect bands(round_trip()) == [
-    Band { low: kwh(150), high: kwh(220) },
-    Band { low: kwh(150), high: kwh(320) },
-    Band { low: kwh(100), high: kwh(404) },
-  ]
-}
-
 test "a day that can't begin fails on its first leg" {
-  expect bands(Day { ..round_trip(), start_level: kwh(99) }) fails Obstacle {
+  expect fullest_levels(Day { ..round_trip(), start_level: kwh(99) }) fails Obstacle {
     leg: 0,
     reason: :starts_below_reserve,
   }
 
-  expect bands(Day { ..round_trip(), start: at(5, 55) + 1 }) fails Obstacle {
+  expect fullest_levels(Day { ..round_trip(), start: at(5, 55) + 1 }) fails Obstacle {
     leg: 0,
     reason: :no_time_to_load,
   }
 }
 
 fn obstacle(day: Day) -> Obstacle? {
-  _ = bands(day) catch found { return found }
+  _ = fullest_levels(day) catch found { return found }
   none
 }
 

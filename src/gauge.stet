@@ -1,7 +1,7 @@
 // The levels that the crew compares with the gauge, and why a crew that goes by the card is safe.
+import ./band { Band }
 import ./battery { fuller_stays_ahead }
 import ./day { Call, Day }
-import ./feasibility { Band }
 import ./plan { Plan, Stop, is_sound, is_sound_stop }
 import ./units { Joules }
 

@@ -1,8 +1,8 @@
 // The weather margin that a day can have, and the levels that it asks for.
+import ./band { Band, are_least, are_workable, bands_of }
 import ./day { Day, Pace, exact_extra, reaches_no_less }
 import ./feasibility {
-  Band, Obstacle, are_fullest, are_least, are_workable, can_reach, fails_first_on, is_workable,
-  works_lighter,
+  Obstacle, are_fullest, can_reach, fails_first_on, is_workable, works_lighter,
 }
 import ./plan { Plan, can_sail }
 import ./units { Joules, Permille, Seconds }
@@ -144,7 +144,7 @@ pub fn limits_of(day: Day) -> Limits {
     works_lighter(day, margin + 1, larger)
   }
 
-  heavy_bands = feasibility.bands(day.heavy(margin)) catch _ { never }
+  heavy_bands = bands_of(day.heavy(margin)) catch _ { never }
   prove every call, high in highs { heavy_bands[call].low <= high } by {
     reaches_least(day, margin, heavy_bands, highs, call)
   }

@@ -4,8 +4,9 @@
 // levels at each call. Then it goes forward with exact levels, and takes the move that looks
 // cheapest. Only the costs are estimates: every move stays inside the workable bands, so no plan is
 // ever missed.
+import ./band { Band }
 import ./day { Day }
-import ./feasibility { Band }
+import ./feasibility { max_calls }
 import ./margin { Limits, are_limits, keeps_margin, passes }
 import ./outlook { Outlook, Sample, are_rising, levels_to_sample }
 import ./plan { Plan, Proposal, is_sound }
@@ -54,7 +55,7 @@ fn Grid.at(self, index: Size, band: Band) -> List<Int> {
 
 // The outlook covers the stage's band, and has at most three parts for each stage that's left.
 spec fn is_outlook_at(stages: [Stage], index: Int, outlook: Outlook) -> Bool {
-  0 <= index < stages.size <= feasibility.max_calls
+  0 <= index < stages.size <= max_calls
     and outlook.covers(stages[index].band.low)
     and outlook.covers(stages[index].band.high)
     and outlook.is_within(3 * max_part * (stages.size - index))
@@ -135,7 +136,7 @@ fn search(day: Day, stages: [Stage], penalties: [CostPart], grid: Grid) -> List<
 }
 
 fn total_cost(moves: [Move]) -> i128 {
-  proved require moves.size <= feasibility.max_calls
+  proved require moves.size <= max_calls
   proved require every move in moves { -3 * max_part <= move.cost <= 3 * max_part }
   claim never panics
 

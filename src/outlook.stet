@@ -1,5 +1,5 @@
 // An estimate of a cost, for each level that a call can end with.
-import ./feasibility { Band }
+import ./band { Band }
 import ./units { Joules }
 
 // A sum or a difference of two costs can't overflow.

@@ -1,10 +1,10 @@
 // One step of the search: sailing to a call, and charging there.
+import ./band { Band, are_workable }
 import ./battery { Battery }
 import ./day {
   Call, Day, Pace, exact_extra, extra, extra_grows, is_thriftiest_first, reaches_no_less,
   without_waste,
 }
-import ./feasibility { Band, are_workable }
 import ./margin { Limits, are_limits, can_reach_heavy, has_usual_pace, passes }
 import ./outlook { Outlook, max_cost }
 import ./plan { can_sail, can_stop }

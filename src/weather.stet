@@ -1,6 +1,7 @@
 // Why a crew that meets heavy weather can rely on the card's margin, and on its "Least".
+import ./band { Band, are_least }
 import ./day { Day, Pace, reaches_no_less }
-import ./feasibility { Band, are_least, can_reach }
+import ./feasibility { can_reach }
 import ./gauge { Precision }
 import ./margin { Limits, are_limits, keeps_margin }
 import ./plan { Plan, can_sail, can_stop, is_sound }
