@@ -2,11 +2,11 @@
 // leg hands to the next is the battery's level, and a fuller battery is never worse. It's therefore
 // enough to follow the ferry that leaves each quay as full as it can.
 import ./battery { fuller_stays_ahead }
-import ./day { Day, Pace, extra_grows }
+import ./day { Day, Pace }
 import ./plan {
   Crossing, Plan, State, Stop, can_sail, can_stop, is_sound, is_sound_so_far, is_sound_stop,
 }
-import ./units { Joules, Permille, Seconds, seconds_per_hour }
+import ./units { Joules, Seconds, seconds_per_hour }
 
 // A workable day has no more, since each leg takes at least a second.
 pub const max_calls = 48 * seconds_per_hour
@@ -94,12 +94,12 @@ spec fn extended(
 }
 
 // Some plan ends this call with `level`, unless that's too little to end the day with.
-spec fn is_reached(day: Day, call: Int, level: Int) -> Bool {
+pub spec fn is_reached(day: Day, call: Int, level: Int) -> Bool {
   (call == day.legs.size and level < day.end_level)
     or any plan: Plan { leads_to(day, plan, call, level) }
 }
 
-proof fn reaches_first(day: Day, target: Joules) {
+pub proof fn reaches_first(day: Day, target: Joules) {
   require can_stop(day, 0, day.start_level, day.calls[0].ends - day.start, target)
   claim is_reached(day, 0, target)
 
@@ -107,7 +107,7 @@ proof fn reaches_first(day: Day, target: Joules) {
   prove leads_to(day, Plan { stops: [stop], crossings: [] }, 0, target)
 }
 
-proof fn reaches_next(day: Day, leg: Size, level: Joules, target: Joules) {
+pub proof fn reaches_next(day: Day, leg: Size, level: Joules, target: Joules) {
   require is_reached(day, leg, level),
     any sailing: Seconds { can_sail(day, leg, level, sailing, target) }
   claim is_reached(day, leg + 1, target)
@@ -125,50 +125,6 @@ proof fn reaches_next(day: Day, leg: Size, level: Joules, target: Joules) {
   }
 }
 
-// A day that works with one margin works with any smaller one.
-pub proof fn works_lighter(day: Day, lighter: Permille, heavier: Permille) {
-  require lighter <= heavier
-  claim if is_workable(day.heavy(heavier)) { is_workable(day.heavy(lighter)) }
-
-  prove every plan: Plan {
-    if is_sound(day.heavy(heavier), plan) { is_workable(day.heavy(lighter)) }
-  } by {
-    (light, first) = (day.heavy(lighter), plan.stops[0])
-    level = fullest_at(light, 0, day.start_level, first.loading + first.waiting)
-    reaches_first(light, level)
-    stays_ahead_of(day, lighter, heavier, plan, 0, level)
-  }
-}
-
-// In lighter weather, a ferry that sails the plan's times and charges all it can gets to the end.
-proof fn stays_ahead_of(
-  day: Day,
-  lighter: Permille,
-  heavier: Permille,
-  plan: Plan,
-  leg: Size,
-  level: Joules,
-) {
-  require lighter <= heavier, is_sound(day.heavy(heavier), plan), leg <= day.legs.size
-  require is_reached(day.heavy(lighter), leg, level)
-  require plan.stops[leg].end.level <= level <= day.battery.capacity
-  claim is_workable(day.heavy(lighter))
-  decreases day.legs.size - leg
-
-  if leg == day.legs.size { return }
-  (light, sailing, stop) = (day.heavy(lighter), plan.crossings[leg].sailing, plan.stops[leg + 1])
-  usual = day.curve.energy(day.legs[leg].passage, sailing) else 0
-
-  // The lighter crossing uses no more.
-  extra_grows(usual, lighter, usual, heavier)
-  arrival = level - (light.energy(leg, sailing) else 0)
-  prove is_sound_stop(light, leg + 1, stop) and stop.start.level <= arrival
-  next = fullest_at(light, leg + 1, arrival, stop.loading + stop.waiting)
-  prove can_sail(light, leg, level, sailing, next)
-  reaches_next(light, leg, level, next)
-  stays_ahead_of(day, lighter, heavier, plan, leg + 1, next)
-}
-
 // A ferry that sets out on the leg with `level` can leave the next quay with `goal` or more.
 pub spec fn can_reach(day: Day, leg: Int, level: Int, goal: Int) -> Bool {
   any pace: Pace {
@@ -177,7 +133,7 @@ pub spec fn can_reach(day: Day, leg: Int, level: Int, goal: Int) -> Bool {
 }
 
 // The highest level that a call can end with.
-fn fullest_at(day: Day, call: Size, level: Joules, stay: Seconds) -> Joules {
+pub fn fullest_at(day: Day, call: Size, level: Joules, stay: Seconds) -> Joules {
   require call < day.calls.size, level <= day.battery.capacity
   claim result <= day.battery.capacity
   claim every stop: Stop {
@@ -293,17 +249,7 @@ spec fn is_most(day: Day, leg: Int, level: Int, most: Int) -> Bool {
 
 // Returns the highest level that each call can end with, or fails with the first obstacle.
 pub fn fullest_levels(day: Day) -> List<Joules> {
-  // A leg is never blamed if any plan at all could get through it.
-  claim if fails Obstacle { leg: blamed, .. } {
-    every rival: Plan { not gets_through(day, rival, blamed) }
-  }
-
-  // It's the first such leg, since some plan gets through all those before it.
-  claim if fails Obstacle { leg: blamed, .. } {
-    blamed < day.legs.size
-      and (blamed == 0 or any rival: Plan { gets_through(day, rival, blamed - 1) })
-  }
-
+  claim if fails Obstacle { leg: blamed, .. } { fails_first_on(day, blamed) }
   claim if succeeds { are_fullest(day, result) }
   claim succeeds == is_workable(day)
   claim never panics

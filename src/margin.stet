@@ -1,10 +1,11 @@
 // The weather margin that a day can have, and the levels that it asks for.
 import ./band { Band, are_least, are_workable, bands_of }
-import ./day { Day, Pace, exact_extra, reaches_no_less }
+import ./day { Day, Pace, exact_extra, extra_grows, reaches_no_less }
 import ./feasibility {
-  Obstacle, are_fullest, can_reach, fails_first_on, is_workable, works_lighter,
+  Obstacle, are_fullest, can_reach, fails_first_on, fullest_at, is_reached, is_workable,
+  reaches_first, reaches_next,
 }
-import ./plan { Plan, can_sail }
+import ./plan { Plan, can_sail, is_sound, is_sound_stop }
 import ./units { Joules, Permille, Seconds }
 
 // What a plan has to keep to. The bottom of each band is the call's least level, for heavy
@@ -77,6 +78,50 @@ proof fn reaches_least(day: Day, margin: Permille, bands: [Band], highs: [Joules
     reaches_least(day, margin, bands, highs, call - 1)
     has_usual_pace(day, margin, call - 1, bands[call - 1].low, highs[call - 1], bands[call].low)
   }
+}
+
+// A day that works with one margin works with any smaller one.
+proof fn works_lighter(day: Day, lighter: Permille, heavier: Permille) {
+  require lighter <= heavier
+  claim if is_workable(day.heavy(heavier)) { is_workable(day.heavy(lighter)) }
+
+  prove every plan: Plan {
+    if is_sound(day.heavy(heavier), plan) { is_workable(day.heavy(lighter)) }
+  } by {
+    (light, first) = (day.heavy(lighter), plan.stops[0])
+    level = fullest_at(light, 0, day.start_level, first.loading + first.waiting)
+    reaches_first(light, level)
+    stays_ahead_of(day, lighter, heavier, plan, 0, level)
+  }
+}
+
+// In lighter weather, a ferry that sails the plan's times and charges all it can gets to the end.
+proof fn stays_ahead_of(
+  day: Day,
+  lighter: Permille,
+  heavier: Permille,
+  plan: Plan,
+  leg: Size,
+  level: Joules,
+) {
+  require lighter <= heavier, is_sound(day.heavy(heavier), plan), leg <= day.legs.size
+  require is_reached(day.heavy(lighter), leg, level)
+  require plan.stops[leg].end.level <= level <= day.battery.capacity
+  claim is_workable(day.heavy(lighter))
+  decreases day.legs.size - leg
+
+  if leg == day.legs.size { return }
+  (light, sailing, stop) = (day.heavy(lighter), plan.crossings[leg].sailing, plan.stops[leg + 1])
+  usual = day.curve.energy(day.legs[leg].passage, sailing) else 0
+
+  // The lighter crossing uses no more.
+  extra_grows(usual, lighter, usual, heavier)
+  arrival = level - (light.energy(leg, sailing) else 0)
+  prove is_sound_stop(light, leg + 1, stop) and stop.start.level <= arrival
+  next = fullest_at(light, leg + 1, arrival, stop.loading + stop.waiting)
+  prove can_sail(light, leg, level, sailing, next)
+  reaches_next(light, leg, level, next)
+  stays_ahead_of(day, lighter, heavier, plan, leg + 1, next)
 }
 
 // The first leg that fails if every crossing is this heavy.
