@@ -1,11 +1,110 @@
-// Why a crew that meets heavy weather can rely on the card's margin, and on its "Least".
+// Why a crew can rely on the card: first with usual crossings, and then in heavy weather. These are
+// only proofs, so nothing imports them.
 import ./band { Band, are_least }
-import ./day { Day, Pace, reaches_no_less }
+import ./battery { fuller_stays_ahead }
+import ./day { Call, Day, Pace, reaches_no_less }
 import ./feasibility { can_reach }
-import ./gauge { Precision }
+import ./gauge { Precision, up_to }
 import ./margin { Limits, are_limits, keeps_margin }
-import ./plan { Plan, can_sail, can_stop, is_sound }
+import ./plan { Plan, Stop, can_sail, can_stop, is_sound, is_sound_stop }
 import ./units { Joules, Seconds }
+
+// A crew that arrives with `from` has done as the card says, if it leaves with `level`. At a stop
+// with charging, it goes on until the gauge shows "Up to", or the stop's time for charging runs
+// out, or it has charged for the printed time.
+spec fn keeps_to_stop(
+  day: Day,
+  call: Call,
+  stop: Stop,
+  precision: Precision,
+  from: Joules,
+  level: Joules,
+) -> Bool {
+  from <= level <= day.battery.capacity
+    and if stop.charging > 0 and call.charger is some(charger) {
+      level * 1000 >= up_to(day, stop, precision).units * day.battery.capacity
+        or level >= call.fullest(day.battery, from, stop.loading + stop.waiting)
+        or level >= day.battery.charged(from, charger.power, stop.charging)
+    } else {
+      true
+    }
+}
+
+// What a crew that sails the card's times has when it reaches a call. `levels` has what it leaves
+// each call with.
+spec fn arrives_with(day: Day, plan: Plan, levels: [Joules], call: Int) -> Int {
+  if call == 0 { return day.start_level }
+  leg = call - 1
+  levels[leg] - (day.energy(leg, plan.crossings[leg].sailing) else 0)
+}
+
+// Nothing is assumed of a stop that's reached with a flat battery.
+spec fn keeps_to_card(day: Day, plan: Plan, precision: Precision, levels: [Joules]) -> Bool {
+  levels.size == plan.stops.size and every i, stop in plan.stops {
+    from = arrives_with(day, plan, levels, i)
+    if from >= 0 {
+      keeps_to_stop(day, day.calls[i], stop, precision, from, levels[i])
+    }
+  }
+}
+
+// A crew that keeps to the card never goes below the reserve, and ends the day with the level asked
+// for. It may go by the gauge at some stops, and by the clock at others. Only the arrival that a
+// day is planned again from may be below the reserve.
+pub proof fn card_is_safe(day: Day, plan: Plan, precision: Precision, levels: [Joules]) {
+  require is_sound(day, plan), keeps_to_card(day, plan, precision, levels)
+  claim every call, level in levels {
+    arrival = arrives_with(day, plan, levels, call)
+    day.reserve <= level
+      and arrival <= level
+      and (arrival >= day.reserve or (call == 0 and day.earlier_legs is not none))
+  } by {
+    stays_ahead(day, plan, precision, levels, call)
+  }
+
+  claim levels[day.legs.size] >= day.end_level
+
+  // It leaves with at least the planned level, which is what `margin_is_safe` asks for.
+  claim every leg, crossing in plan.crossings {
+    crossing.start.level <= levels[leg] <= day.battery.capacity
+  } by {
+    stays_ahead(day, plan, precision, levels, leg)
+  }
+
+  stays_ahead(day, plan, precision, levels, day.legs.size)
+}
+
+// The crew never has less than the plan does.
+proof fn stays_ahead(day: Day, plan: Plan, precision: Precision, levels: [Joules], call: Int) {
+  require is_sound(day, plan), keeps_to_card(day, plan, precision, levels), 0 <= call < levels.size
+  claim plan.stops[call].start.level <= arrives_with(day, plan, levels, call) <= levels[call]
+  claim plan.stops[call].end.level <= levels[call] <= day.battery.capacity
+
+  if call > 0 { stays_ahead(day, plan, precision, levels, call - 1) }
+  from = arrives_with(day, plan, levels, call)
+  leaves_with_enough(day, call, plan.stops[call], precision, from, levels[call])
+}
+
+proof fn leaves_with_enough(
+  day: Day,
+  index: Int,
+  stop: Stop,
+  precision: Precision,
+  from: Joules,
+  level: Joules,
+) {
+  require is_sound_stop(day, index, stop), stop.start.level <= from
+  require keeps_to_stop(day, day.calls[index], stop, precision, from, level)
+  claim level >= stop.end.level
+
+  if day.calls[index].charger is some(charger) {
+    (capacity, tapers, power) = (day.battery.capacity, day.battery.tapers, charger.power)
+    planned = power * stop.charging
+    most = power * charger.window(stop.loading + stop.waiting)
+    fuller_stays_ahead(capacity, tapers, power, stop.start.level, planned, from, planned)
+    fuller_stays_ahead(capacity, tapers, power, stop.start.level, planned, from, most)
+  }
+}
 
 // A ferry that ends this call with `level` can finish the day, at some speeds and at any cost.
 spec fn can_finish(day: Day, call: Int, level: Int) -> Bool {
@@ -47,7 +146,7 @@ pub proof fn least_is_exact(
 
 // A crew that leaves with at least the planned level, sails the card's time, and uses at most the
 // card's margin extra, arrives with at least the reserve, and can still finish the day with every
-// later crossing heavy. By `gauge.card_is_safe`, a crew that keeps to the card has that level.
+// later crossing heavy. By `card_is_safe`, a crew that keeps to the card has that level.
 pub proof fn margin_is_safe(
   day: Day,
   limits: Limits,
