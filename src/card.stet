@@ -82,8 +82,8 @@ fn heading(day: Day, limits: Limits) -> Text {
 }
 
 fn margin_text(day: Day, limits: Limits) -> Text {
-  asked = day.margin else return ""
-  used = ", margin {show.percent(limits.margin)}"
+  asked = day.asked_margin else return ""
+  used = ", margin {show.percent(limits.kept_margin)}"
   leg = limits.cut_at else return used
   "{used}\nMARGIN CUT from {show.percent(asked)}, which fails on {leg_name(day, leg)}."
 }
@@ -156,11 +156,11 @@ fn tightest_lines(day: Day, plan: Plan, precision: Precision) -> Text {
   leg = tightest(day, plan)
   level = plan.crossings[leg].end.level
   arrival = reading_text(day, level, precision)
-  margin = show.kwh(level - day.reserve, :down)
+  above_reserve = show.kwh(level - day.reserve, :down)
   spare = show.minutes(time_to_spare(day, plan, leg))
   """
     TIGHTEST CROSSING: {leg_name(day, leg)}
-    Arrives with {arrival}, {margin} kWh above the reserve, and {spare} to spare.
+    Arrives with {arrival}, {above_reserve} kWh above the reserve, and {spare} to spare.
 
     """
 }

@@ -129,7 +129,7 @@ pub proof fn least_is_exact(
 ) {
   require are_limits(day, limits), leg < day.legs.size, level <= day.battery.capacity
 
-  spec heavy = day.heavy(limits.margin)
+  spec heavy = day.heavy(limits.kept_margin)
   spec printed = gauge.least(day, limits.bands[leg], precision).units
   claim printed <= 1000 and printed % precision.step == 0
   claim if level * 1000 >= printed * day.battery.capacity { can_finish(heavy, leg, level) }
@@ -158,9 +158,9 @@ pub proof fn margin_is_safe(
   require are_limits(day, limits), is_sound(day, plan), keeps_margin(day, limits, plan)
   require leg < day.legs.size, plan.crossings[leg].start.level <= level <= day.battery.capacity
   require day.curve.energy(day.legs[leg].passage, plan.crossings[leg].sailing) is some(usual)
-    and (used - 1) * 1000 < usual * (1000 + limits.margin)
+    and (used - 1) * 1000 < usual * (1000 + limits.kept_margin)
 
-  spec heavy = day.heavy(limits.margin)
+  spec heavy = day.heavy(limits.kept_margin)
   spec stay = day.calls[leg + 1].ends - plan.crossings[leg].end.time
   claim level - used >= day.reserve
   claim any target: Joules {

@@ -23,8 +23,9 @@ pub data Day {
   end_level: Joules,  // the least that the day may end with
   calls: List<Call>,
   legs: List<Leg>,
-  margin: Permille? = none,  // as the file asks for it
-  weather: Permille = 0,  // what every crossing uses extra, which is nothing in a day as it's read
+  asked_margin: Permille? = none,  // as the file asks for it
+  // what every crossing uses extra, which is nothing in a day as it's read
+  margin_in_force: Permille = 0,
   earlier_legs: Size? = none,  // if it's planned again, how many of the file's legs are left out
 } where legs.size >= 1 and calls.size == legs.size + 1 and start_level <= battery.capacity
 
@@ -51,8 +52,13 @@ pub fn Day.least_arrival(self, call: Int) -> Joules {
   if call == 0 and @earlier_legs is not none { 0 } else { @reserve }
 }
 
-// The same day with every crossing heavy.
-pub fn Day.heavy(self, margin: Permille) -> Day { Day { ..self, weather: margin } }
+// A day as it's read has usual crossings, whatever margin it asks for. Planning has to start from
+// such a day, since the card's figures are for usual crossings, and the search adds the margin to
+// those itself. Given a heavy day, it would count the margin twice.
+pub fn Day.is_usual(self) -> Bool { @margin_in_force == 0 }
+
+// The same day with every crossing heavy, by this margin in place of any that was in force.
+pub fn Day.heavy(self, margin: Permille) -> Day { Day { ..self, margin_in_force: margin } }
 
 // What a heavy crossing uses on top of its usual joules.
 pub fn extra(usual: Int, margin: Permille) -> Int {
@@ -83,15 +89,15 @@ pub fn Day.energy(self, leg: Size, sailing: Seconds) -> Int? {
   require leg < @legs.size
   claim never panics
 
-  // It's the usual joules plus the weather's share of them, rounded up to a joule.
+  // It's the usual joules plus the margin's share of them, rounded up to a joule.
   claim if @curve.energy(@legs[leg].passage, sailing) is some(usual) {
-    result is some(used) and (used - 1) * 1000 < usual * (1000 + @weather) <= used * 1000
+    result is some(used) and (used - 1) * 1000 < usual * (1000 + @margin_in_force) <= used * 1000
   } else {
     result is none
   }
 
   usual = try @curve.energy(@legs[leg].passage, sailing)
-  usual + extra(usual, @weather)
+  usual + extra(usual, @margin_in_force)
 }
 
 // The latest arrival that both keeps the timetable and leaves time to load for the next leg. It's

@@ -250,7 +250,7 @@ pub fn parse(text: Str) -> Day {
     ferry: draft.ferry,
     curve: draft.curve(),
     reserve: share(battery.capacity, reserve),
-    margin: draft.margin,
+    asked_margin: draft.margin,
     start: start.time,
     start_level: share(battery.capacity, start.level),
     end_level: share(battery.capacity, end.level),

@@ -142,9 +142,9 @@ test "the optional parts are read" {
 }
 
 test "a margin takes the values that the reserve does, and is given once" {
-  expect changed("20%", "20%\nmargin 0%").margin == 0
-  expect changed("20%", "20%\nMARGIN 7,5 %").margin == 75
-  expect changed("20%", "20%\nmargin 100%").margin == 1000
+  expect changed("20%", "20%\nmargin 0%").asked_margin == 0
+  expect changed("20%", "20%\nMARGIN 7,5 %").asked_margin == 75
+  expect changed("20%", "20%\nmargin 100%").asked_margin == 1000
   expect complaint("20%", "20%\nmargin 5%\nmargin 5%") == `4: "margin" is given twice`
   for value in ["-1%", "100.1%", "7.25%", ""] {
     expect complaint("20%", "20%\nmargin {value}")

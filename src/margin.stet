@@ -8,16 +8,16 @@ import ./feasibility {
 import ./plan { Plan, can_sail, is_sound, is_sound_stop }
 import ./units { Joules, Permille, Seconds }
 
-// What a plan has to keep to. The bottom of each band is the call's least level, for heavy
-// crossings, and the top is the most that usual ones can leave with. If the margin is less than was
-// asked for, `cut_at` is the first leg that fails with all of it.
-pub data Limits { margin: Permille, cut_at: Size?, bands: List<Band> }
+// What a plan has to keep to. The bottom of each band is the call's least level, for crossings that
+// are heavy by the kept margin, and the top is the most that usual ones can leave with. If the kept
+// margin is less than the one asked for, `cut_at` is the first leg that fails with all of that.
+pub data Limits { kept_margin: Permille, cut_at: Size?, bands: List<Band> }
 
 pub spec fn are_limits(day: Day, limits: Limits) -> Bool {
-  day.weather == 0
+  day.is_usual()
     and (limits.cut_at else 0) < day.legs.size
     and are_workable(day, limits.bands)
-    and are_least(day.heavy(limits.margin), limits.bands)
+    and are_least(day.heavy(limits.kept_margin), limits.bands)
 }
 
 // A ferry that sets out on the leg with `level`, and sails it in `sailing`, arrives with at least
@@ -32,7 +32,7 @@ pub spec fn passes(day: Day, leg: Int, level: Int, sailing: Seconds, goal: Int) 
 pub spec fn keeps_margin(day: Day, limits: Limits, plan: Plan) -> Bool {
   plan.crossings.size < limits.bands.size and every leg, crossing in plan.crossings {
     goal = limits.bands[leg + 1].low
-    passes(day.heavy(limits.margin), leg, crossing.start.level, crossing.sailing, goal)
+    passes(day.heavy(limits.kept_margin), leg, crossing.start.level, crossing.sailing, goal)
   }
 }
 
@@ -53,7 +53,7 @@ pub proof fn has_usual_pace(
   higher: Int,
   goal: Int,
 ) {
-  require day.weather == 0, level <= higher <= day.battery.capacity
+  require day.is_usual(), level <= higher <= day.battery.capacity
   require can_reach(day.heavy(margin), leg, level, goal)
   claim can_reach_heavy(day, margin, leg, level, goal) and can_reach(day, leg, higher, goal)
 
@@ -70,7 +70,7 @@ pub proof fn has_usual_pace(
 
 // Usual crossings can reach each least level.
 proof fn reaches_least(day: Day, margin: Permille, bands: [Band], highs: [Joules], call: Int) {
-  require day.weather == 0, are_fullest(day, highs), are_workable(day.heavy(margin), bands)
+  require day.is_usual(), are_fullest(day, highs), are_workable(day.heavy(margin), bands)
   require 0 <= call < highs.size
   claim bands[call].low <= highs[call]
 
@@ -152,54 +152,49 @@ fn largest_below(day: Day, too_large: Permille) -> Permille {
   low
 }
 
+// The kept margin is the largest that works, up to the one asked for, and a cut is never silent.
+spec fn is_best_margin(day: Day, asked: Permille, limits: Limits) -> Bool {
+  kept = limits.kept_margin
+  kept <= asked
+    and is_workable(day.heavy(kept))
+    and every larger in kept + 1..asked + 1 { not is_workable(day.heavy(larger)) }
+    and if limits.cut_at is some(leg) {
+      fails_first_on(day.heavy(asked), leg)
+    } else {
+      kept == asked
+    }
+}
+
 // Fails with the first obstacle if the day doesn't work even with no margin.
 pub fn limits_of(day: Day) -> Limits {
-  require day.weather == 0
+  require day.is_usual()
 
   // Every day gets an answer, and so by the claims below, a workable one gets its limits.
   claim never panics
   claim terminates
   claim if succeeds { are_limits(day, result) }
   claim if fails Obstacle { leg: blamed, .. } { fails_first_on(day, blamed) }
-
-  // The margin is the largest that works, up to the one asked for.
-  spec wanted = day.margin else 0
-  claim if succeeds {
-    result.margin <= wanted and is_workable(day.heavy(result.margin))
-  }
-
-  claim if succeeds {
-    every larger in result.margin + 1..wanted + 1 { not is_workable(day.heavy(larger)) }
-  }
-
-  // A cut is never silent.
-  claim if succeeds {
-    if result.cut_at is some(leg) {
-      fails_first_on(day.heavy(wanted), leg)
-    } else {
-      result.margin == wanted
-    }
-  }
+  claim if succeeds { is_best_margin(day, day.asked_margin else 0, result) }
 
   highs = feasibility.fullest_levels(day)
-  asked = day.margin else 0
+  asked = day.asked_margin else 0
   cut_at = failing_leg(day, asked)
-  margin = if cut_at is none { asked } else { largest_below(day, asked) }
-  prove every larger in margin + 1..asked + 1 { not is_workable(day.heavy(larger)) } by {
-    works_lighter(day, margin + 1, larger)
+  kept_margin = if cut_at is none { asked } else { largest_below(day, asked) }
+  prove every larger in kept_margin + 1..asked + 1 { not is_workable(day.heavy(larger)) } by {
+    works_lighter(day, kept_margin + 1, larger)
   }
 
-  heavy_bands = bands_of(day.heavy(margin)) catch _ { never }
+  heavy_bands = bands_of(day.heavy(kept_margin)) catch _ { never }
   prove every call, high in highs { heavy_bands[call].low <= high } by {
-    reaches_least(day, margin, heavy_bands, highs, call)
+    reaches_least(day, kept_margin, heavy_bands, highs, call)
   }
 
   bands = List.filled_by(highs.size, call => Band { low: heavy_bands[call].low, high: highs[call] })
   prove every leg in 0..day.legs.size {
     can_reach(day, leg, bands[leg].low, bands[leg + 1].low)
   } by {
-    has_usual_pace(day, margin, leg, bands[leg].low, bands[leg].low, bands[leg + 1].low)
+    has_usual_pace(day, kept_margin, leg, bands[leg].low, bands[leg].low, bands[leg + 1].low)
   }
 
-  Limits { margin, cut_at, bands }
+  Limits { kept_margin, cut_at, bands }
 }

@@ -10,14 +10,14 @@ test "a heavy crossing is rounded up to a joule" {
 }
 
 test "the least levels allow for the margin" {
-  limits = limits_of(Day { ..round_trip(), margin: 100 })
-  expect (limits.margin, limits.cut_at) == (100, none)
+  limits = limits_of(Day { ..round_trip(), asked_margin: 100 })
+  expect (limits.kept_margin, limits.cut_at) == (100, none)
   expect limits.bands.map(band => band.low) == [kwh(155), kwh(155), kwh(100)]
 }
 
 test "a margin can be cut to nothing" {
-  limits = limits_of(Day { ..round_trip(), margin: 1000, end_level: kwh(404) })
-  expect (limits.margin, limits.cut_at) == (0, 1)
+  limits = limits_of(Day { ..round_trip(), asked_margin: 1000, end_level: kwh(404) })
+  expect (limits.kept_margin, limits.cut_at) == (0, 1)
 }
 
 test "the margin, its failing leg and the least levels are those that trying every plan finds" {
@@ -30,17 +30,17 @@ test "the margin, its failing leg and the least levels are those that trying eve
     }
 
     limits = limits_of(day)
-    if model.solve(Day { ..day, weather: day.margin else 0 }) is :fails_on(leg) {
+    if model.solve(Day { ..day, margin_in_force: day.asked_margin else 0 }) is :fails_on(leg) {
       expect limits.cut_at == leg
-      expect model.solve(Day { ..day, weather: limits.margin }) is :cheapest(_)
-      expect model.solve(Day { ..day, weather: limits.margin + 1 }) is :fails_on(_)
+      expect model.solve(Day { ..day, margin_in_force: limits.kept_margin }) is :cheapest(_)
+      expect model.solve(Day { ..day, margin_in_force: limits.kept_margin + 1 }) is :fails_on(_)
       cut += 1
     } else {
-      expect limits.cut_at is none and day.margin == limits.margin
+      expect limits.cut_at is none and day.asked_margin == limits.kept_margin
       kept += 1
     }
 
-    expect limits.bands.map(band => Int(band.low)) == model.least_levels(day, limits.margin)
+    expect limits.bands.map(band => Int(band.low)) == model.least_levels(day, limits.kept_margin)
   }
 
   expect kept > 100 and cut > 100

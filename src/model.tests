@@ -19,7 +19,7 @@ pub fn energy(day: Day, leg: Leg, seconds: Int) -> Int? {
       power = F64(a.power) + slope * (speed - F64(a.speed))
 
       // The allowance is above a float's error at full size, and below the least true fraction.
-      return heavy(try (power * F64(seconds) - 1e-5).ceil().to_int(), day.weather)
+      return heavy(try (power * F64(seconds) - 1e-5).ceil().to_int(), day.margin_in_force)
     }
   }
 

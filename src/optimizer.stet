@@ -154,7 +154,7 @@ fn total_cost(moves: [Move]) -> i128 {
 spec fn passes_stages(day: Day, stages: [Stage], found: Plan) -> Bool {
   found.crossings.size < stages.size and every leg, crossing in found.crossings {
     next = stages[leg + 1]
-    passes(day.heavy(next.margin), leg, crossing.start.level, crossing.sailing, next.band.low)
+    passes(day.heavy(next.kept_margin), leg, crossing.start.level, crossing.sailing, next.band.low)
   }
 }
 
@@ -187,7 +187,7 @@ fn plan_of(day: Day, stages: [Stage], moves: [Move]) -> Plan {
 
   prove every leg, sailing in proposal.sailings {
     next = stages[leg + 1]
-    passes(day.heavy(next.margin), leg, proposal.levels[leg], sailing, next.band.low)
+    passes(day.heavy(next.kept_margin), leg, proposal.levels[leg], sailing, next.band.low)
       and plan.can_sail(day, leg, proposal.levels[leg], sailing, proposal.levels[leg + 1])
   } by {
     is_accepted(day, stages, leg + 1, moves[leg].target, moves[leg + 1])

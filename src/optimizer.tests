@@ -113,7 +113,7 @@ fn short_charges(found: Plan) -> List<Size> {
 // Expects that the plan costs at most 0.1% over the least, and that the exact planner can't do
 // without any of its short charges for that. Returns how many it has.
 fn check_short_charges(day: Day, found: Plan, step: Int = exact.unit) -> Int {
-  margin = limits_of(day).margin
+  margin = limits_of(day).kept_margin
   least = exact.least_cost(day, step: step, margin: margin) else panic("the day has a plan")
   budget = least + least / 1000
   expect least <= cost(day, found) <= budget
@@ -205,14 +205,14 @@ test "with a margin, every leg passes when it's sailed heavy, at the least cost"
     day = tiny_day_with_margin(u64(seed))
     limits = limits_of(day) catch _ { continue }
     found = cheapest_plan(day, limits)
-    least = model.least_levels(day, limits.margin)
+    least = model.least_levels(day, limits.kept_margin)
     for leg, crossing in found.crossings {
       (level, arrival) = (crossing.start.level, crossing.end.time)
-      expect model.passes_heavy(day, limits.margin, leg, level, arrival, least[leg + 1])
+      expect model.passes_heavy(day, limits.kept_margin, leg, level, arrival, least[leg + 1])
     }
 
     paid = cost(day, least_cost_plan(day, limits, default_grid_steps))
-    expect model.solve(day, margin: limits.margin) == :cheapest(paid)
+    expect model.solve(day, margin: limits.kept_margin) == :cheapest(paid)
     if model.solve(day) != :cheapest(paid) { dearer += 1 }
     _ = check_short_charges(day, found, step: 1)
   }
@@ -272,12 +272,12 @@ test "at full size, the search comes within 0.01% of the exact planner" {
 test "at full size and with a margin, the search comes within 0.01% of the exact planner" {
   set_time_limit(120s)
   seed = each(0..12)
-  day = Day { ..exact.round_day(u64(seed), 3 + seed % 4), margin: [100, 250, 1000][seed % 3] }
+  day = Day { ..exact.round_day(u64(seed), 3 + seed % 4), asked_margin: [100, 250, 1000][seed % 3] }
   limits = limits_of(day)
-  floor = exact.least_cost(day, margin: limits.margin, is_lenient: true)
+  floor = exact.least_cost(day, margin: limits.kept_margin, is_lenient: true)
     else panic("these days are workable")
   paid = cost(day, least_cost_plan(day, limits, default_grid_steps))
   in_whole_units =
-    exact.least_cost(day, margin: limits.margin) else panic("these days are workable")
+    exact.least_cost(day, margin: limits.kept_margin) else panic("these days are workable")
   expect floor <= paid <= in_whole_units + in_whole_units / 10_000
 }

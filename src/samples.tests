@@ -101,7 +101,7 @@ pub fn tiny_rest(seed: u64) -> Day {
 // A tiny day or the rest of one, which asks for any margin.
 pub fn tiny_day_with_margin(seed: u64) -> Day {
   day = if seed % 4 == 0 { tiny_rest(seed) } else { tiny_day(seed) }
-  Day { ..day, margin: Int(seed % 1001) * 37 % 1001 }
+  Day { ..day, asked_margin: Int(seed % 1001) * 37 % 1001 }
 }
 
 // The same day as `round_trip`, as a crew would write it.

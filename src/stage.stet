@@ -30,7 +30,7 @@ pub data Stage {
   paces: List<Pace>,
   call: Call,
   band: Band,
-  margin: Permille,
+  kept_margin: Permille,
   may_waste: Bool,
 }
 
@@ -102,14 +102,14 @@ fn ways_to(day: Day, call: Size, may_waste: Bool) -> List<Pace> {
 
 // There's a stage for each call of a workable day.
 pub spec fn are_stages(day: Day, stages: [Stage]) -> Bool {
-  day.weather == 0
+  day.is_usual()
     and are_workable(day, stages.map(stage => stage.band))
     and every i, stage in stages {
       stage.index == i
         and stage.call == day.calls[i]
         and are_ways_to(day, i, stage.paces)
         and (i == 0
-          or can_reach_heavy(day, stage.margin, i - 1, stages[i - 1].band.low, stage.band.low))
+          or can_reach_heavy(day, stage.kept_margin, i - 1, stages[i - 1].band.low, stage.band.low))
     }
 }
 
@@ -117,16 +117,16 @@ pub fn stages_of(day: Day, limits: Limits, may_waste: Bool) -> List<Stage> {
   proved require are_limits(day, limits)
   claim are_stages(day, result)
   claim every i, stage in result {
-    stage.band == limits.bands[i] and stage.margin == limits.margin
+    stage.band == limits.bands[i] and stage.kept_margin == limits.kept_margin
   }
 
   claim never panics
 
   spec bands = limits.bands
   prove every i in 1..bands.size {
-    can_reach_heavy(day, limits.margin, i - 1, bands[i - 1].low, bands[i].low)
+    can_reach_heavy(day, limits.kept_margin, i - 1, bands[i - 1].low, bands[i].low)
   } by {
-    has_usual_pace(day, limits.margin, i - 1, bands[i - 1].low, bands[i - 1].low, bands[i].low)
+    has_usual_pace(day, limits.kept_margin, i - 1, bands[i - 1].low, bands[i - 1].low, bands[i].low)
   }
 
   var stages = List<Stage>()
@@ -138,7 +138,7 @@ pub fn stages_of(day: Day, limits: Limits, may_waste: Bool) -> List<Stage> {
       paces: ways_to(day, i, may_waste),
       call: day.calls[i],
       band,
-      margin: limits.margin,
+      kept_margin: limits.kept_margin,
       may_waste,
     })
   }
@@ -148,7 +148,7 @@ pub fn stages_of(day: Day, limits: Limits, may_waste: Bool) -> List<Stage> {
 
 // The highest level that the stage can end with, if the pace is sailed heavy.
 pub spec fn Stage.heavy_reach(self, day: Day, level: Int, pace: Pace) -> Int {
-  day.reach(@index, level - exact_extra(pace.energy, @margin), pace)
+  day.reach(@index, level - exact_extra(pace.energy, @kept_margin), pace)
 }
 
 // From `level`, some pace gets into the stage's band, heavy or not, and none gets above it.
@@ -206,10 +206,11 @@ pub proof fn admits_band(day: Day, stages: [Stage], leg: Size, level: Int) {
       }
     }
   } by {
-    (less, more) = (exact_extra(pace.energy, next.margin), exact_extra(other.energy, next.margin))
+    (less, more) =
+      (exact_extra(pace.energy, next.kept_margin), exact_extra(other.energy, next.kept_margin))
 
     // The thriftier pace is also the thriftier one when both are sailed heavy.
-    extra_grows(pace.energy, next.margin, other.energy, next.margin)
+    extra_grows(pace.energy, next.kept_margin, other.energy, next.kept_margin)
     reaches_no_less(day, next.index, from.low - more, other, level - less, pace)
     reaches_no_less(day, next.index, level - less, pace, level, pace)
   }
@@ -226,7 +227,7 @@ pub proof fn is_accepted(day: Day, stages: [Stage], index: Size, level: Int, mov
 
   spec stage = stages[index]
   claim if index > 0 {
-    passes(day.heavy(stage.margin), index - 1, level, move.sailing, stage.band.low)
+    passes(day.heavy(stage.kept_margin), index - 1, level, move.sailing, stage.band.low)
   }
 }
 
@@ -255,7 +256,7 @@ fn Stage.passes_heavy(self, day: Day, level: Joules, pace: Pace) -> Bool {
   claim result == (@heavy_reach(day, level, pace) >= @band.low)
   claim never panics
 
-  arrival = level - pace.energy - extra(pace.energy, @margin)
+  arrival = level - pace.energy - extra(pace.energy, @kept_margin)
   arrival >= day.least_arrival(@index)
     and @call.fullest(day.battery, arrival, pace.stay) >= @band.low
 }
@@ -317,7 +318,7 @@ fn cheapest_move(
     if fullest < emptiest { continue }
 
     // With no margin, a pace that has come this far passes, so the time to ask is saved.
-    if stage.margin > 0 and not stage.passes_heavy(day, level, pace) { continue }
+    if stage.kept_margin > 0 and not stage.passes_heavy(day, level, pace) { continue }
 
     target = outlook.cheapest(max(emptiest, untried), fullest)
     if not stage.may_waste { untried = fullest + 1 }
