@@ -57,7 +57,7 @@ pub proof fn card_is_safe(day: Day, plan: Plan, precision: Precision, levels: [J
     arrival = arrives_with(day, plan, levels, call)
     day.reserve <= level
       and arrival <= level
-      and (arrival >= day.reserve or (call == 0 and day.earlier_legs is not none))
+      and (arrival >= day.reserve or (call == 0 and day.is_planned_again))
   } by {
     stays_ahead(day, plan, precision, levels, call)
   }

@@ -26,12 +26,13 @@ pub data Day {
   asked_margin: Permille? = none,  // as the file asks for it
   // what every crossing uses extra, which is nothing in a day as it's read
   margin_in_force: Permille = 0,
-  earlier_legs: Size? = none,  // if it's planned again, how many of the file's legs are left out
+  is_planned_again: Bool = false,  // it starts from a quay that the ferry has already reached
+  earlier_legs: Size = 0,          // how many of the file's legs are left out
 } where legs.size >= 1 and calls.size == legs.size + 1 and start_level <= battery.capacity
 
 // What's left of the day, for a ferry that reached the leg's quay at `time` with `level`.
 pub fn Day.rest_from(self, leg: Size, time: Seconds, level: Joules) -> Day {
-  require @earlier_legs is none, leg < @legs.size, level <= @battery.capacity
+  require not @is_planned_again, leg < @legs.size, level <= @battery.capacity
 
   Day {
     ..self,
@@ -39,17 +40,18 @@ pub fn Day.rest_from(self, leg: Size, time: Seconds, level: Joules) -> Day {
     start_level: level,
     calls: @calls[leg..],
     legs: @legs[leg..],
+    is_planned_again: true,
     earlier_legs: leg,
   }
 }
 
 // The crew counts the file's legs, from 1.
-pub fn Day.leg_number(self, leg: Size) -> Int { (@earlier_legs else 0) + leg + 1 }
+pub fn Day.leg_number(self, leg: Size) -> Int { @earlier_legs + leg + 1 }
 
 // The least that the ferry may reach a call with. When the day is planned again, its first arrival
 // has already happened.
 pub fn Day.least_arrival(self, call: Int) -> Joules {
-  if call == 0 and @earlier_legs is not none { 0 } else { @reserve }
+  if call == 0 and @is_planned_again { 0 } else { @reserve }
 }
 
 // A day as it's read has usual crossings, whatever margin it asks for. Planning has to start from

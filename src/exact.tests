@@ -156,7 +156,7 @@ fn costs_before(
   ending_short = cheapest_within_a_second(next, charger.price, after_short)
 
   var before = List.filled(after.size, impossible)
-  lowest = if call == 0 and day.earlier_legs is not none { 0 } else { day.reserve }
+  lowest = if call == 0 and day.is_planned_again { 0 } else { day.reserve }
   for arrival in lowest / step..after.size {
     var level = arrival, least = after[arrival]
     for stay in 0..=longest_stay {

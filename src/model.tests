@@ -96,7 +96,7 @@ fn stay(
 
 // With a margin, it only tries the legs that pass when they're sailed heavy.
 pub fn solve(day: Day, weights: Weights = Weights {}, margin: Int = 0) -> Verdict {
-  if day.start_level < day.reserve and day.earlier_legs is none { return :fails_on(0) }
+  if day.start_level < day.reserve and not day.is_planned_again { return :fails_on(0) }
   least: List<Int> = if margin > 0 { least_levels(day, margin) } else { [] }
   var costs = Map<Int, Int>()
   stay(day, day.calls[0], day.start, day.start_level, 0, weights, edit costs)

@@ -21,7 +21,7 @@ fn reason_text(day: Day, obstacle: Obstacle) -> Text {
         + "which is below the reserve of {reading_text(day, day.reserve)}."
     }
     :no_time_to_load => {
-      event = if day.earlier_legs is none { "the day starts" } else { "the ferry arrives" }
+      event = if day.is_planned_again { "the ferry arrives" } else { "the day starts" }
       "Loading takes {show.minutes(call.loading)}, "
         + "but {event} only {show.minutes(call.ends - day.start)} before the departure."
     }
