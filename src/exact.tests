@@ -71,8 +71,8 @@ pub fn round_day(seed: u64, leg_count: Int) -> Day {
   }
 }
 
-// A shuttle in whole units, whose cheap quay is a few seconds of charging short of a round trip.
-pub fn just_short_shuttle(seed: u64, leg_count: Int) -> Day {
+// A shuttle in whole units, whose cheap quay lacks a few seconds of charging for a round trip.
+pub fn nearly_enough_shuttle(seed: u64, leg_count: Int) -> Day {
   var rng = random.new(seed), calls = List<Call>(), legs = List<Leg>()
   for i in 0..=leg_count {
     markup = if i % 2 == 0 { rng.between(0, 50) } else { rng.between(100, 600) }

@@ -20,11 +20,11 @@ type GridSteps = Int where 1 <= it <= 1_000_000
 const default_grid_steps = 1000
 const max_refinements = 30
 
-// The grid for dropping token charges has both even steps and finer ones around the plan.
-const token_grid_steps = 250
-const token_grid_fineness = 16
+// The grid for dropping short charges has both even steps and finer ones around the plan.
+const retry_grid_steps = 250
+const retry_grid_fineness = 16
 
-// Dropping token charges one at a time takes a search of the whole day for each. This limits the
+// Dropping short charges one at a time takes a search of the whole day for each. This limits the
 // stages in all those searches, and so keeps a very long day to seconds.
 const max_retried_stages = 2500
 
@@ -107,7 +107,7 @@ spec fn are_moves(day: Day, stages: [Stage], moves: [Move]) -> Bool {
   }
 }
 
-// Returns a move for each stage. `penalties` has what a token charge costs extra at each.
+// Returns a move for each stage. `penalties` has what a short charge costs extra at each.
 fn search(day: Day, stages: [Stage], penalties: [CostPart], grid: Grid) -> List<Move> {
   proved require are_stages(day, stages), penalties.size == stages.size
   claim result.size == stages.size and are_moves(day, stages, result)
@@ -198,7 +198,7 @@ fn plan_of(day: Day, stages: [Stage], moves: [Move]) -> Plan {
   plan.follow(day, proposal) else never
 }
 
-// The very cheapest plan that the search finds, which may have token charges.
+// The very cheapest plan that the search finds, which may have short charges.
 fn least_cost_plan(day: Day, limits: Limits, steps: GridSteps) -> Plan {
   proved require are_limits(day, limits)
   claim is_sound(day, result) and keeps_margin(day, limits, result)
@@ -208,7 +208,7 @@ fn least_cost_plan(day: Day, limits: Limits, steps: GridSteps) -> Plan {
   best_plan(day, stages, List.filled(stages.size, CostPart(0)), Grid { steps })
 }
 
-// The cheapest plan if a token charge counts for more than the whole allowance, except at the
+// The cheapest plan if a short charge counts for more than the whole allowance, except at the
 // excused calls. Avoiding one mostly shifts only a little charge, so the grid is finest near the
 // plan that has them.
 fn penalized_plan(day: Day, stages: [Stage], cheapest: Plan, excused: [Size]) -> Plan {
@@ -220,12 +220,12 @@ fn penalized_plan(day: Day, stages: [Stage], cheapest: Plan, excused: [Size]) ->
   penalties: List<CostPart> =
     List.filled_by(stages.size, i => if excused.has(i) { 0 } else { penalty })
   centers = cheapest.stops.map(stop => stop.end.level)
-  grid = Grid { steps: token_grid_steps, centers, fineness: token_grid_fineness }
+  grid = Grid { steps: retry_grid_steps, centers, fineness: retry_grid_fineness }
   best_plan(day, stages, penalties, grid)
 }
 
-// The calls at which the plan has a token charge.
-fn token_calls(found: Plan) -> List<Size> {
+// The calls at which the plan has a short charge.
+fn short_charges_of(found: Plan) -> List<Size> {
   claim every call in result { call < found.stops.size }
   claim result.size == found.stops.count(stop => 1 <= stop.charging <= 9)
   claim never panics
@@ -265,41 +265,41 @@ fn bill(day: Day, found: Plan) -> i128 {
   total
 }
 
-// What it may cost to drop the token charges of the very cheapest plan.
+// What it may cost to drop the short charges of the very cheapest plan.
 fn allowance(day: Day, cheapest: Plan) -> i128 {
   proved require is_sound(day, cheapest)
 
   bill(day, cheapest) / 1000
 }
 
-// Drops all the token charges that the day can do without. If that's more than the allowance pays
+// Drops all the short charges that the day can do without. If that's more than the allowance pays
 // for, it drops them one at a time, from the shortest.
-fn without_tokens(day: Day, limits: Limits, cheapest: Plan) -> Plan {
+fn without_short_charges(day: Day, limits: Limits, cheapest: Plan) -> Plan {
   proved require are_limits(day, limits),
     is_sound(day, cheapest),
     keeps_margin(day, limits, cheapest)
   claim is_sound(day, result) and keeps_margin(day, limits, result)
 
-  // It never adds more than 0.1% to the bill, and only changes the plan to get fewer token charges.
+  // It never adds more than 0.1% to the bill, and only changes the plan to get fewer short charges.
   claim bill(day, result) * 1000 <= bill(day, cheapest) * 1001
-  claim result == cheapest or token_calls(result).size < token_calls(cheapest).size
+  claim result == cheapest or short_charges_of(result).size < short_charges_of(cheapest).size
   claim never panics
 
-  tokens = token_calls(cheapest).sorted_by(call => cheapest.stops[call].charging)
-  if tokens.is_empty() { return cheapest }
+  calls = short_charges_of(cheapest).sorted_by(call => cheapest.stops[call].charging)
+  if calls.is_empty() { return cheapest }
 
   stages = stages_of(day, limits, may_waste: can_arrive_nearly_full(day, limits.bands))
   budget = bill(day, cheapest) + allowance(day, cheapest)
   tidiest = penalized_plan(day, stages, cheapest, excused: [])
-  if token_calls(tidiest).size >= tokens.size { return cheapest }
+  if short_charges_of(tidiest).size >= calls.size { return cheapest }
   if bill(day, tidiest) <= budget { return tidiest }
 
   var best = cheapest
-  for call in tokens.first_items(max_retried_stages / stages.size) {
-    left = token_calls(best)
+  for call in calls.first_items(max_retried_stages / stages.size) {
+    left = short_charges_of(best)
     if left.size == 1 or not left.has(call) { continue }
     tidier = penalized_plan(day, stages, cheapest, excused: left.filter(other => other != call))
-    if token_calls(tidier).size < left.size and bill(day, tidier) <= budget { best = tidier }
+    if short_charges_of(tidier).size < left.size and bill(day, tidier) <= budget { best = tidier }
   }
 
   best
@@ -317,5 +317,5 @@ pub fn cheapest_plan(day: Day, limits: Limits, steps: GridSteps = default_grid_s
   claim terminates
   claim is_sound(day, result) and keeps_margin(day, limits, result)
 
-  without_tokens(day, limits, least_cost_plan(day, limits, steps))
+  without_short_charges(day, limits, least_cost_plan(day, limits, steps))
 }

@@ -66,23 +66,23 @@ test "at one price it charges early, and free power isn't wasted" {
   expect choices(day) == Proposal { sailings: [1800, 1800], levels: [kwh(220), kwh(270), kwh(320)] }
 }
 
-// The cheap quays fall 0.01 kWh short, which the dear one could make up in a second.
-fn just_short() -> Day { Day { ..round_trip(), end_level: kwh(220) + 36_000 } }
+// The cheap quays give all but 0.01 kWh, which the dear one could make up in a second.
+fn nearly_enough() -> Day { Day { ..round_trip(), end_level: kwh(220) + 36_000 } }
 
-test "it sails a second faster to avoid a token charge" {
-  found = plan_for(just_short())
+test "it sails a second faster to avoid a short charge" {
+  found = plan_for(nearly_enough())
   expect found.stops[1].charging == 0 and found.crossings[1].sailing == 1799
 }
 
-test "a token charge stays if the day needs it" {
-  expect plan_for(Day { ..just_short(), reserve: kwh(120) }).stops[1].charging == 1
+test "a short charge stays if the day needs it" {
+  expect plan_for(Day { ..nearly_enough(), reserve: kwh(120) }).stops[1].charging == 1
 }
 
-test "a token charge stays if it saves more than 0.1%" {
+test "a short charge stays if it saves more than 0.1%" {
   expect plan_for(Day { ..round_trip(), end_level: kwh(221) }).stops[1].charging == 6
 }
 
-test "a token charge that the day needs is made long enough to be useful" {
+test "a short charge that the day needs is made long enough to be useful" {
   day = day_file.parse("""
     battery 1000 kWh
     reserve 20%
@@ -127,7 +127,7 @@ fn check_short_charges(day: Day, found: Plan, step: Int = exact.unit) -> Int {
   kept.size
 }
 
-test "on tiny days, no token charge stays that could be dropped" {
+test "on tiny days, no short charge stays that could be dropped" {
   // On 437 and 1185, the only way is to use more energy, and so make room for a longer charge.
   var kept = 0
   for seed in 0..1500 {
@@ -139,11 +139,11 @@ test "on tiny days, no token charge stays that could be dropped" {
   expect kept > 500
 }
 
-test "if it can't afford to drop every token charge, it drops those that it can" {
+test "if it can't afford to drop every short charge, it drops those that it can" {
   set_time_limit(120s)
   var partly_dropped = 0
   for seed in 0..40 {
-    day = exact.just_short_shuttle(u64(seed), 12)
+    day = exact.nearly_enough_shuttle(u64(seed), 12)
     before = short_charges(least_cost_plan(day, limits_of(day), default_grid_steps)).size
     if 0 < check_short_charges(day, plan_for(day)) < before { partly_dropped += 1 }
   }
@@ -151,7 +151,7 @@ test "if it can't afford to drop every token charge, it drops those that it can"
   expect partly_dropped >= 5
 }
 
-test "at full size, no token charge stays that could be dropped" {
+test "at full size, no short charge stays that could be dropped" {
   set_time_limit(120s)
   first = each(0, 200, 400)
   for seed in first..first + 200 {

@@ -10,7 +10,7 @@ import ./outlook { Outlook, max_cost }
 import ./plan { can_sail, can_stop }
 import ./units { Joules, Permille, Seconds }
 
-// A shorter charge than this is a token charge.
+// A charge that takes less than this is a short charge.
 pub const shortest_useful_charge: Seconds = 10
 
 // A cost is mostly money, as joules times price. The two smaller weights settle ties: first for
@@ -60,8 +60,8 @@ pub spec fn Move.has_parts(self, count: Int, outlook: Outlook) -> Bool {
 // How long a move may charge for.
 type Charging = any_time | no_time | useful_time
 
-// The highest level that a token charge can reach.
-fn token_limit(battery: Battery, call: Call, arrival: Joules) -> Joules {
+// The highest level that a short charge can reach.
+fn short_charge_limit(battery: Battery, call: Call, arrival: Joules) -> Joules {
   charger = call.charger else return arrival
   battery.charged(arrival, charger.power, shortest_useful_charge - 1)
 }
@@ -232,7 +232,7 @@ pub proof fn is_accepted(day: Day, stages: [Stage], index: Size, level: Int, mov
 }
 
 // Using more energy only helps if it makes room for a longer charge. So it's not worth trying
-// unless the ferry can arrive somewhere so full that a token charge fills the battery.
+// unless the ferry can arrive somewhere so full that a short charge fills the battery.
 pub fn can_arrive_nearly_full(day: Day, bands: [Band]) -> Bool {
   proved require are_workable(day, bands)
   claim never panics
@@ -241,7 +241,7 @@ pub fn can_arrive_nearly_full(day: Day, bands: [Band]) -> Bool {
     thriftiest = day.paces(leg).first() else continue
     arrival = bands[leg].high - thriftiest.energy
     if arrival >= day.reserve
-        and token_limit(day.battery, day.calls[leg + 1], arrival) == day.battery.capacity {
+        and short_charge_limit(day.battery, day.calls[leg + 1], arrival) == day.battery.capacity {
       return true
     }
   }
@@ -310,7 +310,7 @@ fn cheapest_move(
 
     if fullest < untried { continue }
     emptiest = if charging is :useful_time {
-      token_limit(day.battery, stage.call, arrival) + 1
+      short_charge_limit(day.battery, stage.call, arrival) + 1
     } else {
       arrival
     }
@@ -331,7 +331,7 @@ fn cheapest_move(
   best
 }
 
-// The same, for any length of charge, but a token charge costs `penalty` more.
+// The same, for any length of charge, but a short charge costs `penalty` more.
 pub fn best_move(
   day: Day,
   stage: Stage,
@@ -347,7 +347,9 @@ pub fn best_move(
 
   var best = cheapest_move(day, stage, outlook, level, :any_time) else never
   if penalty == 0
-      or not (best.arrival < best.target <= token_limit(day.battery, stage.call, best.arrival)) {
+      or not (best.arrival
+        < best.target
+        <= short_charge_limit(day.battery, stage.call, best.arrival)) {
     return best
   }
 
