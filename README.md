@@ -242,7 +242,7 @@ charging stop go on until "Up to", for the printed time, or until the stop's tim
 ## The code
 
 src/day_file.stet reads a day, and src/replan.stet the options. src/feasibility.stet finds the first
-failing leg, src/margin.stet the margin and the least levels, and src/optimizer.stet searches, a step of
-src/stage.stet at a time. src/plan.stet checks the answer, and src/card.stet lays it out. src/gauge.stet
+failing leg, src/margin.stet the margin and the least levels, and src/search.stet searches, a step of
+src/stage.stet at a time. src/optimizer.stet runs that search, and has src/short_charges.stet drop the short charges. src/plan.stet checks the answer, and src/card.stet lays it out. src/gauge.stet
 rounds the card's levels, and src/crew.stet proves that a crew can go by the card.
 [NOTES.md](NOTES.md) has the rules that must always hold, and the finer ones.
