@@ -42,7 +42,6 @@ pub spec fn Outlook.is_within(self, limit: i128) -> Bool {
 
 // Both ends of the band, and those levels of `grid` that are inside it, in order.
 pub fn levels_to_sample(band: Band, grid: [Int]) -> List<Joules> {
-  require grid.size < 1 << 44
   claim result.size >= 1 and result[0] == band.low and result[result.size - 1] == band.high
   claim every j in 0..result.size {
     every i in 0..j { result[i] < result[j] }

@@ -11,7 +11,8 @@ import ./margin { passes }
 import ./outlook { Outlook, Sample, are_rising, levels_to_sample }
 import ./plan { Plan, Proposal, is_sound }
 import ./stage {
-  CostPart, Move, Stage, admits_band, admits_start, are_stages, best_move, is_accepted, max_part,
+  CostPart, Move, Stage, admits_band, admits_start, are_stages, best_move, is_accepted,
+  max_move_cost,
 }
 import ./units { Joules }
 
@@ -24,7 +25,6 @@ const max_refinements = 30
 pub data Grid { steps: GridSteps = 1, centers: List<Joules> = [], fineness: GridSteps = 1 }
 
 fn Grid.at(self, index: Size, band: Band) -> List<Int> {
-  claim result.size < 1 << 44
   claim never panics
 
   width = band.high - band.low
@@ -40,12 +40,12 @@ fn Grid.at(self, index: Size, band: Band) -> List<Int> {
   levels
 }
 
-// The outlook covers the stage's band, and has at most three parts for each stage that's left.
+// The outlook covers the stage's band, and costs no more than a move for each stage that's left.
 spec fn is_outlook_at(stages: [Stage], index: Int, outlook: Outlook) -> Bool {
   0 <= index < stages.size <= max_calls
     and outlook.covers(stages[index].band.low)
     and outlook.covers(stages[index].band.high)
-    and outlook.is_within(3 * max_part * (stages.size - index))
+    and outlook.is_within(max_move_cost * (stages.size - index))
 }
 
 // Samples the cost of each target of a stage, with the rest of the day. The last stage has no
@@ -67,7 +67,7 @@ fn outlook_at(
   levels = levels_to_sample(band, grid.at(index, band))
   var samples = List<Sample>()
   samples.reserve(levels.size)
-  spec limit = 3 * max_part * (stages.size - index)
+  spec limit = max_move_cost * (stages.size - index)
   for at, level in levels {
     invariant samples.size == at
     invariant every i, sample in samples {
@@ -90,7 +90,7 @@ fn outlook_at(
 spec fn are_moves(day: Day, stages: [Stage], moves: [Move]) -> Bool {
   moves.size <= stages.size and every i, move in moves {
     stages[i].allows(day, if i == 0 { day.start_level } else { moves[i - 1].target }, move)
-      and -3 * max_part <= move.cost <= 3 * max_part
+      and -max_move_cost <= move.cost <= max_move_cost
   }
 }
 
@@ -124,12 +124,12 @@ fn search(day: Day, stages: [Stage], penalties: [CostPart], grid: Grid) -> List<
 
 fn total_cost(moves: [Move]) -> i128 {
   proved require moves.size <= max_calls
-  proved require every move in moves { -3 * max_part <= move.cost <= 3 * max_part }
+  proved require every move in moves { -max_move_cost <= move.cost <= max_move_cost }
   claim never panics
 
   var total: i128 = 0
   for at, move in moves {
-    invariant -3 * max_part * at <= total <= 3 * max_part * at
+    invariant -max_move_cost * at <= total <= max_move_cost * at
 
     total += move.cost
   }

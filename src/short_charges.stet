@@ -24,22 +24,6 @@ const max_retried_stages = 2500
 // In joules times price.
 const one_ore = joules_per_kwh * 100
 
-// The cheapest plan if a short charge counts for more than the whole allowance, except at the
-// excused calls. Avoiding one mostly shifts only a little charge, so the grid is finest near the
-// plan that has them.
-fn penalized_plan(day: Day, stages: [Stage], cheapest: Plan, excused: [Size]) -> Plan {
-  proved require are_stages(day, stages), is_sound(day, cheapest)
-  claim is_sound(day, result) and passes_stages(day, stages, result)
-  claim never panics
-
-  penalty: CostPart = (2 * allowance(day, cheapest) + one_ore) * weight_of_money
-  penalties: List<CostPart> =
-    List.filled_by(stages.size, i => if excused.has(i) { 0 } else { penalty })
-  centers = cheapest.stops.map(stop => stop.end.level)
-  grid = Grid { steps: retry_grid_steps, centers, fineness: retry_grid_fineness }
-  best_plan(day, stages, penalties, grid)
-}
-
 // The calls at which the plan has a short charge.
 fn short_charges_of(found: Plan) -> List<Size> {
   claim every call in result { call < found.stops.size }
@@ -86,6 +70,32 @@ fn allowance(day: Day, cheapest: Plan) -> i128 {
   proved require is_sound(day, cheapest)
 
   bill(day, cheapest) / 1000
+}
+
+// What the search counts a short charge as costing extra. It has to be over the allowance, so that
+// any way around the charge that the day can afford looks cheaper. Twice that leaves room for the
+// search's costs being estimates, and the øre keeps it above zero on a day of free power. It's not
+// a ban, since the day may need the charge. The real bill is checked afterward.
+fn penalty_of(day: Day, cheapest: Plan) -> CostPart {
+  proved require is_sound(day, cheapest)
+  claim never panics
+
+  (2 * allowance(day, cheapest) + one_ore) * weight_of_money
+}
+
+// The cheapest plan if each short charge has that penalty, except at the excused calls. Avoiding
+// one mostly shifts only a little charge, so the grid is finest near the plan that has them.
+fn penalized_plan(day: Day, stages: [Stage], cheapest: Plan, excused: [Size]) -> Plan {
+  proved require are_stages(day, stages), is_sound(day, cheapest)
+  claim is_sound(day, result) and passes_stages(day, stages, result)
+  claim never panics
+
+  penalty = penalty_of(day, cheapest)
+  penalties: List<CostPart> =
+    List.filled_by(stages.size, i => if excused.has(i) { 0 } else { penalty })
+  centers = cheapest.stops.map(stop => stop.end.level)
+  grid = Grid { steps: retry_grid_steps, centers, fineness: retry_grid_fineness }
+  best_plan(day, stages, penalties, grid)
 }
 
 // Drops all the short charges that the day can do without. If that's more than the allowance pays

@@ -19,9 +19,14 @@ pub const weight_of_money: i128 = 1_000_000_000_000
 const weight_of_energy_used: i128 = 100_000_000
 const weight_of_charge_kept: i128 = 1_000
 
-// No part of a stage's cost is further from zero than this.
-pub const max_part: i128 = 37_000_000_000_000_000_000_000_000_000_000
+// A move's cost has up to three parts: `cost_of_arrival`, `cost_of_target` and the penalty for a
+// short charge. No part is further from zero than `max_part`, and the proofs count them to show
+// that a whole day's cost can't overflow.
+const parts_without_penalty = 2
+const parts_with_penalty = parts_without_penalty + 1
+const max_part: i128 = 37_000_000_000_000_000_000_000_000_000_000
 pub type CostPart = i128 where -max_part <= it <= max_part
+pub const max_move_cost: i128 = parts_with_penalty * max_part
 
 // A call, the ways to get there, and the levels that it may end with. If it may waste energy, the
 // search also tries reaching a target by paces that use more than they need to.
@@ -275,7 +280,7 @@ fn cheapest_move(
     outlook.covers(stage.band.high)
   claim if charging is :any_time { result is not none }
   claim if result is some(move) {
-    stage.allows(day, level, move) and move.has_parts(2, outlook)
+    stage.allows(day, level, move) and move.has_parts(parts_without_penalty, outlook)
   }
 
   claim never panics
@@ -342,7 +347,7 @@ pub fn best_move(
   proved require stage.admits(day, level),
     outlook.covers(stage.band.low),
     outlook.covers(stage.band.high)
-  claim stage.allows(day, level, result) and result.has_parts(3, outlook)
+  claim stage.allows(day, level, result) and result.has_parts(parts_with_penalty, outlook)
   claim never panics
 
   var best = cheapest_move(day, stage, outlook, level, :any_time) else never
