@@ -5,6 +5,7 @@ import ./band { Band }
 import ./day { Call, Day }
 import ./gauge { Precision, reading_text }
 import ./margin { Limits, are_limits, keeps_margin }
+import ./phrases { leg_name, no_charger_line }
 import ./plan { Plan, Stop, is_sound, takes_time }
 import ./show
 import ./units { joules_per_kwh }
@@ -22,25 +23,6 @@ fn cost(call: Call, stop: Stop) -> Kroner {
 
   hundredths = stop.bought().mul_div(call.price(), joules_per_kwh * 100, :half_up)
   Kroner.units(hundredths else never)
-}
-
-pub fn leg_name(day: Day, leg: Size) -> Text {
-  (from, to) = (day.calls[leg], day.calls[leg + 1])
-  printf.replace_control_chars(
-    "leg {day.leg_number(leg)}, {from.quay} {show.clock(from.ends)} to {to.quay}"
-  )
-}
-
-// Names each quay that has no charger, on a new line, so that the crew can spot a misspelled one.
-// It's empty if there are none.
-pub fn no_charger_line(day: Day) -> Text {
-  var seen = Set<Text>(), quays = List<Text>()
-  for call in day.calls {
-    if call.charger is none and seen.add(unicode.name_key(call.quay)) { quays.push(call.quay) }
-  }
-
-  if quays.is_empty() { return "" }
-  "\nNo charger at {printf.replace_control_chars(quays.join(", "))}."
 }
 
 fn time_to_spare(day: Day, plan: Plan, leg: Size) -> Int {
@@ -73,19 +55,21 @@ fn tightest(day: Day, plan: Plan) -> Size {
 fn heading(day: Day, limits: Limits) -> Text {
   ferry = if day.ferry is some(name) { ": {printf.replace_control_chars(name)}" } else { "" }
   reserve = reading_text(day, day.reserve)
-  margin = margin_text(day, limits)
-  """
+  kept = if day.asked_margin is none { "" } else { ", margin {show.percent(limits.kept_margin)}" }
+  var text = """
     BRIDGE CARD{ferry}
-    Battery {show.kwh(day.battery.capacity)} kWh, reserve {reserve}{margin}
+    Battery {show.kwh(day.battery.capacity)} kWh, reserve {reserve}{kept}
 
     """
+  if margin_cut_line(day, limits) is some(line) { text.add("{line}\n") }
+  text
 }
 
-fn margin_text(day: Day, limits: Limits) -> Text {
-  asked = day.asked_margin else return ""
-  used = ", margin {show.percent(limits.kept_margin)}"
-  leg = limits.cut_at else return used
-  "{used}\nMARGIN CUT from {show.percent(asked)}, which fails on {leg_name(day, leg)}."
+// Returns none if the plan keeps all of the margin that was asked for.
+fn margin_cut_line(day: Day, limits: Limits) -> Text? {
+  asked = try day.asked_margin
+  leg = try limits.cut_at
+  "MARGIN CUT from {show.percent(asked)}, which fails on {leg_name(day, leg)}."
 }
 
 fn crossings_table(day: Day, bands: [Band], plan: Plan, precision: Precision) -> Text {
@@ -140,9 +124,11 @@ fn stops_table(day: Day, plan: Plan, precision: Precision) -> Text {
     rows.push(row)
   }
 
-  "STOPS (before each leg; charging overlaps loading and waiting)\n"
+  var text = "STOPS (before each leg; charging overlaps loading and waiting)\n"
     + aligned(rows, names: 1)
-    + "Unplug at the \"Up to\" level, or sooner if the ferry has to leave.{no_charger_line(day)}\n"
+    + "Unplug at the \"Up to\" level, or sooner if the ferry has to leave.\n"
+  if no_charger_line(day) is some(line) { text.add("{line}\n") }
+  text
 }
 
 // Lines up a table whose first column is followed by `names` columns of text. The rest are numbers.

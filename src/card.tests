@@ -63,7 +63,7 @@ test "a name can't send commands to the terminal" {
   proposal = Proposal { sailings: [1800, 1800], levels: [kwh(150), kwh(150), kwh(100)] }
   expect not card(day, proposal).contains("\u{1b}")
   day.calls[1].charger = none
-  expect no_charger_line(day) == "\nNo charger at \u{fffd}[2J."
+  expect no_charger_line(day) == "No charger at \u{fffd}[2J."
 }
 
 test "the rest of a day keeps the file's leg numbers" {

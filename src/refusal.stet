@@ -1,8 +1,8 @@
 // Tells the crew why a day has no plan.
-import ./card
 import ./day { Day }
 import ./feasibility { Obstacle }
 import ./gauge { reading_text }
+import ./phrases { leg_name, no_charger_line }
 import ./show
 
 fn deadline_phrase(day: Day, leg: Size) -> Text {
@@ -48,7 +48,10 @@ fn reason_text(day: Day, obstacle: Obstacle) -> Text {
 }
 
 pub fn explain(day: Day, obstacle: Obstacle) -> Text {
-  "No workable plan. The first failing leg is {card.leg_name(day, obstacle.leg)}.\n"
-    + reason_text(day, obstacle)
-    + card.no_charger_line(day)
+  var lines: List<Text> = [
+    "No workable plan. The first failing leg is {leg_name(day, obstacle.leg)}.",
+    reason_text(day, obstacle),
+  ]
+  if no_charger_line(day) is some(line) { lines.push(line) }
+  lines.join("\n")
 }
