@@ -226,11 +226,11 @@ charging stop go on until "Up to", for the printed time, or until the stop's tim
   This search samples levels too, so it could miss a way that costs very nearly the whole 0.1%. On a
   day of over 50 stops it gives up early, and may keep many.
 - That a second which passes a taper is split exactly between the two powers, to within a joule.
-- The text of the card. test/audit.py works every figure out again from the day file, as closely as
+- The text of the card. test/helpers/audit.py works every figure out again from the day file, as closely as
   the card's rounding allows, on 68 cards of up to 2,000 legs. It also sails each day by the printed
   times, charging once by the clock and once by the gauge, and neither arrives below a printed level.
   25 of the cards have a margin, and 12 of those are planned again.
-- That `--whole` changes nothing but the levels. The search never sees the option, and test/audit_whole.py
+- That `--whole` changes nothing but the levels. The search never sees the option, and test/helpers/audit_whole.py
   compares 36 of those cards with their whole ones, and sails each day by its whole "Up to" levels.
 - Reading the options, and taking the rest of the day from them.
 - That a timetable that's in order is refused if one of its times after midnight is written as on the clock.

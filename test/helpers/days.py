@@ -1,13 +1,13 @@
-"""Draws days of a real ferry's size, and audits the cards that the built program prints."""
-import os
+"""Writes day files that are too long to type out."""
 import random
-import subprocess
 
-from audit import audit, clock
-from audit_whole import audit_whole
+from .audit import clock
+
+LAST_SECOND = 48 * 3600 - 1
 
 
 def drawn_day(seed):
+    """A day of a real ferry's size."""
     rng = random.Random(seed)
     lines = [
         f"battery {rng.uniform(500, 1500):.1f} kWh",
@@ -39,16 +39,22 @@ def drawn_day(seed):
     return "\n".join([*lines, f"end {clock(time)} {rng.randrange(45)}%"])
 
 
-def check(day_file, *position, whole_too=True):
-    options = [f"--{name}={value}" for name, value in zip(["leg", "at", "level"], position)]
-    try:
-        program = [os.environ["PROGRAM"], "-", *options]
-        card = subprocess.check_output(program, input=day_file, encoding="utf-8")
-        voyage = audit(day_file, card, position)
-        if whole_too:
-            whole = subprocess.check_output([*program, "--whole"], input=day_file, encoding="utf-8")
-            audit_whole(voyage, card, whole)
-    except Exception:
-        print(day_file, options, sep="\n")
-        raise
-    return card
+def longest_day(leg_count):
+    """The longest day that a file can hold, with its legs spread evenly."""
+    lines = [
+        "battery 1000 kWh", "reserve 20%", "taper above 80% 600 kW", "taper above 90% 250 kW",
+        "charger A 1500 kW 1 kr/kWh", "charger B 1000 kW 1 kr/kWh",
+        "start 00:00 70%", f"end {clock(LAST_SECOND)} 50%",
+    ]
+    lines += [f"speed {knots} kn {40 + knots**3 // 2} kW" for knots in range(6, 13)]
+
+    gap = LAST_SECOND // (leg_count + 1)
+    sailing, loading = gap * 5 // 6, gap // 8
+    for i in range(leg_count):
+        departs = (i + 1) * gap
+        lines.append(
+            f"leg {'AB'[i % 2]} {clock(departs)} {'BA'[i % 2]} {clock(departs + sailing)}"
+            f" {sailing * 7.5 / 3600:.3f} nm current {(i * 7 % 21 - 10) / 10} kn"
+            f" loading {loading} s price {(5 + i * 11 % 23) / 10} kr/kWh"
+        )
+    return "\n".join(lines) + "\n"

@@ -3,7 +3,7 @@ import re
 from fractions import Fraction
 from math import ceil, floor
 
-from audit import HALF, seconds, split_table
+from .audit import HALF, seconds, split_table
 
 LEVEL = r"([\d.]+)%"
 
